@@ -1,0 +1,144 @@
+// Prices a week's hours, and divides the pay between the two families.
+import ./hours { Hours, Minutes }
+import ./overtime
+
+pub type Usd = Decimal(2)
+
+// Dollars an hour. The limit is far above any wage, and keeps a week's arithmetic in range.
+pub type Rate = Usd where 0 <= it <= 1_000_000
+
+// No term names a family, so neither can be favored.
+pub data Terms {
+  solo_rate: Rate,
+  shared_rate: Rate,  // This is for both families together.
+  overtime_rate: Rate,
+  guaranteed_rate: Rate,
+  overtime_after: Minutes,
+  guaranteed: Minutes,
+}
+
+// Overtime that both families caused is halved, which can leave half a minute.
+pub type HalfMinutes = Int where 0 <= it <= 2 * hours.longest_week
+
+pub const half_minutes_per_hour = 120
+
+// One line of the statement.
+pub data Line { time: HalfMinutes, rate: Rate }
+
+// Rounds to the nearest cent, and a half cent goes to the nanny.
+pub fn Line.amount(self) -> Usd {
+  claim -60 < result.units * 120 - @time * @rate.units <= 60
+
+  Usd.units((@time * @rate.units + half_minutes_per_hour / 2) / half_minutes_per_hour)
+}
+
+// The lines that one family pays by itself.
+pub data Own { solo: Line, overtime: Line }
+
+pub fn Own.amount(self) -> Usd { @solo.amount() + @overtime.amount() }
+
+pub data Payslip { shared: Line, shared_overtime: Line, unworked: Line, first: Own, second: Own }
+
+pub fn payslip(hours: Hours, terms: Terms) -> Payslip {
+  // Each minute that was worked is on exactly one line.
+  claim result.shared.time + result.shared_overtime.time == 2 * hours.shared
+  claim result.first.solo.time + result.first.overtime.time == 2 * hours.first_solo
+  claim result.second.solo.time + result.second.overtime.time == 2 * hours.second_solo
+
+  // The time past the threshold is overtime, and the guarantee makes up only what's missing.
+  spec worked = hours.shared + hours.first_solo + hours.second_solo
+  claim result.shared_overtime.time + result.first.overtime.time + result.second.overtime.time
+    == 2 * max(worked - terms.overtime_after, 0)
+  claim 2 * worked + result.unworked.time == 2 * max(worked, terms.guaranteed)
+
+  // A family's overtime is at least what its hours would have made alone, and at most what would
+  // have been saved without its solo hours.
+  spec all_over = 2 * max(worked - terms.overtime_after, 0)
+  spec first_over = 2 * max(hours.shared + hours.first_solo - terms.overtime_after, 0)
+  spec second_over = 2 * max(hours.shared + hours.second_solo - terms.overtime_after, 0)
+  claim first_over <= result.shared_overtime.time + result.first.overtime.time
+  claim second_over <= result.shared_overtime.time + result.second.overtime.time
+  claim result.first.overtime.time <= all_over - second_over
+  claim result.second.overtime.time <= all_over - first_over
+
+  // Each line has its agreed rate.
+  claim result.shared.rate == terms.shared_rate and result.unworked.rate == terms.guaranteed_rate
+  claim result.first.solo.rate == result.second.solo.rate == terms.solo_rate
+  claim result.first.overtime.rate == result.second.overtime.rate == terms.overtime_rate
+  claim result.shared_overtime.rate == terms.overtime_rate
+
+  caused = overtime.causes(hours, terms.overtime_after)
+  unworked = max(terms.guaranteed - hours.worked(), 0)
+  Payslip {
+    shared: Line { time: 2 * (hours.shared - caused.shared), rate: terms.shared_rate },
+    shared_overtime: Line { time: 2 * caused.shared, rate: terms.overtime_rate },
+    unworked: Line { time: 2 * unworked, rate: terms.guaranteed_rate },
+    first: own_lines(2 * hours.first_solo, 2 * caused.first + caused.together, terms),
+    second: own_lines(2 * hours.second_solo, 2 * caused.second + caused.together, terms),
+  }
+}
+
+fn own_lines(solo: HalfMinutes, over: HalfMinutes, terms: Terms) -> Own {
+  require over <= solo
+
+  Own {
+    solo: Line { time: solo - over, rate: terms.solo_rate },
+    overtime: Line { time: over, rate: terms.overtime_rate },
+  }
+}
+
+// What the families pay half each. It's halved once, so there's at most one odd cent.
+pub fn Payslip.common(self) -> Usd {
+  @shared.amount() + @shared_overtime.amount() + @unworked.amount()
+}
+
+// The nanny's pay.
+pub fn Payslip.total(self) -> Usd {
+  claim result
+    == @shared.amount()
+      + @shared_overtime.amount()
+      + @unworked.amount()
+      + @first.solo.amount()
+      + @first.overtime.amount()
+      + @second.solo.amount()
+      + @second.overtime.amount()
+
+  @common() + @first.amount() + @second.amount()
+}
+
+// One family's bill: its half of the common lines, and its own lines.
+pub data Share { half: Usd, own: Usd }
+
+pub fn Share.total(self) -> Usd { @half + @own }
+
+pub data Shares { first: Share, second: Share }
+
+pub fn Payslip.shares(self) -> Shares {
+  claim result.first.total() + result.second.total() == @total()
+  claim result.first.total() >= 0 and result.second.total() >= 0
+
+  // A family pays its own lines and half of the rest. The first pays any odd cent.
+  claim result.first.own == @first.solo.amount() + @first.overtime.amount()
+  claim result.second.own == @second.solo.amount() + @second.overtime.amount()
+  claim 0 <= result.first.half.units - result.second.half.units <= 1
+
+  half = @common().div(2, :down)
+  Shares {
+    first: Share { half: @common() - half, own: @first.amount() },
+    second: Share { half, own: @second.amount() },
+  }
+}
+
+// Swapping the families leaves the pay alone, and swaps their bills to within a cent.
+pub proof fn swapping_swaps_the_bills(
+  one: [hours.Span],
+  other: [hours.Span],
+  week: hours.Period,
+  terms: Terms,
+) {
+  spec slip = payslip(hours.count(one, other, week), terms)
+  spec swapped = payslip(hours.count(other, one, week), terms)
+  claim slip.total() == swapped.total()
+  claim 0 <= slip.shares().first.total().units - swapped.shares().second.total().units <= 1
+  claim 0 <= swapped.shares().first.total().units - slip.shares().second.total().units <= 1
+}
