@@ -1,0 +1,10 @@
+// The questions that go back to a family, in place of a guess.
+
+pub type Doubt = unread_am_or_pm | no_am_or_pm
+
+pub fn Doubt.question(self) -> Text {
+  match self {
+    :unread_am_or_pm => "Which time is meant? That AM or PM doesn't fit the hour before it."
+    :no_am_or_pm => "Is that AM or PM? Say which, or add the line \"Clock: 24-hour\"."
+  }
+}

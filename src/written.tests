@@ -1,0 +1,41 @@
+fn clock(text: Str, style: ClockStyle = :twelve_hour) -> Text {
+  found = read_time(tidy(text), style) else return "none"
+  "{found.time.hour.zero_pad(2)}:{found.time.minute.zero_pad(2)}"
+}
+
+test "PM is read however it's written, on either clock" {
+  text =
+    each("5:30 PM", "5:30pm", "05:30 p.m.", "5:30 P.M", "5:30\u{202f}PM", "5:30 \t pm", "17:30")
+  expect clock(text, each(ClockStyle.all)) == "17:30"
+}
+
+test "every minute of the day reads back from both clocks" {
+  for hour in 0..24 {
+    dial = if hour % 12 == 0 { 12 } else { hour % 12 }
+    half = if hour < 12 { "AM" } else { "PM" }
+    expect clock("{dial} {half}") == "{hour.zero_pad(2)}:00"
+    for minute in 0..60 {
+      expected = "{hour.zero_pad(2)}:{minute.zero_pad(2)}"
+      expect clock("{dial}:{minute.zero_pad(2)} {half}") == expected
+      expect clock(expected, :twenty_four_hour) == expected
+    }
+  }
+}
+
+test "noon is a time" { expect clock("Noon") == "12:00" }
+
+test "a PM that strptime leaves unread is queried" {
+  text = each("17:30 PM", "0:30 pm", "13:00 am", "5:30 pmish", "5:30 am pm")
+  expect clock(text, each(ClockStyle.all)) fails :unread_am_or_pm
+}
+
+test "a time that could be morning or evening is queried" {
+  expect clock(each("1:00", "5:30", "08:30", "12:59")) fails :no_am_or_pm
+  expect clock("0:30") == "00:30" and clock("13:00") == "13:00"
+}
+
+test "part of a time isn't a time" {
+  text =
+    each("8:75", "5:3 pm", "5: 30pm", "24:00", "17:30:15", "5:30p", "5", "830am", "5:30\0pm", "")
+  expect clock(text, each(ClockStyle.all)) == "none"
+}
