@@ -1,0 +1,39 @@
+import ./helpers { date, week_of }
+
+fn hours_in(period: Period) -> Int { (period.end - period.start) / 60 }
+
+fn at(hour: Int, minute: Int) -> TimeOfDay { TimeOfDay.of(hour, minute, 0) else panic("a time") }
+
+test "any day names its week" {
+  expect week_of(each("2027-01-04", "2027-01-06", "2027-01-10")).monday == date("2027-01-04")
+  expect Week.containing(date(each("0000-01-01", "9999-12-31"))) is none
+}
+
+test "each week ends where the next begins, and each day too" {
+  var week = week_of("2027-01-04")
+  for _ in 0..53 {
+    next = Week.containing(week.day(7)) else panic("there's another week")
+    expect week.period().end == next.period().start
+    for index in 0..6 {
+      expect week.day_period(index).end == week.day_period(index + 1).start
+    }
+
+    week = next
+  }
+}
+
+test "a clock change makes a week shorter or longer" {
+  expect hours_in(week_of("2027-01-04").period()) == 168
+  expect hours_in(week_of("2027-03-14").period()) == 167
+  expect hours_in(week_of("2027-11-07").period()) == 169
+}
+
+test "a time that the clocks skipped or repeated is queried" {
+  week = week_of("2027-11-07")
+  expect week.minute_at(date("2027-03-14"), at(2, 30), none) fails :skipped_time
+  expect week.minute_at(date("2027-11-07"), at(1, 30), none) fails :repeated_time
+
+  midnight = week.day_period(6).start
+  expect week.minute_at(date("2027-11-07"), at(1, 30), :edt) == midnight + 90
+  expect week.minute_at(date("2027-11-07"), at(1, 30), :est) == midnight + 150
+}
