@@ -1,6 +1,6 @@
-// Reads times as people write them. Each reader takes text that has been through `tidy`, reads the
-// start of it, and says how much it read.
-import time { TimeOfDay }
+// Reads dates and times as people write them. Each reader takes text that has been through `tidy`,
+// reads the start of it, and says how much it read.
+import time { Date, TimeOfDay }
 import unicode
 import ./queries { Doubt }
 import ./strptime { Parsed, Strptime }
@@ -18,7 +18,27 @@ pub fn tidy(line: Str) -> Text {
     })
   }
 
-  spaced.words().list().join(" ").replace("a.m", "am").replace("p.m", "pm")
+  spaced.words().map(respell).join(" ").replace("a.m", "am").replace("p.m", "pm")
+}
+
+const digits = ascii_set("0123456789")
+
+// Turns "tues" into "tue", and "4th" into "4".
+fn respell(word: Str) -> Text {
+  for long in ["tues", "weds", "thur", "thurs", "sept"] {
+    if word.strip_prefix(long) is some(rest) and is_boundary(rest) { return "{long[..3]}{rest}" }
+  }
+
+  number = word[..word.skip(0, digits)]
+  for suffix in ["st", "nd", "rd", "th"] {
+    if not number.is_empty()
+        and word[number.size..].strip_prefix(suffix) is some(rest)
+        and is_boundary(rest) {
+      return "{number}{rest}"
+    }
+  }
+
+  word
 }
 
 // Whether a word, a date or a time can end just before `rest`. It can't end in the middle of
@@ -99,4 +119,51 @@ fn has_short_minutes(clock: Str) -> Bool {
 
 fn starts_with_am_or_pm(rest: Str) -> Bool {
   rest.trim_start().starts_with("am") or rest.trim_start().starts_with("pm")
+}
+
+pub data Day { date: Date, size: Size }
+
+// The month comes first, as it does in Brooklyn. Those with a year are tried before those without.
+const date_patterns: [Str; 10] = [
+  "%Y-%m-%d", "%m/%d/%Y", "%m/%d/%y", "%b %d %Y", "%b. %d %Y", "%d %b %Y",
+  "%m/%d", "%b %d", "%b. %d", "%d %b",
+]
+
+const after_weekday = ascii_set(" .:-")
+
+// Reads a date, which may follow its weekday. With no year, it's the one that's closest to `near`.
+pub fn read_date(text: Str, near: Date) -> Day? {
+  named = parse_whole(text, "%a") else return read_bare_date(text, near)
+
+  // A weekday alone won't do, or last week's notes would be paid again this week.
+  start = text.skip(named.bytes_read, after_weekday)
+  day = read_bare_date(text[start..], near) else fail Doubt.no_date
+  if named.weekday != day.date.weekday() { fail Doubt.wrong_weekday(day.date) }
+
+  Day { date: day.date, size: start + day.size }
+}
+
+fn read_bare_date(text: Str, near: Date) -> Day? {
+  for pattern in date_patterns {
+    parsed = parse_whole(text, pattern) else continue
+
+    // %Y takes any number, such as the 8 in "Jan 4 8 am".
+    if parsed.year is some(year) and year < 1000 { continue }
+
+    (some(month), some(day)) = (parsed.month, parsed.day) else panic("each pattern has both")
+    date = if parsed.year is some(year) {
+      Date.of(year, month, day)
+    } else {
+      closest(month, day, near)
+    }
+
+    return Day { date: date else fail Doubt.no_such_date, size: parsed.bytes_read }
+  }
+
+  none
+}
+
+fn closest(month: Int, day: Int, near: Date) -> Date? {
+  dates = [-1, 0, 1].filter_map(step => Date.of(near.year + step, month, day))
+  dates.min_by(date => time.days_between(near, date).abs())
 }

@@ -1,3 +1,5 @@
+import ./helpers { date }
+
 fn clock(text: Str, style: ClockStyle = :twelve_hour) -> Text {
   found = read_time(tidy(text), style) else return "none"
   "{found.time.hour.zero_pad(2)}:{found.time.minute.zero_pad(2)}"
@@ -38,4 +40,47 @@ test "part of a time isn't a time" {
   text =
     each("8:75", "5:3 pm", "5: 30pm", "24:00", "17:30:15", "5:30p", "5", "830am", "5:30\0pm", "")
   expect clock(text, each(ClockStyle.all)) == "none"
+}
+
+// Returns the date, and then whatever wasn't read.
+fn day(text: Str, near: Str = "2027-01-04") -> Text {
+  tidied = tidy(text)
+  found = read_date(tidied, date(near)) else return "none"
+  "{found.date}{tidied[found.size..]}"
+}
+
+test "a date is read in each style" {
+  text = each(
+    "2027-01-05",
+    "1/5",
+    "01/05/27",
+    "1/5/2027",
+    "Jan 5",
+    "Jan. 5th, 2027",
+    "5 January",
+    "5th Jan 2027",
+    "Tue 1/5",
+    "Tues. Jan 5",
+    "TUESDAY, January 5, 2027",
+    "Tue - 1/5",
+  )
+  expect day(text) == "2027-01-05"
+}
+
+test "an hour isn't taken for a year or a day" {
+  expect day("Jan 5 8 am") == "2027-01-05 8 am"
+  expect day("Jan 5, 8:15 AM") == "2027-01-05 8:15 am"
+  expect day(each("Jan 8:10am", "8-5", "1/45", "13/1", "sunny")) == "none"
+}
+
+test "a missing year is the closest one" {
+  expect day("12/31") == "2026-12-31"
+  expect day("1/1", near: "2026-12-28") == "2027-01-01"
+  expect day("2/29", near: "2028-02-28") == "2028-02-29"
+}
+
+test "a date that can't be right is queried" {
+  expect day(each("2/30", "2027-02-29", "April 31")) fails :no_such_date
+  expect day("Mon 1/5") fails :wrong_weekday(_)
+  expect day(each("Monday", "Mon 8:30am")) fails :no_date
 }
