@@ -10,6 +10,9 @@ pub type Doubt =
   | no_date
   | no_such_date
   | wrong_weekday(Date)
+  | no_pickup
+  | no_drop_off
+  | not_overnight
 
 pub fn Doubt.question(self) -> Text {
   match self {
@@ -21,5 +24,14 @@ pub fn Doubt.question(self) -> Text {
     :no_such_date => "Which date is meant? There's no such day."
     :wrong_weekday(date) =>
       "Which day is meant? {date} is a {zone.format("%A", date.start_of_day())}."
+    :no_pickup => "When was the pickup? If it was the next day, add the word \"overnight\"."
+    :no_drop_off => "When was the drop-off? This pickup has none."
+    :not_overnight =>
+      "When was the other end of this overnight? The pickup has to be on the next date."
   }
 }
+
+// A doubt about a line of a family's notes. The first line is number 1.
+pub data Query { line: Int, doubt: Doubt }
+
+pub data Queried { queries: List<Query> }
