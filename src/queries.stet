@@ -13,6 +13,10 @@ pub type Doubt =
   | no_pickup
   | no_drop_off
   | not_overnight
+  | unknown_word(Text)
+  | unmatched_time
+  | backward_range
+  | misplaced_date
 
 pub fn Doubt.question(self) -> Text {
   match self {
@@ -28,6 +32,12 @@ pub fn Doubt.question(self) -> Text {
     :no_drop_off => "When was the drop-off? This pickup has none."
     :not_overnight =>
       "When was the other end of this overnight? The pickup has to be on the next date."
+    :unknown_word(word) => "What does \"{word}\" mean? If it's a remark, put # before it."
+    :unmatched_time =>
+      "Which time goes with what? Write \"drop-off 8am\", \"5pm pickup\" or \"8am-5pm\"."
+    :backward_range =>
+      "When did this end? If it was the next day, write that date and \"overnight\"."
+    :misplaced_date => "Which time does that date go with? Write each date before its time."
   }
 }
 

@@ -13,6 +13,7 @@ pub fn tidy(line: Str) -> Text {
     spaced.push_char(match c {
       ',' | ';' => ' '
       '–' | '—' => '-'
+      '•' => '*'
       _ if c.is_space() => ' '
       else => c
     })
@@ -26,15 +27,13 @@ const digits = ascii_set("0123456789")
 // Turns "tues" into "tue", and "4th" into "4".
 fn respell(word: Str) -> Text {
   for long in ["tues", "weds", "thur", "thurs", "sept"] {
-    if word.strip_prefix(long) is some(rest) and is_boundary(rest) { return "{long[..3]}{rest}" }
+    if starts_with_word(word, long) { return "{long[..3]}{word[long.size..]}" }
   }
 
   number = word[..word.skip(0, digits)]
   for suffix in ["st", "nd", "rd", "th"] {
-    if not number.is_empty()
-        and word[number.size..].strip_prefix(suffix) is some(rest)
-        and is_boundary(rest) {
-      return "{number}{rest}"
+    if not number.is_empty() and starts_with_word(word[number.size..], suffix) {
+      return "{number}{word[number.size + suffix.size..]}"
     }
   }
 
@@ -43,13 +42,17 @@ fn respell(word: Str) -> Text {
 
 // Whether a word, a date or a time can end just before `rest`. It can't end in the middle of
 // "8:75" or "1/4/27", though strptime is content to stop there.
-pub fn is_boundary(rest: Str) -> Bool {
+fn is_boundary(rest: Str) -> Bool {
   match rest.bytes {
     [] | [' ', ..] | ['-', ..] => true
     [':', next, ..] | ['.', next, ..] => not next.is_digit()
     [':'] | ['.'] => true
     else => false
   }
+}
+
+pub fn starts_with_word(text: Str, word: Str) -> Bool {
+  text.strip_prefix(word) is some(rest) and is_boundary(rest)
 }
 
 // No pattern reads this many bytes of tidy text, so the rest of a long line isn't copied to C.
@@ -88,7 +91,7 @@ pub fn read_time(text: Str, style: ClockStyle) -> Time? {
 data Reading { time: TimeOfDay, size: Size, has_am_or_pm: Bool }
 
 fn read_clock(text: Str) -> Reading? {
-  if text.strip_prefix("noon") is some(rest) and is_boundary(rest) {
+  if starts_with_word(text, "noon") {
     return Reading { time: time_of_day(12, 0), size: "noon".size, has_am_or_pm: true }
   }
 

@@ -1,0 +1,137 @@
+// Reads one line of a family's notes, such as "Mon 1/4 drop-off 8:30am, pickup 5:30 PM".
+import time { Date, TimeOfDay }
+import ./calendar { Season, Week }
+import ./care { Action, Note }
+import ./hours { Minute }
+import ./queries { Doubt }
+import ./written { ClockStyle }
+
+// What earlier lines have said that this one relies on.
+pub data Context { date: Date? = none, clock: ClockStyle = :twelve_hour }
+
+type Meaning = action(Action) | until | overnight | filler
+
+// A phrase comes before any shorter one that it starts with.
+const phrases: [(Str, Meaning); 20] = [
+  ("drop-off", :action(:drop_off)),
+  ("drop off", :action(:drop_off)),
+  ("dropoff", :action(:drop_off)),
+  ("dropped off", :action(:drop_off)),
+  ("dropped", :action(:drop_off)),
+  ("drop", :action(:drop_off)),
+  ("d/o", :action(:drop_off)),
+  ("in", :action(:drop_off)),
+  ("pick-up", :action(:pickup)),
+  ("pick up", :action(:pickup)),
+  ("pickup", :action(:pickup)),
+  ("picked up", :action(:pickup)),
+  ("p/u", :action(:pickup)),
+  ("out", :action(:pickup)),
+  ("to", :until),
+  ("until", :until),
+  ("overnight", :overnight),
+  ("at", :filler),
+  ("on", :filler),
+  ("from", :filler),
+]
+
+// `ends_range` is true for the 5pm of "8am-5pm".
+data Stamp { at: Minute, date: Date, time: TimeOfDay, ends_range: Bool }
+
+type Item = action(Action) | stamp(Stamp)
+
+// Every word has to be understood, since one that isn't might be "no" or "canceled".
+pub fn read(line: Str, number: Int, week: Week, edit context: Context) -> List<Note> {
+  (items, is_overnight) = read_items(written.tidy(line), week, edit context)
+  var notes = List<Note>()
+  for pair in items.chunks(2) {
+    for (action, stamp) in events(pair) {
+      notes.push(Note {
+        action,
+        at: stamp.at,
+        date: stamp.date,
+        time: stamp.time,
+        is_overnight,
+        line: number,
+      })
+    }
+  }
+
+  notes
+}
+
+fn events(pair: [Item]) -> List<(Action, Stamp)> {
+  match pair {
+    [:action(action), :stamp(stamp)] | [:stamp(stamp), :action(action)] => [(action, stamp)]
+    [:stamp(start), :stamp(end)] if end.ends_range => {
+      if end.at <= start.at { fail Doubt.backward_range }
+      [(:drop_off, start), (:pickup, end)]
+    }
+    else => fail Doubt.unmatched_time
+  }
+}
+
+const punctuation = ascii_set(" .:@*")
+
+// Also returns whether the line says "overnight".
+fn read_items(text: Str, week: Week, edit context: Context) -> (List<Item>, Bool) {
+  var items = List<Item>(), is_overnight = false, is_in_range = false
+  var has_date = false, has_time = false, is_date_unused = false
+  var at = text.skip(0, punctuation)
+  while at < text.size {
+    rest = text[at..]
+    if read_phrase(rest) is some((meaning, size)) {
+      match meaning {
+        :action(action) => items.push(:action(action))
+        :until => is_in_range = true
+        :overnight => is_overnight = true
+        :filler => {}
+      }
+
+      at += size
+    } else if written.read_time(rest, context.clock) is some(found) {
+      date = context.date else fail Doubt.no_date
+      (season, season_size) = read_season(rest[found.size..])
+      minute = week.minute_at(date, found.time, season)
+      items.push(:stamp(Stamp { at: minute, date, time: found.time, ends_range: is_in_range }))
+      is_in_range = false
+      has_time = true
+      is_date_unused = false
+      at += found.size + season_size
+    } else if written.read_date(rest, week.monday) is some(day) {
+      // In "8am drop-off 1/5", the time would have taken the date of the line before.
+      if is_date_unused or (has_time and not has_date) { fail Doubt.misplaced_date }
+      context.date = day.date
+      has_date = true
+      is_date_unused = true
+      at += day.size
+    } else {
+      fail Doubt.unknown_word(rest.cut(' ').0)
+    }
+
+    at = text.skip(at, punctuation)
+  }
+
+  if has_time and is_date_unused { fail Doubt.misplaced_date }
+  if is_overnight and not has_time { fail Doubt.unmatched_time }
+
+  (items, is_overnight)
+}
+
+fn read_phrase(text: Str) -> (Meaning, Size)? {
+  if text.starts_with("-") { return (:until, 1) }
+  for (phrase, meaning) in phrases {
+    if written.starts_with_word(text, phrase) { return (meaning, phrase.size) }
+  }
+
+  none
+}
+
+fn read_season(text: Str) -> (Season?, Size) {
+  for season in Season.all {
+    word = " {season.name}"
+    if written.starts_with_word(text, word) { return (season, word.size) }
+  }
+
+  (none, 0)
+}

@@ -1,0 +1,55 @@
+import ./helpers { date, week_of }
+
+// Reads the line as if it came under the heading "Jan 3".
+fn notes(line: Str) -> Text {
+  var context = Context { date: date("2027-01-03") }
+  found = read(line, 1, week_of("2027-01-04"), edit context)
+  found
+    .map(note => {
+      night = if note.is_overnight { " overnight" } else { "" }
+      "{note.action} {note.date.day} {note.time.hour}:{note.time.minute.zero_pad(2)}{night}"
+    })
+    .join(", ")
+}
+
+test "a day is read in each style" {
+  line = each(
+    "Mon 1/4 drop-off 8:30am, pickup 5:30 PM",
+    "Jan 4: 8:30 a.m. dropped off; 5:30 p.m. picked up.",
+    "2027-01-04 in 8:30am out 17:30",
+    "• 1/4 8:30am–5:30pm",
+    "- Monday, January 4th - from 8:30 AM to 5:30 PM EST",
+    "Dropped off on 1/4 at 8:30am - p/u @5:30pm",
+  )
+  expect notes(line) == "drop_off 4 8:30, pickup 4 17:30"
+}
+
+test "a line with no date takes the last one" {
+  expect notes("pickup noon") == "pickup 3 12:00"
+  expect notes(each("Mon 1/4:", "", "----")) == ""
+}
+
+test "a line may have several stretches or dates" {
+  expect notes("1/4 8am-noon, 2pm-5pm")
+    == "drop_off 4 8:00, pickup 4 12:00, drop_off 4 14:00, pickup 4 17:00"
+  expect notes("Fri 1/8 7pm - Sat 1/9 1am overnight")
+    == "drop_off 8 19:00 overnight, pickup 9 1:00 overnight"
+}
+
+test "a word that isn't understood is queried" {
+  expect notes("1/4 8am-5pm canceled") fails :unknown_word("canceled")
+  expect notes("1/4 no pickup 5pm") fails :unknown_word("no")
+  expect notes("1/4 17:30 pickup PM") fails :unknown_word("pm")
+}
+
+test "a time and its action have to come together" {
+  line = each("1/4 pickup", "1/4 5pm", "1/4 8am 5pm", "1/4 8am-", "drop 8am-5pm", "1/4 overnight")
+  expect notes(line) fails :unmatched_time
+  expect notes(each("1/8 7pm-1am overnight", "1/4 8am-8am")) fails :backward_range
+}
+
+test "a date after its time is queried" {
+  line =
+    each("8am drop-off 1/4", "8am in 1/4, 5pm out", "1/4 in 8am out 5pm 1/5", "1/4-1/5 8am-5pm")
+  expect notes(line) fails :misplaced_date
+}
