@@ -17,6 +17,9 @@ pub type Doubt =
   | unmatched_time
   | backward_range
   | misplaced_date
+  | no_family
+  | second_family
+  | unknown_clock
 
 pub fn Doubt.question(self) -> Text {
   match self {
@@ -38,6 +41,9 @@ pub fn Doubt.question(self) -> Text {
     :backward_range =>
       "When did this end? If it was the next day, write that date and \"overnight\"."
     :misplaced_date => "Which time does that date go with? Write each date before its time."
+    :no_family => "Whose notes are these? Begin with a line such as \"Family: Okafor\"."
+    :second_family => "Whose notes are these? The family has already been named."
+    :unknown_clock => "Which clock is meant? Write \"12-hour\" or \"24-hour\"."
   }
 }
 

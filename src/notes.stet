@@ -1,0 +1,45 @@
+// Reads one family's file of notes.
+import ./calendar { Week }
+import ./care { Note, Stretch }
+import ./hours { Span }
+import ./lines { Line }
+import ./note_line { Context }
+import ./queries { Doubt, Queried, Query }
+
+// `stretches` is in order of time, and has those of other weeks too.
+pub data Family { name: Text, stretches: List<Stretch> }
+
+pub fn Family.spans(self) -> List<Span> { @stretches.map(stretch => stretch.span()) }
+
+type Reader { name: Text? = none, context: Context = Context {}, notes: List<Note> = [] }
+
+// Nothing is paired until every line can be read, since a pickup that looks missing may be on a
+// line that can't.
+pub fn read(file: Str, week: Week) -> Family fails Queried {
+  var reader = Reader {}, queries = List<Query>()
+  for line in lines.of(file) {
+    reader.add(line, week) catch doubt { queries.push(Query { line: line.number, doubt }) }
+  }
+
+  if reader.name is none { queries.insert(0, Query { line: 1, doubt: :no_family }) }
+  if reader.name is some(name) and queries.is_empty() {
+    return Family { name, stretches: care.stretches(reader.notes, week.period().end) }
+  }
+
+  fail Queried { queries }
+}
+
+fn Reader.add(edit self, line: Line, week: Week) fails Doubt {
+  match line.labeled() {
+    some(("family", name)) => {
+      if @name is not none { fail Doubt.second_family }
+      if not name.is_empty() { @name = name }
+    }
+    some(("clock", style)) => @context.clock = match style.lower_ascii() {
+      "12-hour" => :twelve_hour
+      "24-hour" => :twenty_four_hour
+      else => fail Doubt.unknown_clock
+    }
+    else => @notes.append(note_line.read(line.text, line.number, week, edit @context))
+  }
+}

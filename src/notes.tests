@@ -1,0 +1,44 @@
+import ./helpers { week_of }
+
+// Returns the name and each stretch's minutes, or else the queries.
+fn outcome(file: [Str], week: Str = "2027-01-04") -> Text {
+  family = read(file.join("\n"), week_of(week)) catch e {
+    return e.queries.map(query => "{query.line} {query.doubt}").join(", ")
+  }
+
+  "{family.name} {family.spans().map(span => span.end - span.start)}"
+}
+
+test "a date is a heading for the lines below it" {
+  expect outcome(["FAMILY: Núñez", "Mon 1/4", "  in 8am", "  out 5pm # late", "1/5", "9am-10am"])
+    == "Núñez [540, 60]"
+  expect outcome(["Family: A", "8am-5pm"]) == "2 no_date"
+}
+
+test "a family may say that it uses the 24-hour clock" {
+  expect outcome(["Family: A", "Clock: 24-hour", "1/4 08:30-12:00"]) == "A [210]"
+  expect outcome(["Family: A", "1/4 08:30-12:00"]) == "2 no_am_or_pm"
+  expect outcome(["Family: A", "Clock: army"]) == "2 unknown_clock"
+}
+
+test "the notes name exactly one family" {
+  expect outcome([each("", "Family:", "1/4 8am-5pm")]) == "1 no_family"
+  expect outcome(["Family: A", "Family: B"]) == "2 second_family"
+  expect outcome(["Family: A"]) == "A []"
+}
+
+test "every unclear line is queried, and not the notes that it leaves unpaired" {
+  expect outcome(["Family: A", "1/4 in 8am", "out 5:30", "1/5 in 8am", "out 17:30 PM"])
+    == "3 no_am_or_pm, 5 unread_am_or_pm"
+}
+
+test "a missing pickup can be answered at the end of the file" {
+  expect outcome(["Family: A", "1/4 in 8am", "1/5 8am-9am"]) == "2 no_pickup"
+  expect outcome(["Family: A", "1/4 in 8am", "1/5 8am-9am", "1/4 out 10am"]) == "A [120, 60]"
+}
+
+test "a night when the clocks change has its real length" {
+  expect outcome(["Family: A", "3/13 8pm - 3/14 8am overnight"], "2027-03-14") == "A [660]"
+  expect outcome(["Family: A", "11/6 8pm - 11/7 8am overnight"], "2027-11-07") == "A [780]"
+  expect outcome(["Family: A", "11/7 1:30am EDT - 1:30am EST"], "2027-11-07") == "A [60]"
+}
