@@ -1,0 +1,42 @@
+const sample = """
+  Solo rate: $24.50
+  Shared rate: 32  # for both
+  Overtime rate: $48
+  Overtime after: 40 hours
+  Guaranteed rate: $30
+  guaranteed hours: 37.5
+  """
+
+test "each term is read" {
+  expect read(sample) == Terms {
+    solo_rate: 24.50,
+    shared_rate: 32,
+    overtime_rate: 48,
+    guaranteed_rate: 30,
+    overtime_after: 2400,
+    guaranteed: 2250,
+  }
+}
+
+test "each term is given exactly once" {
+  expect read("") fails :missing(:solo_rate)
+  expect read(sample.replace("Overtime after", "# ")) fails :missing(:overtime_after)
+  expect read("{sample}\nsolo rate: 20") fails :repeated(7, :solo_rate)
+  expect read("{sample}\n{each("tip: 5", "thanks")}") fails :unknown_term(7)
+}
+
+test "a rate is whole cents, in range" {
+  rate = each("", "-1", "24.505", "24,50", "1000000.01", "99999999999999999999")
+  expect read(sample.replace("24.50", rate)) fails :bad_rate(1)
+}
+
+test "hours are whole minutes, within a week" {
+  count = each("", "-1", "37.33", "37:30", "168.05")
+  expect read(sample.replace("37.5", count)) fails :bad_hours(6)
+}
+
+test "overtime can't be a pay cut" {
+  expect read(sample.replace("$48", each("1.5", "31.99"))) fails :cheap_overtime
+  expect read(sample.replace("24.50", "49")) fails :cheap_overtime
+  expect read(sample.replace("$48", "32")).overtime_rate == 32
+}
