@@ -1,0 +1,156 @@
+// Lays out the nanny's weekly statement and each family's share.
+import printf
+import time { Date, TimeOfDay }
+import unicode
+import zone
+import ./calendar { Week }
+import ./care { Stretch }
+import ./hours { Hours, Period }
+import ./notes { Family }
+import ./overtime
+import ./pay { Line, Payslip, Terms, Usd }
+
+// The first family pays any odd cent.
+pub fn text(week: Week, terms: Terms, first: Family, second: Family) -> Text {
+  worked = hours.count(first.spans(), second.spans(), week.period())
+  slip = pay.payslip(worked, terms)
+  names = Names {
+    first: printf.replace_control_chars(first.name),
+    second: printf.replace_control_chars(second.name),
+  }
+
+  sections = [
+    "Nanny's statement, {day_name(week.monday)} to {day_name(week.day(6))}, {week.day(6).year}\n",
+    days(week, first, second, names) + hours_worked(worked, terms),
+    earnings(slip, names),
+    causes(worked, terms, names),
+    shares(slip, names),
+    remarks(first, names.first, week) + remarks(second, names.second, week),
+  ]
+  sections.filter(section => not section.is_empty()).join("\n")
+}
+
+// The families' names, made safe for a terminal.
+data Names { first: Text, second: Text }
+
+fn days(week: Week, first: Family, second: Family, names: Names) -> Text {
+  var rows: List<List<Text>> = [
+    ["Day", names.first, names.second, "Shared", "{names.first} solo", "{names.second} solo"],
+  ]
+  for index in 0..7 {
+    day = week.day_period(index)
+    left = visits(first, day)
+    right = visits(second, day)
+    for at in 0..max(left.size, right.size) {
+      var row: List<Text> = ["", left.get(at) else "", right.get(at) else ""]
+      if at == 0 {
+        row[0] = day_name(week.day(index))
+        row += hour_cells(hours.count(first.spans(), second.spans(), day))
+      }
+
+      rows.push(row)
+    }
+  }
+
+  total: List<Text> = ["Total", "", ""]
+  rows.push(total + hour_cells(hours.count(first.spans(), second.spans(), week.period())))
+  unicode.format_table(rows, [:left, :left, :left, :right, :right, :right])
+}
+
+fn visits(family: Family, day: Period) -> List<Text> {
+  family.stretches
+    .filter(stretch => stretch.span().overlaps(day))
+    .map(stretch => visit(stretch, day))
+}
+
+// Shows just the part of an overnight that's in this day.
+fn visit(stretch: Stretch, day: Period) -> Text {
+  start = if stretch.drop_off.at <= day.start { "midnight" } else { clock(stretch.drop_off.time) }
+  end = if stretch.pickup.at >= day.end { "midnight" } else { clock(stretch.pickup.time) }
+  "{start}-{end}"
+}
+
+fn hour_cells(counted: Hours) -> List<Text> {
+  [duration(counted.shared), duration(counted.first_solo), duration(counted.second_solo)]
+}
+
+fn hours_worked(worked: Hours, terms: Terms) -> Text {
+  "Worked {duration(worked.worked())}, with {duration(terms.guaranteed)} guaranteed"
+    + " and overtime after {duration(terms.overtime_after)}.\n"
+}
+
+fn earnings(slip: Payslip, names: Names) -> Text {
+  lines: List<(Text, Line, Text)> = [
+    ("Shared", slip.shared, "both"),
+    ("Solo", slip.first.solo, names.first),
+    ("Solo", slip.second.solo, names.second),
+    ("Overtime", slip.shared_overtime, "both"),
+    ("Overtime", slip.first.overtime, names.first),
+    ("Overtime", slip.second.overtime, names.second),
+    ("Guaranteed, not worked", slip.unworked, "both"),
+  ]
+  var rows: List<List<Text>> = [["Pay", "Paid by", "Time", "Rate", "Amount"]]
+  for (label, line, payer) in lines {
+    if line.time == 0 { continue }
+    rows.push([label, payer, half_duration(line.time), dollars(line.rate), dollars(line.amount())])
+  }
+
+  rows.push(["Nanny's pay", "", "", "", dollars(slip.total())])
+  unicode.format_table(rows, [:left, :left, :right, :right, :right])
+}
+
+fn causes(worked: Hours, terms: Terms, names: Names) -> Text {
+  caused = overtime.causes(worked, terms.overtime_after)
+  reasons: List<(Int, Text)> = [
+    (caused.shared, "the shared hours, so each pays half"),
+    (caused.first, "{names.first}'s solo hours"),
+    (caused.second, "{names.second}'s solo hours"),
+    (caused.together, "both families' solo hours together, so each takes half"),
+  ]
+  reasons
+    .filter(((minutes, _)) => minutes > 0)
+    .map(((minutes, reason)) => "{duration(minutes)} of overtime came from {reason}.\n")
+    .join("")
+}
+
+fn shares(slip: Payslip, names: Names) -> Text {
+  bills = slip.shares()
+  rows: List<List<Text>> = [
+    ["Shares", names.first, names.second],
+    ["Half of {dollars(slip.common())}", dollars(bills.first.half), dollars(bills.second.half)],
+    ["Own hours", dollars(bills.first.own), dollars(bills.second.own)],
+    ["Owes", dollars(bills.first.total()), dollars(bills.second.total())],
+  ]
+  unicode.format_table(rows, [:left, :right, :right])
+}
+
+// These help someone to notice a mistyped date, an old file or the wrong --week.
+fn remarks(family: Family, name: Str, week: Week) -> Text {
+  period = week.period()
+  elsewhere = family.stretches.count(stretch => not stretch.span().overlaps(period))
+  var said = ""
+  if elsewhere == family.stretches.size { said.add("{name}'s notes have no care in this week.\n") }
+  if elsewhere > 0 {
+    said.add(
+      "Not paid here: {name}'s {elsewhere.with_noun("stretch", "stretches")} outside this week.\n"
+    )
+  }
+
+  said
+}
+
+fn day_name(date: Date) -> Text { zone.format("%a %b %-d", date.start_of_day()) }
+
+fn clock(time: TimeOfDay) -> Text {
+  dial = if time.hour % 12 == 0 { 12 } else { time.hour % 12 }
+  "{dial}:{time.minute.zero_pad(2)}{if time.hour < 12 { "am" } else { "pm" }}"
+}
+
+fn duration(minutes: Int) -> Text { half_duration(2 * minutes) }
+
+fn half_duration(halves: Int) -> Text {
+  minutes = halves / 2
+  "{minutes / 60}h {(minutes % 60).zero_pad(2)}{if halves % 2 == 1 { ".5" } else { "" }}m"
+}
+
+fn dollars(amount: Usd) -> Text { "${amount.text().with_commas()}" }
