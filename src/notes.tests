@@ -42,3 +42,23 @@ test "a night when the clocks change has its real length" {
   expect outcome(["Family: A", "11/6 8pm - 11/7 8am overnight"], "2027-11-07") == "A [780]"
   expect outcome(["Family: A", "11/7 1:30am EDT - 1:30am EST"], "2027-11-07") == "A [60]"
 }
+
+const every_style = """
+  Family: Núñez
+  Mon 1/4 drop-off 8:30am, pickup 5:30 PM # late
+  Tues. Jan 5th, 2027: 8 a.m.–noon
+  Clock: 24-hour
+  2027-01-08 19:00 EST to 9 Jan 01:00 overnight
+  """
+
+test "damaged notes are read or queried, and never panic" (position: u16, inserted: Text, cut: u8) {
+  characters = every_style.char_list().map(c => "{c}")
+  start = Int(position) % characters.size
+  end = min(start + cut % 4, characters.size)
+  _ = outcome([characters[..start].join("") + inserted + characters[end..].join("")])
+}
+
+test "dates at the ends of the calendar don't panic" {
+  expect outcome([every_style]) == "Núñez [540, 240, 360]"
+  expect outcome(["Family: A", "9999-12-31 10pm-11pm", "1000-01-01 1am-2am"]) == "A [60, 60]"
+}
