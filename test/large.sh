@@ -1,0 +1,39 @@
+#!/bin/sh
+# Runs the built program, $PROGRAM, on the busiest possible week at the highest rates, and on notes
+# that are far longer than any family's.
+set -eu
+
+cat > agreement <<END
+Solo rate: 1000000
+Shared rate: 1000000
+Overtime rate: 1000000
+Guaranteed rate: 1000000
+Overtime after: 40
+Guaranteed hours: 168
+END
+
+# A separate visit for every minute of the week.
+every_minute() {
+  awk -v name="$1" '
+    function stamp(m) { return sprintf("1/%d %02d:%02d", 4 + m / 1440, m % 1440 / 60, m % 60) }
+    BEGIN {
+      print "Family: " name "\nClock: 24-hour"
+      for (m = 0; m < 7 * 1440; m++) print stamp(m) " - " stamp(m + 1) (m % 1440 == 1439 ? " overnight" : "")
+    }'
+}
+every_minute A > a
+every_minute B > b
+"$PROGRAM" agreement a b --week 2027-01-04 > out
+grep -q "^Nanny's pay  *[$]168,000,000.00$" out
+grep -q '^Owes  *[$]84,000,000.00  *[$]84,000,000.00$' out
+
+# A century of notes, all on one line.
+awk 'BEGIN {
+  print "Family: C"
+  for (y = 2000; y < 2100; y++) for (m = 1; m <= 12; m++) for (d = 1; d <= 28; d++)
+    printf "%d/%d/%d 8am-5pm, ", m, d, y
+}' > c
+echo 'Family: D' > d
+"$PROGRAM" agreement c d --week 2027-01-04 > out
+grep -q '^Worked 63h 00m' out
+grep -q "C's 33,593 stretches outside this week" out
