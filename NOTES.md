@@ -19,3 +19,24 @@
 5. 5:30 PM is never read as 5:30 in the morning.
 6. A family doesn't pay for overtime that only the other family's hours caused.
 7. The nanny is paid for at least the guaranteed hours.
+
+## Other rules
+- Each line of pay is rounded by itself, with a half cent going to the nanny.
+- The family whose name sorts first pays the odd cent, whatever the order of the files.
+- Shared hours count toward the overtime threshold first, so overtime replaces solo pay before it
+  replaces shared pay. Overtime that both families caused can leave each with half a minute.
+- Guaranteed hours that weren't worked never count toward overtime.
+- An overtime rate below the solo or the shared rate is refused. So is a rate over $1,000,000, or
+  hours that are over 168 or aren't whole minutes.
+- An unclear line or an unpaired note is queried whatever its week, apart from a drop-off after the
+  week being paid. A family's unpaired notes are queried once all of its lines can be read.
+- Notes are paired in order of time, so an answer can go anywhere in the file. A repeated note is
+  queried, and so is any word that isn't understood.
+- "overnight" applies to every note on its line, and means that the pickup is on the next date.
+  Longer care is written as several stretches that meet.
+- Care past Sunday midnight is divided between the two weeks. The statement counts the stretches
+  that are wholly in other weeks, and says if a family has none in this one.
+- A date with no year is the one closest to the week being paid, so notes from over six months away
+  need their years. A weekday needs a date, and has to agree with it.
+- Pay is for real minutes when the clocks change. A skipped time is queried, and so is a repeated
+  one unless EDT or EST follows it. At other times those two words change nothing.
