@@ -59,7 +59,7 @@ Given the drop-offs and pickups that were read:
 
 ## What's checked on every run, or only tested
 
-Every time that `strptime` reads is checked for an AM or PM left unread after it.
+Each time of day that `strptime` reads is checked for an AM or PM left unread after it.
 
 Nothing is proved about the C code. Reading the notes and the agreement, accepting notes that are
 complete, finding where a week begins and ends, clock changes and printing are only tested. One

@@ -131,6 +131,7 @@ fn own_cents(deal: Deal, both: Int, mine: Int, theirs: Int, either: Int) -> Int 
 }
 
 test "the bills match a plain model's" (deal: Deal, a: List<Visit>, b: List<Visit>) with scenarios {
+  set_time_limit(120s)
   scenarios.run(main.main, autostart: false, () => {
     expect printed_amounts(run_week(deal, note_lines(a), note_lines(b)))
       == modeled_amounts(deal, a, b)
