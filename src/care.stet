@@ -50,18 +50,41 @@ pub fn stretches(notes: [Note], week_end: Minute) -> List<Stretch> {
     }
   }
 
+  // A pickup is on the drop-off's date, or on the very next one if a note says "overnight".
   claim if succeeds {
-    every stretch in result {
-      stretch.drop_off.date.day_number() == stretch.pickup.date.day_number()
-        or stretch.drop_off.is_overnight
-        or stretch.pickup.is_overnight
+    every stretch in result { has_right_dates(stretch.drop_off, stretch.pickup) }
+  }
+
+  // The stretches are in order and don't overlap, so none is returned twice.
+  claim if succeeds {
+    every later in 0..result.size {
+      every earlier in 0..later { result[earlier].pickup.at <= result[later].drop_off.at }
+    }
+  }
+
+  // No note is in two stretches.
+  claim if succeeds {
+    every later in 0..result.size {
+      every earlier in 0..later {
+        not is_in(result[earlier].drop_off, result[later])
+          and not is_in(result[earlier].pickup, result[later])
+      }
     }
   }
 
   // Nothing is skipped.
   claim if succeeds {
     every note in notes {
-      if note.at < week_end { is_paired(note, result) }
+      may_stay_open(note, week_end) or any stretch in result { is_in(note, stretch) }
+    }
+  }
+
+  // A note that's written twice isn't taken for one.
+  claim if succeeds {
+    every later in 0..notes.size {
+      every earlier in 0..later {
+        if is_repeat(notes[earlier], notes[later]) { may_stay_open(notes[later], week_end) }
+      }
     }
   }
 
@@ -69,6 +92,32 @@ pub fn stretches(notes: [Note], week_end: Minute) -> List<Stretch> {
   in_order = notes.sorted_by(note => (note.at, note.action is :drop_off))
   var paired = List<Stretch>(), queries = List<Query>(), next = 0
   while next < in_order.size {
+    invariant every stretch in paired { next > 0 and stretch.pickup.at <= in_order[next - 1].at }
+    invariant every later in 0..paired.size {
+      every earlier in 0..later { paired[earlier].pickup.at <= paired[later].drop_off.at }
+    }
+
+    invariant if queries.is_empty() {
+      every done in 0..next {
+        may_stay_open(in_order[done], week_end)
+          or any stretch in paired { is_in(in_order[done], stretch) }
+      }
+    }
+
+    invariant if queries.is_empty() and next > 0 {
+      in_order[next - 1].action is :pickup or may_stay_open(in_order[next - 1], week_end)
+    }
+
+    invariant if queries.is_empty() {
+      every later in 0..next {
+        every earlier in 0..later {
+          if is_repeat(in_order[earlier], in_order[later]) {
+            may_stay_open(in_order[later], week_end)
+          }
+        }
+      }
+    }
+
     note = in_order[next]
     if next + 1 < in_order.size and can_pair(note, in_order[next + 1]) {
       paired.push(Stretch { drop_off: note, pickup: in_order[next + 1] })
@@ -88,8 +137,24 @@ pub fn stretches(notes: [Note], week_end: Minute) -> List<Stretch> {
   paired
 }
 
-spec fn is_paired(note: Note, paired: [Stretch]) -> Bool {
-  any stretch in paired { stretch.drop_off == note or stretch.pickup == note }
+spec fn has_right_dates(drop_off: Note, pickup: Note) -> Bool {
+  if drop_off.is_overnight or pickup.is_overnight {
+    pickup.date.day_number() == drop_off.date.day_number() + 1
+  } else {
+    pickup.date.day_number() == drop_off.date.day_number()
+  }
+}
+
+spec fn may_stay_open(note: Note, week_end: Minute) -> Bool {
+  note.action is :drop_off and note.at >= week_end
+}
+
+spec fn is_in(note: Note, stretch: Stretch) -> Bool {
+  stretch.drop_off == note or stretch.pickup == note
+}
+
+spec fn is_repeat(note: Note, other: Note) -> Bool {
+  note.action == other.action and note.at == other.at
 }
 
 fn what_is_missing(note: Note) -> Doubt {
