@@ -1,4 +1,6 @@
 // Pairs one family's drop-offs and pickups into stretches of care.
+part proofs/care
+
 import time { Date, TimeOfDay }
 import ./hours { Minute, Span }
 import ./queries { Doubt, Queried, Query }
@@ -88,8 +90,31 @@ pub fn stretches(notes: [Note], week_end: Minute) -> List<Stretch> {
     }
   }
 
+  // Complete notes are accepted, whatever their order.
+  claim if is_complete(notes, week_end) { succeeds }
+
+  // A note with no other end is always asked about, and nothing is refused without a question.
+  claim if fails Queried { queries: asked } {
+    not asked.is_empty() and every note in notes {
+      if not may_stay_open(note, week_end) and not has_other_end(note, notes) {
+        any query in asked { query.line == note.line }
+      }
+    }
+  }
+
   // At a tie the pickup goes first, so one stretch can begin as another ends.
   in_order = notes.sorted_by(note => (note.at, note.action is :drop_off))
+  spec complete = is_complete(notes, week_end)
+  prove if complete { has_no_repeats(in_order) }
+  prove if complete { is_strictly_sorted(in_order) }
+  prove every at in 0..in_order.size {
+    if complete {
+      may_stay_open(in_order[at], week_end) or is_beside_other_end(in_order, at, notes)
+    }
+  } by {
+    if complete { ends_are_neighbors(in_order, at, notes) }
+  }
+
   var paired = List<Stretch>(), queries = List<Query>(), next = 0
   while next < in_order.size {
     invariant every stretch in paired { next > 0 and stretch.pickup.at <= in_order[next - 1].at }
@@ -116,6 +141,16 @@ pub fn stretches(notes: [Note], week_end: Minute) -> List<Stretch> {
           }
         }
       }
+    }
+
+    invariant if complete {
+      queries.is_empty() and (next >= in_order.size or in_order[next].action is :drop_off)
+    }
+
+    invariant every done in 0..next {
+      may_stay_open(in_order[done], week_end)
+        or has_other_end(in_order[done], notes)
+        or any query in queries { query.line == in_order[done].line }
     }
 
     note = in_order[next]
@@ -155,6 +190,30 @@ spec fn is_in(note: Note, stretch: Stretch) -> Bool {
 
 spec fn is_repeat(note: Note, other: Note) -> Bool {
   note.action == other.action and note.at == other.at
+}
+
+// Whether these are the two ends of one visit.
+spec fn is_visit(drop_off: Note, pickup: Note, notes: [Note]) -> Bool {
+  drop_off.action is :drop_off
+    and pickup.action is :pickup
+    and drop_off.at < pickup.at
+    and has_right_dates(drop_off, pickup)
+    and every note in notes { not (drop_off.at < note.at < pickup.at) }
+}
+
+spec fn has_other_end(note: Note, notes: [Note]) -> Bool {
+  any other in notes { is_visit(note, other, notes) or is_visit(other, note, notes) }
+}
+
+spec fn has_no_repeats(notes: [Note]) -> Bool {
+  every later in 0..notes.size {
+    every earlier in 0..later { not is_repeat(notes[earlier], notes[later]) }
+  }
+}
+
+spec fn is_complete(notes: [Note], week_end: Minute) -> Bool {
+  has_no_repeats(notes)
+    and every note in notes { may_stay_open(note, week_end) or has_other_end(note, notes) }
 }
 
 fn what_is_missing(note: Note) -> Doubt {
