@@ -66,45 +66,63 @@ fn parse_whole(text: Str, pattern: Str) -> Parsed? {
 // How a family's times are read when they have no AM or PM.
 pub type ClockStyle = twelve_hour | twenty_four_hour
 
-pub data Time { time: TimeOfDay, size: Size }
+pub type Half = am | pm
+
+// `half` is the half of the day that was written, if any.
+pub data Time { time: TimeOfDay, half: Half?, size: Size }
 
 // glibc applies %p to %I only, so "%H:%M %p" would read the PM and then ignore it.
-table TimeFormat | pattern: Str | has_am_or_pm: Bool {
-  with_minutes   | "%I:%M %p"   | true
-  on_the_hour    | "%I %p"      | true
-  bare           | "%H:%M"      | false
-}
+const time_patterns: [Str; 3] = ["%I:%M %p", "%I %p", "%H:%M"]
 
 pub fn read_time(text: Str, style: ClockStyle) -> Time? {
   // A time is never accepted with an AM or a PM left unread after it.
-  claim if succeeds and result is some(found) { not starts_with_am_or_pm(text[found.size..]) }
-
-  found = try read_clock(text)
-  if starts_with_am_or_pm(text[found.size..]) { fail Doubt.unread_am_or_pm }
-
-  could_be_either = not found.has_am_or_pm and 1 <= found.time.hour <= 12
-  if could_be_either and style is :twelve_hour { fail Doubt.no_am_or_pm }
-
-  Time { time: found.time, size: found.size }
-}
-
-data Reading { time: TimeOfDay, size: Size, has_am_or_pm: Bool }
-
-fn read_clock(text: Str) -> Reading? {
-  if starts_with_word(text, "noon") {
-    return Reading { time: time_of_day(12, 0), size: "noon".size, has_am_or_pm: true }
+  claim if succeeds and result is some(found) {
+    not text[found.size..].trim_start().starts_with("am")
+      and not text[found.size..].trim_start().starts_with("pm")
   }
 
-  for format in TimeFormat.all {
-    parsed = parse_whole(text, format.pattern) else continue
+  // Nor with one that was read and then ignored, whatever strptime answers.
+  claim if succeeds and result is some(found) {
+    if text[..found.size].ends_with("pm") { found.time.hour >= 12 }
+  }
+
+  claim if succeeds and result is some(found) {
+    if text[..found.size].ends_with("am") { found.time.hour < 12 }
+  }
+
+  // On the 12-hour clock, an hour that could be either is never guessed.
+  claim if succeeds and result is some(found) and style is :twelve_hour {
+    if 1 <= found.time.hour <= 12 {
+      text[..found.size].ends_with("am")
+        or text[..found.size].ends_with("pm")
+        or text[..found.size] == "noon"
+    }
+  }
+
+  (time, size) = try read_clock(text)
+  if starts_with_am_or_pm(text[size..]) { fail Doubt.unread_am_or_pm }
+
+  half = half_written(text[..size])
+  if half is some(said) and (said is :pm) != (time.hour >= 12) { fail Doubt.unread_am_or_pm }
+  if half is none and 1 <= time.hour <= 12 and style is :twelve_hour { fail Doubt.no_am_or_pm }
+
+  Time { time, half, size }
+}
+
+fn half_written(clock: Str) -> Half? {
+  if clock.ends_with("am") { return :am }
+  if clock.ends_with("pm") or clock == "noon" { :pm } else { none }
+}
+
+fn read_clock(text: Str) -> (TimeOfDay, Size)? {
+  if starts_with_word(text, "noon") { return (time_of_day(12, 0), "noon".size) }
+
+  for pattern in time_patterns {
+    parsed = parse_whole(text, pattern) else continue
     if has_short_minutes(text[..parsed.bytes_read]) { continue }
 
     hour = parsed.hour else panic("every time format has an hour")
-    return Reading {
-      time: time_of_day(hour, parsed.minute else 0),
-      size: parsed.bytes_read,
-      has_am_or_pm: format.has_am_or_pm,
-    }
+    return (time_of_day(hour, parsed.minute else 0), parsed.bytes_read)
   }
 
   none

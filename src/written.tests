@@ -31,6 +31,21 @@ test "a PM that strptime leaves unread is queried" {
   expect clock(text, each(ClockStyle.all)) fails :unread_am_or_pm
 }
 
+test "an AM or a PM that strptime reads and then ignores is queried" {
+  (text, hour) = each(("5:30 pm", 5), ("11:30 PM", 11), ("12:30 am", 12))
+  Strptime.parse.answer_next(Parsed {
+    bytes_read: text.size,
+    year: none,
+    month: none,
+    day: none,
+    weekday: none,
+    hour,
+    minute: 30,
+  })
+
+  expect clock(text, each(ClockStyle.all)) fails :unread_am_or_pm
+}
+
 test "a time that could be morning or evening is queried" {
   expect clock(each("1:00", "5:30", "08:30", "12:59")) fails :no_am_or_pm
   expect clock("0:30") == "00:30" and clock("13:00") == "13:00"
