@@ -4,7 +4,7 @@ import ./calendar { Season, Week }
 import ./care { Action, Note }
 import ./hours { Minute }
 import ./queries { Doubt }
-import ./written { ClockStyle }
+import ./written { ClockStyle, Half }
 
 // What earlier lines have said that this one relies on.
 pub data Context { date: Date? = none, clock: ClockStyle = :twelve_hour }
@@ -36,7 +36,7 @@ const phrases: [(Str, Meaning); 20] = [
 ]
 
 // `ends_range` is true for the 5pm of "8am-5pm".
-data Stamp { at: Minute, date: Date, time: TimeOfDay, ends_range: Bool }
+data Stamp { at: Minute, date: Date, time: TimeOfDay, half: Half?, ends_range: Bool }
 
 type Item = action(Action) | stamp(Stamp)
 
@@ -65,10 +65,20 @@ fn events(pair: [Item]) -> List<(Action, Stamp)> {
     [:action(action), :stamp(stamp)] | [:stamp(stamp), :action(action)] => [(action, stamp)]
     [:stamp(start), :stamp(end)] if end.ends_range => {
       if end.at <= start.at { fail Doubt.backward_range }
+      if could_share_pm(start, end) { fail Doubt.shared_pm }
       [(:drop_off, start), (:pickup, end)]
     }
     else => fail Doubt.unmatched_time
   }
+}
+
+// People write "5:30-6:30pm" for one hour in the evening, even below "Clock: 24-hour".
+fn could_share_pm(start: Stamp, end: Stamp) -> Bool {
+  start.half is none
+    and end.half is some(:pm)
+    and start.date == end.date
+    and start.time.hour >= 1
+    and (start.time.hour + 12, start.time.minute) < (Int(end.time.hour), end.time.minute)
 }
 
 const punctuation = ascii_set(" .:@*")
@@ -93,7 +103,14 @@ fn read_items(text: Str, week: Week, edit context: Context) -> (List<Item>, Bool
       date = context.date else fail Doubt.no_date
       (season, season_size) = read_season(rest[found.size..])
       minute = week.minute_at(date, found.time, season)
-      items.push(:stamp(Stamp { at: minute, date, time: found.time, ends_range: is_in_range }))
+      items.push(:stamp(Stamp {
+        at: minute,
+        date,
+        time: found.time,
+        half: found.half,
+        ends_range: is_in_range,
+      }))
+
       is_in_range = false
       has_time = true
       is_date_unused = false

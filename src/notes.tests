@@ -21,6 +21,24 @@ test "a family may say that it uses the 24-hour clock" {
   expect outcome(["Family: A", "Clock: army"]) == "2 unknown_clock"
 }
 
+test "a PM that could go with both ends of a range is queried" {
+  range = each("5:30-6:30pm", "05:30 to 06:30 P.M.", "1:00-2 pm", "11:58-11:59pm")
+  expect outcome(["Family: A", "Clock: 24-hour", "1/4 {range}"]) == "3 shared_pm"
+}
+
+test "a range that can only be read one way may mix the clocks" {
+  (range, minutes) = each(
+    ("9:00-5:30pm", 510),
+    ("5:30-5:30pm", 720),
+    ("5:30am-6:30pm", 780),
+    ("5:30-18:30", 780),
+    ("0:30-1pm", 750),
+    ("12:30-1pm", 30),
+    ("17:30-6:30pm", 60),
+  )
+  expect outcome(["Family: A", "Clock: 24-hour", "1/4 {range}"]) == "A [{minutes}]"
+}
+
 test "the notes name exactly one family" {
   expect outcome([each("", "Family:", "1/4 8am-5pm")]) == "1 no_family"
   expect outcome(["Family: A", "Family: B"]) == "2 second_family"

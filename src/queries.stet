@@ -5,6 +5,7 @@ import zone
 pub type Doubt =
   | unread_am_or_pm
   | no_am_or_pm
+  | shared_pm
   | skipped_time
   | repeated_time
   | no_date
@@ -25,6 +26,7 @@ pub fn Doubt.question(self) -> Text {
   match self {
     :unread_am_or_pm => "Which time is meant? That AM or PM doesn't fit the hour before it."
     :no_am_or_pm => "Is that AM or PM? Say which, or add the line \"Clock: 24-hour\"."
+    :shared_pm => "Does the PM go with both times? Write AM or PM after each."
     :skipped_time => "Which time is meant? The clocks jumped over this one."
     :repeated_time => "The clocks showed this time twice. Add EDT for the first, or EST."
     :no_date => "Which date was this? Write it first, as in \"Mon 1/4\"."
