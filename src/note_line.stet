@@ -144,9 +144,11 @@ fn read_phrase(text: Str) -> (Meaning, Size)? {
   none
 }
 
+// The last dot of "a.m." is still unread.
 fn read_season(text: Str) -> (Season?, Size) {
+  gap = if text.starts_with(".") { ". " } else { " " }
   for season in Season.all {
-    word = " {season.name}"
+    word = "{gap}{season.name}"
     if written.starts_with_word(text, word) { return (season, word.size) }
   }
 

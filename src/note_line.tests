@@ -20,6 +20,8 @@ test "a day is read in each style" {
     "• 1/4 8:30am–5:30pm",
     "- Monday, January 4th - from 8:30 AM to 5:30 PM EST",
     "Dropped off on 1/4 at 8:30am - p/u @5:30pm",
+    "4 Jan. 2027 8:30 a.m. EST to 5:30 p.m. EST",
+    "•Jan.4th 8:30am-5:30pm",
   )
   expect notes(line) == "drop_off 4 8:30, pickup 4 17:30"
 }
@@ -32,7 +34,7 @@ test "a line with no date takes the last one" {
 test "a line may have several stretches or dates" {
   expect notes("1/4 8am-noon, 2pm-5pm")
     == "drop_off 4 8:00, pickup 4 12:00, drop_off 4 14:00, pickup 4 17:00"
-  expect notes("Fri 1/8 7pm - Sat 1/9 1am overnight")
+  expect notes(each("Fri 1/8 7pm - Sat 1/9 1am overnight", "-8th Jan 7pm-9th Jan 1am overnight"))
     == "drop_off 8 19:00 overnight, pickup 9 1:00 overnight"
 }
 
@@ -52,4 +54,5 @@ test "a date after its time is queried" {
   line =
     each("8am drop-off 1/4", "8am in 1/4, 5pm out", "1/4 in 8am out 5pm 1/5", "1/4-1/5 8am-5pm")
   expect notes(line) fails :misplaced_date
+  expect notes("7pm dropoff; 1/4 1am pickup overnight") fails :misplaced_date
 }

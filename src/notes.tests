@@ -59,6 +59,7 @@ test "a night when the clocks change has its real length" {
   expect outcome(["Family: A", "3/13 8pm - 3/14 8am overnight"], "2027-03-14") == "A [660]"
   expect outcome(["Family: A", "11/6 8pm - 11/7 8am overnight"], "2027-11-07") == "A [780]"
   expect outcome(["Family: A", "11/7 1:30am EDT - 1:30am EST"], "2027-11-07") == "A [60]"
+  expect outcome(["Family: A", "11/7 1:30 a.m. EDT - 1:30 a.m. EST"], "2027-11-07") == "A [60]"
 }
 
 const every_style = """

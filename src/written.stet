@@ -19,7 +19,20 @@ pub fn tidy(line: Str) -> Text {
     })
   }
 
-  spaced.words().map(respell).join(" ").replace("a.m", "am").replace("p.m", "pm")
+  respell_words(spaced.words().list().join(" ")).replace("a.m", "am").replace("p.m", "pm")
+}
+
+// A word needn't have a space before it, as in "7pm-tues" or "jan.5th".
+const before_word = ascii_set(" -*.:@")
+
+fn respell_words(text: Str) -> Text {
+  var respelled = "", at = 0
+  while text[at..].bytes.find_in(before_word) is some(size) {
+    respelled.add(respell(text[at..at + size + 1]))
+    at += size + 1
+  }
+
+  respelled + respell(text[at..])
 }
 
 const digits = ascii_set("0123456789")
@@ -145,8 +158,8 @@ fn starts_with_am_or_pm(rest: Str) -> Bool {
 pub data Day { date: Date, size: Size }
 
 // The month comes first, as it does in Brooklyn. Those with a year are tried before those without.
-const date_patterns: [Str; 10] = [
-  "%Y-%m-%d", "%m/%d/%Y", "%m/%d/%y", "%b %d %Y", "%b. %d %Y", "%d %b %Y",
+const date_patterns: [Str; 11] = [
+  "%Y-%m-%d", "%m/%d/%Y", "%m/%d/%y", "%b %d %Y", "%b. %d %Y", "%d %b %Y", "%d %b. %Y",
   "%m/%d", "%b %d", "%b. %d", "%d %b",
 ]
 
