@@ -36,6 +36,7 @@
   times. "9:00-5:30pm" can't, and starts in the morning.
 - "overnight" applies to every note on its line, and means that the pickup is on the next date.
   Longer care is written as several stretches that meet.
+- A remark ends with its line, and any of Unicode's line breaks ends a line.
 - A line that has a date has to give one before its first time, even below a heading.
 - Care past Sunday midnight is divided between the two weeks. The statement counts the stretches
   that are wholly in other weeks, and says if a family has none in this one.

@@ -3,14 +3,15 @@ import unicode
 
 pub data Line { number: Int, text: Text }
 
+// These are all of Unicode's, with the longest first. Word ends a line in a list with U+000B.
+const other_endings: [Str; 7] = ["\r\n", "\r", "\u{b}", "\u{c}", "\u{85}", "\u{2028}", "\u{2029}"]
+
 // Returns the lines that have something on them, without their remarks. Notes apps end lines in
 // several ways, and missing one would let a remark swallow the notes after it.
 pub fn of(file: Str) -> List<Line> {
-  plain = file.trim_prefix("\u{feff}")
-    .replace("\r\n", "\n")
-    .replace("\r", "\n")
-    .replace("\u{2028}", "\n")
-    .replace("\u{2029}", "\n")
+  var plain: Text = file.trim_prefix("\u{feff}")
+  for ending in other_endings { plain = plain.replace(ending, "\n") }
+
   var lines = List<Line>()
   for index, line in plain.lines() {
     text = unicode.trim(line.cut('#').0)
@@ -27,7 +28,7 @@ pub fn Line.labeled(self) -> (Text, Text)? {
 }
 
 test "remarks and blank lines are left out, and the rest keep their numbers" {
-  ending = each("\n", "\r\n", "\r", "\u{2028}")
+  ending = each("\n", "\r\n", "\r", "\u{b}", "\u{c}", "\u{85}", "\u{2028}", "\u{2029}")
   expect of(["\u{feff}a # b", "", "# c", " d "].join(ending))
     == [Line { number: 1, text: "a" }, Line { number: 4, text: "d" }]
 }
