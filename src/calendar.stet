@@ -28,7 +28,7 @@ pub fn Week.day_period(self, index: Int) -> Period {
   Span { start: @midnight(index), end: @midnight(index + 1) }
 }
 
-fn Week.midnight(self, index: Int) -> Minute { minute_of(@zone.start_of_day(@day(index))) }
+pub fn Week.midnight(self, index: Int) -> Minute { minute_of(@zone.start_of_day(@day(index))) }
 
 fn minute_of(moment: Moment) -> Minute { moment.seconds().floor_div(60) }
 

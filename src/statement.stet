@@ -5,15 +5,15 @@ import unicode
 import zone
 import ./calendar { Week }
 import ./care { Stretch }
+import ./figures { Figures, Kind, Payer }
 import ./hours { Hours, Period }
 import ./notes { Family }
-import ./overtime
-import ./pay { Line, Payslip, Terms, Usd }
+import ./overtime { Causes }
+import ./pay { Terms, Usd }
 
 // The first family pays any odd cent.
 pub fn text(week: Week, terms: Terms, first: Family, second: Family) -> Text {
-  worked = hours.count(first.spans(), second.spans(), week.period())
-  slip = pay.payslip(worked, terms)
+  shown = figures.of(week, terms, first, second)
   names = Names {
     first: printf.replace_control_chars(first.name),
     second: printf.replace_control_chars(second.name),
@@ -21,10 +21,10 @@ pub fn text(week: Week, terms: Terms, first: Family, second: Family) -> Text {
 
   sections = [
     "Nanny's statement, {day_name(week.monday)} to {day_name(week.day(6))}, {week.day(6).year}\n",
-    days(week, first, second, names) + hours_worked(worked, terms),
-    earnings(slip, names),
-    causes(worked, terms, names),
-    shares(slip, names),
+    days(shown, week, first, second, names) + hours_worked(shown.worked, terms),
+    earnings(shown, names),
+    causes(shown.causes, names),
+    shares(shown, names),
     remarks(first, names.first, week) + remarks(second, names.second, week),
   ]
   sections.filter(section => not section.is_empty()).join("\n")
@@ -33,11 +33,19 @@ pub fn text(week: Week, terms: Terms, first: Family, second: Family) -> Text {
 // The families' names, made safe for a terminal.
 data Names { first: Text, second: Text }
 
-fn days(week: Week, first: Family, second: Family, names: Names) -> Text {
+fn Names.of(self, payer: Payer) -> Text {
+  match payer {
+    :both => "both"
+    :first => @first
+    :second => @second
+  }
+}
+
+fn days(shown: Figures, week: Week, first: Family, second: Family, names: Names) -> Text {
   var rows: List<List<Text>> = [
     ["Day", names.first, names.second, "Shared", "{names.first} solo", "{names.second} solo"],
   ]
-  for index in 0..7 {
+  for index, counted in shown.days {
     day = week.day_period(index)
     left = visits(first, day)
     right = visits(second, day)
@@ -45,7 +53,7 @@ fn days(week: Week, first: Family, second: Family, names: Names) -> Text {
       var row: List<Text> = ["", left.get(at) else "", right.get(at) else ""]
       if at == 0 {
         row[0] = day_name(week.day(index))
-        row += hour_cells(hours.count(first.spans(), second.spans(), day))
+        row += hour_cells(counted)
       }
 
       rows.push(row)
@@ -53,7 +61,7 @@ fn days(week: Week, first: Family, second: Family, names: Names) -> Text {
   }
 
   total: List<Text> = ["Total", "", ""]
-  rows.push(total + hour_cells(hours.count(first.spans(), second.spans(), week.period())))
+  rows.push(total + hour_cells(shown.worked))
   unicode.format_table(rows, [:left, :left, :left, :right, :right, :right])
 }
 
@@ -79,28 +87,30 @@ fn hours_worked(worked: Hours, terms: Terms) -> Text {
     + " and overtime after {duration(terms.overtime_after)}.\n"
 }
 
-fn earnings(slip: Payslip, names: Names) -> Text {
-  lines: List<(Text, Line, Text)> = [
-    ("Shared", slip.shared, "both"),
-    ("Solo", slip.first.solo, names.first),
-    ("Solo", slip.second.solo, names.second),
-    ("Overtime", slip.shared_overtime, "both"),
-    ("Overtime", slip.first.overtime, names.first),
-    ("Overtime", slip.second.overtime, names.second),
-    ("Guaranteed, not worked", slip.unworked, "both"),
-  ]
+table label(kind: Kind) -> Str {
+  :shared   => "Shared"
+  :solo     => "Solo"
+  :overtime => "Overtime"
+  :unworked => "Guaranteed, not worked"
+}
+
+fn earnings(shown: Figures, names: Names) -> Text {
   var rows: List<List<Text>> = [["Pay", "Paid by", "Time", "Rate", "Amount"]]
-  for (label, line, payer) in lines {
-    if line.time == 0 { continue }
-    rows.push([label, payer, half_duration(line.time), dollars(line.rate), dollars(line.amount())])
+  for charge in shown.charges {
+    rows.push([
+      label(charge.kind),
+      names.of(charge.payer),
+      half_duration(charge.line.time),
+      dollars(charge.line.rate),
+      dollars(charge.line.amount()),
+    ])
   }
 
-  rows.push(["Nanny's pay", "", "", "", dollars(slip.total())])
+  rows.push(["Nanny's pay", "", "", "", dollars(shown.total)])
   unicode.format_table(rows, [:left, :left, :right, :right, :right])
 }
 
-fn causes(worked: Hours, terms: Terms, names: Names) -> Text {
-  caused = overtime.causes(worked, terms.overtime_after)
+fn causes(caused: Causes, names: Names) -> Text {
   reasons: List<(Int, Text)> = [
     (caused.shared, "the shared hours, so each pays half"),
     (caused.first, "{names.first}'s solo hours"),
@@ -113,11 +123,11 @@ fn causes(worked: Hours, terms: Terms, names: Names) -> Text {
     .join("")
 }
 
-fn shares(slip: Payslip, names: Names) -> Text {
-  bills = slip.shares()
+fn shares(shown: Figures, names: Names) -> Text {
+  bills = shown.shares
   rows: List<List<Text>> = [
     ["Shares", names.first, names.second],
-    ["Half of {dollars(slip.common())}", dollars(bills.first.half), dollars(bills.second.half)],
+    ["Half of {dollars(shown.common)}", dollars(bills.first.half), dollars(bills.second.half)],
     ["Own hours", dollars(bills.first.own), dollars(bills.second.own)],
     ["Owes", dollars(bills.first.total()), dollars(bills.second.total())],
   ]

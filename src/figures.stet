@@ -1,0 +1,222 @@
+// Every number on the statement, with the day or the family that it belongs to.
+part proofs/figures
+
+import ./calendar { Week }
+import ./hours { Hours, Minute, Period, Span, minutes_when }
+import ./notes { Family }
+import ./overtime { Causes }
+import ./pay { Line, Payslip, Shares, Terms, Usd }
+
+pub type Payer = both | first | second
+pub type Kind = shared | solo | overtime | unworked
+
+// One line of the pay, and who pays it.
+pub data Charge { kind: Kind, payer: Payer, line: Line }
+
+pub data Figures {
+  days: List<Hours>,
+  worked: Hours,
+  charges: List<Charge>,  // Those with no time are left out.
+  causes: Causes,
+  total: Usd,
+  common: Usd,
+  shares: Shares,
+}
+
+pub fn of(week: Week, terms: Terms, first: Family, second: Family) -> Figures {
+  // The hours are those of each family's own notes, for the week and for each day.
+  claim is_counted(result.worked, first, second, week.period())
+  claim result.days.size == 7
+  claim every day in 0..7 {
+    is_counted(result.days[day], first, second, week.day_period(day))
+  }
+
+  // The days add up to the week.
+  claim result.days.sum(day => day.shared) == result.worked.shared
+  claim result.days.sum(day => day.first_solo) == result.worked.first_solo
+  claim result.days.sum(day => day.second_solo) == result.worked.second_solo
+
+  // The lines of pay have those hours under the right payer, and what's missing of the guarantee.
+  spec charges = result.charges
+  spec unworked = max(terms.guaranteed - result.worked.worked(), 0)
+  claim time_on(charges, :shared, :both) + time_on(charges, :overtime, :both)
+    == 2 * result.worked.shared
+  claim time_on(charges, :solo, :first) + time_on(charges, :overtime, :first)
+    == 2 * result.worked.first_solo
+  claim time_on(charges, :solo, :second) + time_on(charges, :overtime, :second)
+    == 2 * result.worked.second_solo
+  claim time_on(charges, :unworked, :both) == 2 * unworked
+  claim charges.sum(charge => charge.line.time) == 2 * max(result.worked.worked(), terms.guaranteed)
+  claim every charge in charges { charge.line.rate == agreed_rate(charge.kind, terms) }
+
+  // The causes of overtime are those of this week, and they account for each line of it.
+  claim result.causes == overtime.causes(result.worked, terms.overtime_after)
+  claim time_on(charges, :overtime, :both) == 2 * result.causes.shared
+  claim time_on(charges, :overtime, :first) == 2 * result.causes.first + result.causes.together
+  claim time_on(charges, :overtime, :second) == 2 * result.causes.second + result.causes.together
+
+  // The lines add up to the pay, and each payer's lines to its part of the bills.
+  claim charges.sum(charge => charge.line.amount().units) == result.total.units
+  claim cents_from(charges, :both) == result.common.units
+  claim cents_from(charges, :first) == result.shares.first.own.units
+  claim cents_from(charges, :second) == result.shares.second.own.units
+  claim result.shares.first.half + result.shares.second.half == result.common
+  claim 0 <= result.shares.first.half.units - result.shares.second.half.units <= 1
+  claim result.shares.first.total() + result.shares.second.total() == result.total
+
+  // What's proved of a payslip holds for these totals.
+  spec priced = pay.payslip(result.worked, terms)
+  claim result.total == priced.total() and result.shares == priced.shares()
+
+  worked = count(first, second, week.period())
+  days = count_days(first, second, week)
+  slip = pay.payslip(worked, terms)
+  Figures {
+    days,
+    worked,
+    charges: without_empty(charges_on(slip)),
+    causes: overtime.causes(worked, terms.overtime_after),
+    total: slip.total(),
+    common: slip.common(),
+    shares: slip.shares(),
+  }
+}
+
+fn count(first: Family, second: Family, period: Period) -> Hours {
+  claim is_counted(result, first, second, period)
+
+  first_care = first.spans()
+  second_care = second.spans()
+  prove every m in period.start..period.end {
+    hours.is_in_care(first_care, m) == has_child_in(first, m)
+  }
+
+  prove every m in period.start..period.end {
+    hours.is_in_care(second_care, m) == has_child_in(second, m)
+  }
+
+  hours.count(first_care, second_care, period)
+}
+
+fn count_days(first: Family, second: Family, week: Week) -> List<Hours> {
+  claim result.size == 7
+  claim every day in 0..7 { is_counted(result[day], first, second, week.day_period(day)) }
+  claim sum_of(result) == noted(first, second, week.midnight(0), week.midnight(7))
+
+  var days = List<Hours>()
+  for day in 0..7 {
+    invariant days.size == day
+    invariant every done in 0..day { is_counted(days[done], first, second, week.day_period(done)) }
+    invariant week.midnight(0) <= week.midnight(day)
+    invariant sum_of(days) == noted(first, second, week.midnight(0), week.midnight(day))
+
+    period = week.day_period(day)
+    counted = count(first, second, period)
+    proof periods_join(first, second, week.midnight(0), period.start, period.end)
+    days.push(counted)
+  }
+
+  days
+}
+
+fn charges_on(slip: Payslip) -> List<Charge> {
+  claim time_on(result, :shared, :both) == slip.shared.time
+  claim time_on(result, :solo, :first) == slip.first.solo.time
+  claim time_on(result, :solo, :second) == slip.second.solo.time
+  claim time_on(result, :overtime, :both) == slip.shared_overtime.time
+  claim time_on(result, :overtime, :first) == slip.first.overtime.time
+  claim time_on(result, :overtime, :second) == slip.second.overtime.time
+  claim time_on(result, :unworked, :both) == slip.unworked.time
+  claim result.sum(charge => charge.line.time)
+    == slip.shared.time
+      + slip.first.solo.time
+      + slip.second.solo.time
+      + slip.shared_overtime.time
+      + slip.first.overtime.time
+      + slip.second.overtime.time
+      + slip.unworked.time
+  claim result.sum(charge => charge.line.amount().units) == slip.total().units
+  claim cents_from(result, :both) == slip.common().units
+  claim cents_from(result, :first) == slip.first.amount().units
+  claim cents_from(result, :second) == slip.second.amount().units
+
+  [
+    Charge { kind: :shared, payer: :both, line: slip.shared },
+    Charge { kind: :solo, payer: :first, line: slip.first.solo },
+    Charge { kind: :solo, payer: :second, line: slip.second.solo },
+    Charge { kind: :overtime, payer: :both, line: slip.shared_overtime },
+    Charge { kind: :overtime, payer: :first, line: slip.first.overtime },
+    Charge { kind: :overtime, payer: :second, line: slip.second.overtime },
+    Charge { kind: :unworked, payer: :both, line: slip.unworked },
+  ]
+}
+
+fn without_empty(charges: [Charge]) -> List<Charge> {
+  claim every charge in result { charges.has(charge) }
+  claim every kind: Kind {
+    every payer: Payer {
+      time_on(result, kind, payer) == time_on(charges, kind, payer)
+    }
+  }
+
+  claim every payer: Payer { cents_from(result, payer) == cents_from(charges, payer) }
+  claim result.sum(charge => charge.line.time) == charges.sum(charge => charge.line.time)
+  claim result.sum(charge => charge.line.amount().units)
+    == charges.sum(charge => charge.line.amount().units)
+
+  charges.filter(charge => charge.line.time > 0)
+}
+
+spec fn has_child_in(family: Family, minute: Minute) -> Bool {
+  any stretch in family.stretches { stretch.drop_off.at <= minute < stretch.pickup.at }
+}
+
+spec data Tally { shared: Int, first_solo: Int, second_solo: Int }
+
+// The minutes from `start` to `end` in which both families, or just one, had a child in care.
+spec fn noted(first: Family, second: Family, start: Minute, end: Minute) -> Tally {
+  minutes = range_list(start, end)
+  Tally {
+    shared: minutes.count(m => has_child_in(first, m) and has_child_in(second, m)),
+    first_solo: minutes.count(m => has_child_in(first, m) and not has_child_in(second, m)),
+    second_solo: minutes.count(m => has_child_in(second, m) and not has_child_in(first, m)),
+  }
+}
+
+spec fn is_counted(counted: Hours, first: Family, second: Family, period: Span) -> Bool {
+  noted(first, second, period.start, period.end) == Tally {
+    shared: counted.shared,
+    first_solo: counted.first_solo,
+    second_solo: counted.second_solo,
+  }
+}
+
+spec fn sum_of(days: [Hours]) -> Tally {
+  Tally {
+    shared: days.sum(day => day.shared),
+    first_solo: days.sum(day => day.first_solo),
+    second_solo: days.sum(day => day.second_solo),
+  }
+}
+
+// In half minutes.
+spec fn time_on(charges: [Charge], kind: Kind, payer: Payer) -> Int {
+  charges.sum(charge => if charge.kind == kind and charge.payer == payer {
+    charge.line.time
+  } else {
+    0
+  })
+}
+
+spec fn cents_from(charges: [Charge], payer: Payer) -> Int {
+  charges.sum(charge => if charge.payer == payer { charge.line.amount().units } else { 0 })
+}
+
+spec fn agreed_rate(kind: Kind, terms: Terms) -> Usd {
+  match kind {
+    :shared => terms.shared_rate
+    :solo => terms.solo_rate
+    :overtime => terms.overtime_rate
+    :unworked => terms.guaranteed_rate
+  }
+}
