@@ -10,6 +10,12 @@ pub type Week { pub readonly monday: Date, zone: zone.Zone }
 
 // Returns none at the very ends of the calendar, where there's no whole week.
 pub fn Week.containing(date: Date) -> Week? {
+  claim if result is some(week) {
+    week.monday.weekday() == 1 and 0 <= time.days_between(week.monday, date) <= 6
+  }
+
+  claim if 0 < date.year < 9999 { result is not none }
+
   monday = try date.plus_days(1 - date.weekday())
   _ = try monday.plus_days(7)
   Week { monday, zone: tzdata.load("America/New_York") else panic("New York has a time zone") }
@@ -18,6 +24,7 @@ pub fn Week.containing(date: Date) -> Week? {
 // Day 0 is the Monday, and day 7 is the Monday after.
 pub fn Week.day(self, index: Int) -> Date {
   require 0 <= index <= 7
+  claim time.days_between(@monday, result) == index
 
   @monday.plus_days(index) else panic("the whole week is in the calendar")
 }

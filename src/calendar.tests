@@ -1,4 +1,5 @@
 import ./helpers { date, week_of }
+import ./new_york
 
 fn hours_in(period: Period) -> Int { (period.end - period.start) / 60 }
 
@@ -36,4 +37,35 @@ test "a time that the clocks skipped or repeated is queried" {
   midnight = week.day_period(6).start
   expect week.minute_at(date("2027-11-07"), at(1, 30), :edt) == midnight + 90
   expect week.minute_at(date("2027-11-07"), at(1, 30), :est) == midnight + 150
+}
+
+test "every day for sixty years begins at New York's midnight" {
+  var week = week_of("2008-01-07")
+  while week.monday.year < 2068 {
+    for index in 0..7 {
+      expect week.day_period(index).start == new_york.midnight(week.day(index))
+    }
+
+    expect week.period()
+      == Span { start: new_york.midnight(week.monday), end: new_york.midnight(week.day(7)) }
+    week = Week { ..week, monday: week.day(7) }
+  }
+}
+
+test "each minute around a clock change is found from what the clocks showed" {
+  sunday = each("2027-03-14", "2027-11-07", "2045-03-12", "2045-11-05")
+  week = week_of(sunday)
+  midnight = new_york.midnight(date(sunday))
+  for minute in midnight - 60..midnight + 5 * 60 {
+    shown = new_york.shown_at(minute)
+    clock = at(shown.hour, shown.minute)
+    expect week.minute_at(shown.date, clock, if shown.is_daylight { :edt } else { :est }) == minute
+    if shown.is_repeated {
+      expect week.minute_at(shown.date, clock, none) fails :repeated_time
+    } else {
+      expect week.minute_at(shown.date, clock, none) == minute
+      expect week.minute_at(shown.date, clock, if shown.is_daylight { :est } else { :edt })
+        == minute
+    }
+  }
 }

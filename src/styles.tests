@@ -2,8 +2,9 @@
 import random
 import ./helpers { date, week_of }
 import ./calendar { Week }
+import ./new_york { Shown }
 import ./notes
-import ./writing { Part, Shown, Style }
+import ./writing { Part, Style }
 
 fn shown(day: Str, hour: Int, minute: Int, is_daylight: Bool = false) -> Shown {
   Shown { date: date(day), hour, minute, is_daylight }

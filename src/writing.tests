@@ -1,6 +1,7 @@
 // Writes visits as families do, for other tests to read back. It calls none of the program's code.
 import random { Rng }
 import time { Date }
+import ./new_york { Shown }
 
 // The parts of a note that can be written in more than one way.
 pub type Part =
@@ -68,9 +69,6 @@ pub fn Style.random(edit rng: Rng) -> Style {
   for part in Part.all { forms[part] = part.forms()[rng.below(part.forms().size)] }
   Style { forms }
 }
-
-// What the clocks showed. `is_repeated` is true in the hour that they show twice.
-pub data Shown { date: Date, hour: Int, minute: Int, is_daylight: Bool, is_repeated: Bool = false }
 
 // Returns one line or several. `is_24_hour` says whether they're below "Clock: 24-hour".
 pub fn Style.visit(self, start: Shown, end: Shown, is_24_hour: Bool) -> Text {
