@@ -142,3 +142,26 @@ pub proof fn swapping_swaps_the_bills(
   claim 0 <= slip.shares().first.total().units - swapped.shares().second.total().units <= 1
   claim 0 <= swapped.shares().first.total().units - slip.shares().second.total().units <= 1
 }
+
+// A family with no solo hours is never billed more because the other kept the nanny longer.
+pub proof fn one_family_pays_for_its_own_overtime(week: Hours, longer: Hours, terms: Terms) {
+  require longer.shared == week.shared
+
+  spec slip = payslip(week, terms)
+  spec later = payslip(longer, terms)
+  claim if week.first_solo == longer.first_solo == 0 and week.second_solo <= longer.second_solo {
+    later.shares().first.total() <= slip.shares().first.total()
+  }
+
+  claim if week.second_solo == longer.second_solo == 0 and week.first_solo <= longer.first_solo {
+    later.shares().second.total() <= slip.shares().second.total()
+  }
+}
+
+// The guarantee is in hours, so in dollars it's worth at least the lowest rate. Each of the seven
+// lines may be rounded down by less than half a cent.
+pub proof fn the_guarantee_is_paid(week: Hours, terms: Terms, lowest: Rate) {
+  require lowest <= terms.solo_rate, lowest <= terms.shared_rate
+  require lowest <= terms.overtime_rate, lowest <= terms.guaranteed_rate
+  claim 60 * payslip(week, terms).total().units > terms.guaranteed * lowest.units - 7 * 30
+}
