@@ -59,6 +59,18 @@ fn ask(queries: [Query], file_name: Str, file: Str) -> Text {
 }
 
 fn run(options: Options) {
+  // Nothing is paid while either family has a query.
+  claim before io.write_stdout(_) { notes.read never failed }
+
+  // What's printed is the statement, and the family whose name sorts first is its first.
+  claim before io.write_stdout(printed) {
+    last statement.text returned text and printed == text.bytes
+  }
+
+  claim before statement.text(_, _, first, second) {
+    unicode.name_key(first.name) < unicode.name_key(second.name)
+  }
+
   week = Week.containing(options.week) else fail Failure.bad_input("--week is out of range")
   agreed = read_file(options.agreement)
   terms = agreement.read(agreed) catch e {

@@ -16,6 +16,12 @@ type Reader { name: Text? = none, context: Context = Context {}, notes: List<Not
 // Nothing is paired until every line can be read, since a pickup that looks missing may be on a
 // line that can't.
 pub fn read(file: Str, week: Week) -> Family fails Queried {
+  // No unclear line is passed over, and the stretches are just those that were paired.
+  claim if succeeds { note_line.read never failed }
+  claim if succeeds {
+    any care.stretches(_, _) returned paired { result.stretches == paired }
+  }
+
   var reader = Reader {}, queries = List<Query>()
   for line in lines.of(file) {
     reader.add(line, week) catch doubt { queries.push(Query { line: line.number, doubt }) }
