@@ -1,3 +1,5 @@
+import random
+
 const sample = """
   Solo rate: $24.50
   Shared rate: 32  # for both
@@ -39,4 +41,39 @@ test "overtime can't be a pay cut" {
   expect read(sample.replace("$48", each("1.5", "31.99"))) fails :cheap_overtime
   expect read(sample.replace("24.50", "49")) fails :cheap_overtime
   expect read(sample.replace("$48", "32")).overtime_rate == 32
+}
+
+type Cents = Int where 0 <= it <= 100_000_000
+type Twentieths = Int where 0 <= it <= 168 * 20  // of an hour, so three minutes each
+
+fn hundredths(count: Int) -> Text { "{count / 100}.{(count % 100).zero_pad(2)}" }
+
+test "any terms are read back, in any order" (
+  rates: [Cents; 4],
+  times: [Twentieths; 2],
+  seed: u64,
+) {
+  [solo, shared, overtime, guaranteed] = rates
+  var written: List<Text> = [
+    "Solo rate: ${hundredths(solo)}",
+    "SHARED RATE:{hundredths(shared)}",
+    "Overtime rate : ${hundredths(overtime)}",
+    "guaranteed rate: ${hundredths(guaranteed)} # if we're away",
+    "Overtime after: {hundredths(5 * times[0])} hours",
+    "Guaranteed hours: {hundredths(5 * times[1])}",
+  ]
+  var rng = random.new(seed)
+  rng.shuffle(edit written)
+  if overtime < solo or overtime < shared {
+    expect read(written.join("\n")) fails :cheap_overtime
+  } else {
+    expect read(written.join("\n")) == Terms {
+      solo_rate: Usd.units(solo),
+      shared_rate: Usd.units(shared),
+      overtime_rate: Usd.units(overtime),
+      guaranteed_rate: Usd.units(guaranteed),
+      overtime_after: 3 * times[0],
+      guaranteed: 3 * times[1],
+    }
+  }
 }

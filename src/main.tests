@@ -68,3 +68,48 @@ test "notes can't send control characters to the terminal" with scenarios {
     expect asked.exit_code == 1 and not asked.stderr.has(0x1b)
   })
 }
+
+test "each kind of unclear note gets its own question, at its own line" with scenarios {
+  (note, question) = each(
+    ("1/9 8am-17:30 PM", "Which time is meant? That AM or PM doesn't fit the hour before it."),
+    ("1/9 5:30-6:30pm", "Does the PM go with both times?"),
+    ("3/14 2:30am-4am", "Which time is meant? The clocks jumped over this one."),
+    ("2027-11-07 1:30am-4am", "The clocks showed this time twice."),
+    ("Sat 8am-5pm", "Which date was this?"),
+    ("2/30 8am-5pm", "Which date is meant? There's no such day."),
+    ("Sun 1/9 8am-5pm", "Which day is meant? 2027-01-09 is a Saturday."),
+    ("1/9 in 8am", "When was the pickup?"),
+    ("1/9 out 5pm", "When was the drop-off?"),
+    ("1/9 in 7pm overnight", "When was the other end of this overnight?"),
+    ("1/9 8am-5pm canceled", "What does \"canceled\" mean?"),
+    ("1/9 8am", "Which time goes with what?"),
+    ("1/9 7pm-1am", "When did this end?"),
+    ("8am-5pm 1/9", "Which time does that date go with?"),
+    ("Family: Cohen", "Whose notes are these? The family has already been named."),
+    ("Clock: army", "Which clock is meant?"),
+  )
+  with_sample(() => {
+    write_file("levy", "{levy}{note}")
+    run = run_command("terms {each("okafor levy", "levy okafor")} --week 2027-01-04")
+    expect run.exit_code == 1 and run.stdout == ""
+    expect run.stderr.starts_with("levy:9: {question}")
+    expect run.stderr.lines()[1..]
+      == ["    {note}", "There's no statement until these are answered in the notes."]
+  })
+}
+
+test "each mistake in the agreement is explained" with scenarios {
+  (right, wrong, message) = each(
+    ("Solo rate", "Tip", "line 1: expected one of these and a colon: solo rate, shared rate, "),
+    ("Shared rate", "Solo rate", "line 2: \"solo rate\" is given twice"),
+    ("$48.75", "lots", "line 3: expected dollars an hour"),
+    ("40 hours", "169", "line 4: expected hours"),
+    ("$48.75", "1.5", "the overtime rate is in dollars an hour, and can't be below"),
+  )
+  with_sample(() => {
+    write_file("terms", agreed.replace(right, wrong))
+    run = run_command("terms okafor levy --week 2027-01-04")
+    expect run.exit_code == 2 and run.stdout == ""
+    expect run.stderr.starts_with("nanny-pay: terms: {message}")
+  })
+}

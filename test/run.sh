@@ -29,6 +29,10 @@ expect_exit 0 env LANG=de_DE.UTF-8 TZ=Asia/Tokyo \
   "$PROGRAM" agreement.txt okafor.txt levy.txt --week 2027-01-04
 diff statement.txt out
 
+# A statement that couldn't be written isn't reported as printed.
+expect_exit 3 sh -c '"$PROGRAM" agreement.txt okafor.txt levy.txt --week 2027-01-04 > /dev/full'
+expect_text err 'the output is incomplete'
+
 echo 'Sat 1/9 drop-off 6pm' >> okafor.txt
 expect_exit 1 "$PROGRAM" agreement.txt okafor.txt levy.txt --week 2027-01-04
 expect_text err 'okafor.txt:9: When was the pickup?'
