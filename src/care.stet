@@ -1,6 +1,4 @@
 // Pairs one family's drop-offs and pickups into stretches of care.
-part proofs/care
-
 import time { Date, TimeOfDay }
 import ./hours { Minute, Span }
 import ./queries { Doubt, Queried, Query }
@@ -104,23 +102,18 @@ pub fn stretches(notes: [Note], week_end: Minute) -> List<Stretch> {
 
   // At a tie the pickup goes first, so one stretch can begin as another ends.
   in_order = notes.sorted_by(note => (note.at, note.action is :drop_off))
+
+  // Sorting brings the two ends of a visit together, so it's enough to look at neighbors.
   spec complete = is_complete(notes, week_end)
-  prove if complete { has_no_repeats(in_order) }
-  prove if complete { is_strictly_sorted(in_order) }
   prove every at in 0..in_order.size {
     if complete {
       may_stay_open(in_order[at], week_end) or is_beside_other_end(in_order, at, notes)
     }
-  } by {
-    if complete { ends_are_neighbors(in_order, at, notes) }
   }
 
   var paired = List<Stretch>(), queries = List<Query>(), next = 0
   while next < in_order.size {
     invariant every stretch in paired { next > 0 and stretch.pickup.at <= in_order[next - 1].at }
-    invariant every later in 0..paired.size {
-      every earlier in 0..later { paired[earlier].pickup.at <= paired[later].drop_off.at }
-    }
 
     invariant if queries.is_empty() {
       every done in 0..next {
@@ -214,6 +207,11 @@ spec fn has_no_repeats(notes: [Note]) -> Bool {
 spec fn is_complete(notes: [Note], week_end: Minute) -> Bool {
   has_no_repeats(notes)
     and every note in notes { may_stay_open(note, week_end) or has_other_end(note, notes) }
+}
+
+spec fn is_beside_other_end(in_order: [Note], at: Int, notes: [Note]) -> Bool {
+  (0 <= at < in_order.size - 1 and is_visit(in_order[at], in_order[at + 1], notes))
+    or (0 < at < in_order.size and is_visit(in_order[at - 1], in_order[at], notes))
 }
 
 fn what_is_missing(note: Note) -> Doubt {

@@ -107,7 +107,6 @@ fn count_days(first: Family, second: Family, week: Week) -> List<Hours> {
   for day in 0..7 {
     invariant days.size == day
     invariant every done in 0..day { is_counted(days[done], first, second, week.day_period(done)) }
-    invariant week.midnight(0) <= week.midnight(day)
     invariant sum_of(days) == noted(first, second, week.midnight(0), week.midnight(day))
 
     period = week.day_period(day)

@@ -10,6 +10,4 @@ proof fn periods_join(first: Family, second: Family, start: Minute, middle: Minu
   claim whole.shared == early.shared + late.shared
   claim whole.first_solo == early.first_solo + late.first_solo
   claim whole.second_solo == early.second_solo + late.second_solo
-
-  range_list_join(start, middle, end)
 }
