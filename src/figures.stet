@@ -151,7 +151,7 @@ fn charges_on(slip: Payslip) -> List<Charge> {
 }
 
 fn without_empty(charges: [Charge]) -> List<Charge> {
-  claim every charge in result { charges.has(charge) }
+  claim every charge in result { charges.has(charge) and charge.line.time > 0 }
   claim every kind: Kind {
     every payer: Payer {
       time_on(result, kind, payer) == time_on(charges, kind, payer)
