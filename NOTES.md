@@ -8,6 +8,8 @@
   the solo and shared rates, but not against wage law, which may ask for more.
 - **Who pays for guaranteed hours that weren't worked?** Neither family used them, so each pays
   half, even if one was away all week.
+- **Is the guarantee of hours, or of dollars?** We take it to be hours, so a solo hour uses one up
+  even if it pays less. On the sample's terms, 36 solo hours pay $864, and a week off pays $1,170.
 - **May the settled days be paid while a query is open?** We say no. One missing pickup can change
   the overtime, the guarantee and both bills, so there's no statement until it's answered.
 

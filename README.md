@@ -44,23 +44,58 @@ Each family keeps a file, which may run on for many weeks.
 
 ## What's proved
 
-Given the stretches of care and the agreed terms:
+Given the drop-offs and pickups that were read, each with its date and its minute:
+- Complete notes are accepted, in any order. They're complete if none is repeated, and each has the
+  other end of its visit, with no note in between. A drop-off after the week may stay open.
+- Otherwise, a note with no other end is queried by its line, and a repeated note stops the pay.
+  That doesn't apply to a drop-off after the week.
+- Every stretch runs from a noted drop-off to a later noted pickup, with no note in between. It
+  ends on the same date, or on the very next one if either note says "overnight".
+- A family's stretches are in order and don't overlap. Each note is in exactly one, apart from a
+  drop-off after the week, which is in one at most.
+
+Given the stretches of care, the agreed terms and the minute at which each day begins:
 - The two shares add up to the nanny's pay to the cent, and neither is negative.
 - Each minute of care in the week is on exactly one line of the pay, at that line's agreed rate.
   Each line is rounded to the nearest cent.
 - Swapping the families leaves the pay alone, and swaps their bills to within a cent.
-- The time paid is the time worked or the guaranteed hours, whichever is more.
+- The time paid is the time worked or the guaranteed hours, whichever is more. So the pay is at
+  least the guaranteed hours at the lowest of the four rates, less 3.5 cents of rounding.
 - A family is charged for no more overtime of its own than would vanish without its solo hours.
+  One with no solo hours is never billed more because the other had more of them.
+- The statement's numbers agree. Each day has the shared and solo minutes of that day's care, and
+  the days add up to the week. The lines of pay have those hours under the right payer, and add up
+  to the pay. Each payer's lines add up to its part of the bills, and the causes of overtime account
+  for each line of overtime. These proofs stop at the numbers, which belong to "the first family"
+  or "the second". Putting them into words and columns, under the names, is only tested.
 
-Given the drop-offs and pickups that were read:
-- Every stretch runs from a noted drop-off to a later noted pickup, with no note in between. It
-  ends on another date only if a note says "overnight".
-- No stretches are returned while any note before the week's end is unpaired.
+Of the command:
+- No statement is printed if either family's notes were queried, and a line whose drop-offs and
+  pickups can't be read is never passed over.
+- The first family, which pays any odd cent, is the one whose name sorts first.
+- The week starts on the Monday on or before the date that `--week` gives.
 
-## What's checked on every run, or only tested
+A proof says nothing about a run that panics.
 
-Each time of day that `strptime` reads is checked for an AM or PM left unread after it.
+## What's checked on every run
 
-Nothing is proved about the C code. Reading the notes and the agreement, accepting notes that are
-complete, finding where a week begins and ends, clock changes and printing are only tested. One
-test writes generated weeks in several styles, and compares the printed bills with a plain model's.
+Nothing is proved about the C code. So each time of day that `strptime` reads is checked, and it's
+proved that whatever `strptime` answers, these are queried:
+- a time with an AM or a PM left unread after it
+- a PM that gave an hour before noon, or an AM that didn't
+- an hour from 1 to 12 with neither, unless it's "noon" or is below `Clock: 24-hour`
+
+These checks see the line once it's in lower case, with "p.m." spelled "pm". That step is only tested.
+
+## What's only tested
+
+- **Reading the notes:** which words, dates and times a line has, and which go together. Each form
+  of weekday, date, time, AM/PM, EDT/EST and punctuation in src/writing.tests is read beside each
+  form of every other part. Every minute of the day is read from a whole line with each spelling of
+  AM and PM, and every date of a leap year in each form. A range whose PM could go with both of its
+  times has examples.
+- **Reading the agreement,** with generated terms in any order.
+- **Midnights and clock changes,** against New York's rule for 2008 to 2067.
+- **Printing.** The whole statement is compared with a plain model's, for generated weeks in mixed
+  styles, on both clocks, with the names and the files swapped. They include weeks with a clock
+  change, a new year and a leap day. The wording of questions and the exit codes have examples.
