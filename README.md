@@ -72,15 +72,15 @@ Given the stretches of care, the agreed terms and the minute at which each day b
 Of the command:
 - No statement is printed if either family's notes were queried, and a line whose drop-offs and
   pickups can't be read is never passed over.
-- The first family, which pays any odd cent, is the one whose name sorts first.
-- The week starts on the Monday on or before the date that `--week` gives.
+- The family whose name sorts first goes to the statement as the first, which pays any odd cent.
+- A date's week starts on the Monday on or before it. That `--week` is that date is only tested.
 
 A proof says nothing about a run that panics.
 
 ## What's checked on every run
 
 Nothing is proved about the C code. So each time of day that `strptime` reads is checked, and it's
-proved that whatever `strptime` answers, these are queried:
+proved that whatever `strptime` answers, none of these is accepted as a time:
 - a time with an AM or a PM left unread after it
 - a PM that gave an hour before noon, or an AM that didn't
 - an hour from 1 to 12 with neither, unless it's "noon" or is below `Clock: 24-hour`
