@@ -56,3 +56,13 @@ test "a date after its time is queried" {
   expect notes(line) fails :misplaced_date
   expect notes("7pm dropoff; 1/4 1am pickup overnight") fails :misplaced_date
 }
+
+test "a drop-off or a pickup that's given as a range is queried" {
+  line = each(
+    "1/4 drop-off 8am-8:15am, pickup 5pm-5:15pm",
+    "1/4 8am-8:15am drop-off, 5pm-5:15pm pickup",
+    "1/4 in 8am-noon, out noon-1pm",
+    "1/4 drop-off 8am-8:15am, pickup",
+  )
+  expect notes(line) fails :unmatched_time
+}
