@@ -66,3 +66,51 @@ test "a drop-off or a pickup that's given as a range is queried" {
   )
   expect notes(line) fails :unmatched_time
 }
+
+// The ways that actions and times can stand between two commas.
+table Phrase   | form: Str                   | is_clear: Bool {
+  action_first | "<action> <start>"          | true
+  time_first   | "<start> <action>"          | true
+  range        | "<start><to><end>"          | true
+  no_time      | "<action>"                  | false
+  window       | "<action> <start><to><end>" | false
+  window_first | "<start><to><end> <action>" | false
+}
+
+fn check_phrases(phrases: [Phrase], to: Str) {
+  var written = List<Text>(), meant = List<Text>()
+  for index, phrase in phrases {
+    (word, action) = if index % 2 == 0 { ("in", "drop_off") } else { ("out", "pickup") }
+    (start, end) = ("{13 + index}:00", "{13 + index}:30")
+    written.push(
+      phrase.form
+        .replace("<action>", word)
+        .replace("<to>", to)
+        .replace("<start>", start)
+        .replace("<end>", end)
+    )
+    meant.push(
+      if phrase is :range { "drop_off 3 {start}, pickup 3 {end}" } else { "{action} 3 {start}" }
+    )
+  }
+
+  line = written.join(", ")
+  found = notes(line) catch doubt { "{doubt}" }
+  expected = if phrases.all(phrase => phrase.is_clear) {
+    meant.join(", ")
+  } else {
+    "unmatched_time"
+  }
+
+  expect (line, found) == (line, expected)
+}
+
+test "a line means what its phrases mean, and is queried if any of them is unclear" {
+  set_time_limit(120s)
+  to = each("-", " to ")
+  var lines: List<List<Phrase>> = [[]]
+  for _ in 0..4 {
+    lines = lines.flat_map(line => Phrase.all.map(phrase => line + [phrase]))
+    for line in lines { check_phrases(line, to) }
+  }
+}
