@@ -43,6 +43,8 @@ type Item = action(Action) | stamp(Stamp)
 // Every word has to be understood, since one that isn't might be "no" or "canceled".
 pub fn read(line: Str, number: Int, week: Week, edit context: Context) -> List<Note> {
   (items, is_overnight) = read_items(written.tidy(line), week, edit context)
+  if splits_a_range(items) { fail Doubt.unmatched_time }
+
   var notes = List<Note>()
   for pair in items.chunks(2) {
     for (action, stamp) in events(pair) {
@@ -58,6 +60,17 @@ pub fn read(line: Str, number: Int, week: Week, edit context: Context) -> List<N
   }
 
   notes
+}
+
+// In "drop-off 8am-8:15am, pickup 5pm-5:15pm", the pickup would take 8:15 for its time.
+fn splits_a_range(items: [Item]) -> Bool {
+  for at in 0..items.size by 2 {
+    if items[at..] is [:action(_), :stamp(_), :stamp(end), :action(_), ..] and end.ends_range {
+      return true
+    }
+  }
+
+  false
 }
 
 fn events(pair: [Item]) -> List<(Action, Stamp)> {
