@@ -81,3 +81,9 @@ test "dates at the ends of the calendar don't panic" {
   expect outcome([every_style]) == "Núñez [540, 240, 360]"
   expect outcome(["Family: A", "9999-12-31 10pm-11pm", "1000-01-01 1am-2am"]) == "A [60, 60]"
 }
+
+test "the end of an absence isn't taken for its pickup" {
+  expect outcome(["Family: A", "1/4 in 8am", "out until 1pm # dentist", "in 1pm", "out 5pm"])
+    == "3 unmatched_time"
+  expect outcome(["Family: A", "1/4 in until 1pm", "out 5pm"]) == "2 unmatched_time"
+}
