@@ -75,6 +75,7 @@ table Phrase   | form: Str                   | is_clear: Bool {
   no_time      | "<action>"                  | false
   window       | "<action> <start><to><end>" | false
   window_first | "<start><to><end> <action>" | false
+  end_only     | "<action> until <end>"      | false
 }
 
 fn check_phrases(phrases: [Phrase], to: Str) {
@@ -113,4 +114,17 @@ test "a line means what its phrases mean, and is queried if any of them is uncle
     lines = lines.flat_map(line => Phrase.all.map(phrase => line + [phrase]))
     for line in lines { check_phrases(line, to) }
   }
+}
+
+test "a joining word may come before an action, or after one that has its time" {
+  word = each("to", "until", "-")
+  line = each("in 8am {word} out 5pm", "8am in {word} 5pm out", "8am in {word} out at 5pm")
+  expect notes(line) == "drop_off 3 8:00, pickup 3 17:00"
+}
+
+test "only a dash may come between an action and its time" {
+  action = each("in", "picked up")
+  time = each("5pm", "at 5pm", "- 5pm", "1/4 - 5pm")
+  expect notes("{action} - {time}") == notes("{action} {time}")
+  expect notes("{action} {each("to", "until")} {time}") fails :unmatched_time
 }
