@@ -36,6 +36,7 @@
   queried, and so is any word that isn't understood.
 - A range is a whole visit, so its two times can't go to two actions. "drop-off 8am-8:15am, pickup"
   is queried, and so is "drop-off 8am - 5pm pickup", which differs only by a comma.
+- "to" or "until" between an action and its time is queried, as in "out until 1pm".
 - Even below "Clock: 24-hour", a range such as "5:30-6:30pm" is queried if its PM could go with both
   times. "9:00-5:30pm" can't, and starts in the morning.
 - "overnight" applies to every note on its line, and means that the pickup is on the next date.

@@ -9,7 +9,10 @@ import ./written { ClockStyle, Half }
 // What earlier lines have said that this one relies on.
 pub data Context { date: Date? = none, clock: ClockStyle = :twelve_hour }
 
-type Meaning = action(Action) | until | overnight | filler
+// A dash may be only punctuation, but "to" and "until" always lead to an end.
+type Link = dash | until
+
+type Meaning = action(Action) | link(Link) | overnight | filler
 
 // A phrase comes before any shorter one that it starts with.
 const phrases: [(Str, Meaning); 20] = [
@@ -27,16 +30,16 @@ const phrases: [(Str, Meaning); 20] = [
   ("picked up", :action(:pickup)),
   ("p/u", :action(:pickup)),
   ("out", :action(:pickup)),
-  ("to", :until),
-  ("until", :until),
+  ("to", :link(:until)),
+  ("until", :link(:until)),
   ("overnight", :overnight),
   ("at", :filler),
   ("on", :filler),
   ("from", :filler),
 ]
 
-// `ends_range` is true for the 5pm of "8am-5pm".
-data Stamp { at: Minute, date: Date, time: TimeOfDay, half: Half?, ends_range: Bool }
+// `link` joins it to the time or the action just before, as for the 5pm of "8am-5pm".
+data Stamp { at: Minute, date: Date, time: TimeOfDay, half: Half?, link: Link? }
 
 type Item = action(Action) | stamp(Stamp)
 
@@ -65,7 +68,8 @@ pub fn read(line: Str, number: Int, week: Week, edit context: Context) -> List<N
 // In "drop-off 8am-8:15am, pickup 5pm-5:15pm", the pickup would take 8:15 for its time.
 fn splits_a_range(items: [Item]) -> Bool {
   for at in 0..items.size by 2 {
-    if items[at..] is [:action(_), :stamp(_), :stamp(end), :action(_), ..] and end.ends_range {
+    if items[at..] is [:action(_), :stamp(_), :stamp(end), :action(_), ..]
+        and end.link is not none {
       return true
     }
   }
@@ -75,8 +79,10 @@ fn splits_a_range(items: [Item]) -> Bool {
 
 fn events(pair: [Item]) -> List<(Action, Stamp)> {
   match pair {
+    // "out until 1pm" says when the child came back, and not when the pickup was.
+    [:action(_), :stamp(stamp)] if stamp.link is some(:until) => fail Doubt.unmatched_time
     [:action(action), :stamp(stamp)] | [:stamp(stamp), :action(action)] => [(action, stamp)]
-    [:stamp(start), :stamp(end)] if end.ends_range => {
+    [:stamp(start), :stamp(end)] if end.link is not none => {
       if end.at <= start.at { fail Doubt.backward_range }
       if could_share_pm(start, end) { fail Doubt.shared_pm }
       [(:drop_off, start), (:pickup, end)]
@@ -98,15 +104,18 @@ const punctuation = ascii_set(" .:@*")
 
 // Also returns whether the line says "overnight".
 fn read_items(text: Str, week: Week, edit context: Context) -> (List<Item>, Bool) {
-  var items = List<Item>(), is_overnight = false, is_in_range = false
+  var items = List<Item>(), is_overnight = false, link: Link? = none
   var has_date = false, has_time = false, is_date_unused = false
   var at = text.skip(0, punctuation)
   while at < text.size {
     rest = text[at..]
     if read_phrase(rest) is some((meaning, size)) {
       match meaning {
-        :action(action) => items.push(:action(action))
-        :until => is_in_range = true
+        :action(action) => {
+          items.push(:action(action))
+          link = none
+        }
+        :link(next) => if link is not some(:until) { link = next }
         :overnight => is_overnight = true
         :filler => {}
       }
@@ -116,15 +125,9 @@ fn read_items(text: Str, week: Week, edit context: Context) -> (List<Item>, Bool
       date = context.date else fail Doubt.no_date
       (season, season_size) = read_season(rest[found.size..])
       minute = week.minute_at(date, found.time, season)
-      items.push(:stamp(Stamp {
-        at: minute,
-        date,
-        time: found.time,
-        half: found.half,
-        ends_range: is_in_range,
-      }))
+      items.push(:stamp(Stamp { at: minute, date, time: found.time, half: found.half, link }))
 
-      is_in_range = false
+      link = none
       has_time = true
       is_date_unused = false
       at += found.size + season_size
@@ -149,7 +152,7 @@ fn read_items(text: Str, week: Week, edit context: Context) -> (List<Item>, Bool
 }
 
 fn read_phrase(text: Str) -> (Meaning, Size)? {
-  if text.starts_with("-") { return (:until, 1) }
+  if text.starts_with("-") { return (:link(:dash), 1) }
   for (phrase, meaning) in phrases {
     if written.starts_with_word(text, phrase) { return (meaning, phrase.size) }
   }
