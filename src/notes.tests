@@ -87,3 +87,8 @@ test "the end of an absence isn't taken for its pickup" {
     == "3 unmatched_time"
   expect outcome(["Family: A", "1/4 in until 1pm", "out 5pm"]) == "2 unmatched_time"
 }
+
+test "a PM that could go with both ends of a visit is queried, as it is in a range" {
+  visit = each("in 5:30, out 6:30pm", "5:30 drop-off - 6:30pm pickup", "in 5:30\nout 6:30pm")
+  expect outcome(["Family: A", "Clock: 24-hour", "1/4 {visit}"]) == "3 shared_pm"
+}
