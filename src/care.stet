@@ -2,6 +2,7 @@
 import time { Date, TimeOfDay }
 import ./hours { Minute, Span }
 import ./queries { Doubt, Queried, Query }
+import ./written { Half }
 
 pub type Action = drop_off | pickup
 
@@ -11,6 +12,7 @@ pub data Note {
   at: Minute,
   date: Date,
   time: TimeOfDay,
+  half: Half?,  // This is none if no AM or PM was written.
   is_overnight: Bool,
   line: Int,
 }

@@ -9,6 +9,7 @@ fn note(action: Action, hour: Int, is_overnight: Bool = false) -> Note {
     at: hour * 60,
     date: date("2027-01-04").plus_days(hour.floor_div(24)) else panic("it's in 2027"),
     time: TimeOfDay.of(hour.floor_mod(24), 0, 0) else panic("it's an hour"),
+    half: none,
     is_overnight,
     line: hour,
   }

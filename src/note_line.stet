@@ -56,6 +56,7 @@ pub fn read(line: Str, number: Int, week: Week, edit context: Context) -> List<N
         at: stamp.at,
         date: stamp.date,
         time: stamp.time,
+        half: stamp.half,
         is_overnight,
         line: number,
       })

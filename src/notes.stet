@@ -22,6 +22,13 @@ pub fn read(file: Str, week: Week) -> Family fails Queried {
     any care.stretches(_, _) returned paired { result.stretches == paired }
   }
 
+  // Leaving the PM off a drop-off never adds twelve hours to a visit that ends with one.
+  claim if succeeds {
+    every stretch in result.stretches {
+      if has_only_a_last_pm(stretch) { minutes_on_clock(stretch) <= 12 * 60 }
+    }
+  }
+
   var reader = Reader {}, queries = List<Query>()
   for line in lines.of(file) {
     reader.add(line, week) catch doubt { queries.push(Query { line: line.number, doubt }) }
@@ -33,6 +40,19 @@ pub fn read(file: Str, week: Week) -> Family fails Queried {
   }
 
   fail Queried { queries }
+}
+
+// Nobody writes "0:30" for an afternoon.
+spec fn has_only_a_last_pm(stretch: Stretch) -> Bool {
+  stretch.drop_off.half is none
+    and stretch.drop_off.time.hour != 0
+    and stretch.pickup.half is some(:pm)
+    and stretch.drop_off.date == stretch.pickup.date
+}
+
+spec fn minutes_on_clock(stretch: Stretch) -> Int {
+  (start, end) = (stretch.drop_off.time, stretch.pickup.time)
+  60 * (Int(end.hour) - Int(start.hour)) + Int(end.minute) - Int(start.minute)
 }
 
 fn Reader.add(edit self, line: Line, week: Week) fails Doubt {

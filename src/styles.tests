@@ -86,3 +86,23 @@ test "every date of a leap year is read in each form" {
     expect misreading(style, start, Shown { ..start, hour: 17 }, false, week_of("{day}")) == none
   }
 }
+
+test "in every layout, a drop-off with no PM is queried just when it could be in the afternoon" {
+  layout = each(Part.layout.forms())
+  week = week_of("2027-01-04")
+  var rng = random.new(4)
+  for hour in 1..12 {
+    for minute in [29, 30, 31] {
+      var style = Style.random(edit rng)
+      style.forms[:layout] = layout.replace("<start>", "{hour}:30")
+      style.forms[:dial] = "<h>:<mm>"
+      (start, end) = (shown("2027-01-05", hour, 30), shown("2027-01-05", hour + 12, minute))
+      problem = misreading(style, start, end, true, week)
+      if minute > 30 {
+        expect (problem else "paid from the morning").contains("shared_pm")
+      } else {
+        expect problem == none
+      }
+    }
+  }
+}
