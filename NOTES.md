@@ -37,8 +37,8 @@
 - A range is a whole visit, so its two times can't go to two actions. "drop-off 8am-8:15am, pickup"
   is queried, and so is "drop-off 8am - 5pm pickup", which differs only by a comma.
 - "to" or "until" between an action and its time is queried, as in "out until 1pm".
-- Even below "Clock: 24-hour", a range such as "5:30-6:30pm" is queried if its PM could go with both
-  times. "9:00-5:30pm" can't, and starts in the morning.
+- Even below "Clock: 24-hour", a visit is queried if its pickup's PM could go with both times, as in
+  "5:30-6:30pm" or "in 5:30, out 6:30pm". "9:00-5:30pm" can't, and starts in the morning.
 - "overnight" applies to every note on its line, and means that the pickup is on the next date.
   Longer care is written as several stretches that meet.
 - A remark ends with its line, and any of Unicode's line breaks ends a line.

@@ -21,6 +21,16 @@ pub data Stretch { drop_off: Note, pickup: Note }
 
 pub fn Stretch.span(self) -> Span { Span { start: @drop_off.at, end: @pickup.at } }
 
+// People write "5:30-6:30pm" for one hour in the evening, even below "Clock: 24-hour".
+pub fn could_share_pm(drop_off: Note, pickup: Note) -> Bool {
+  (start, end) = (drop_off.time, pickup.time)
+  drop_off.half is none
+    and pickup.half is some(:pm)
+    and drop_off.date == pickup.date
+    and start.hour >= 1
+    and (start.hour + 12, start.minute) < (Int(end.hour), end.minute)
+}
+
 // Monday's drop-off and Tuesday's pickup are more likely two missing notes than one long night, so
 // they only pair if one of them says "overnight".
 fn can_pair(first: Note, second: Note) -> Bool {

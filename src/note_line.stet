@@ -50,17 +50,22 @@ pub fn read(line: Str, number: Int, week: Week, edit context: Context) -> List<N
 
   var notes = List<Note>()
   for pair in items.chunks(2) {
-    for (action, stamp) in events(pair) {
-      notes.push(Note {
-        action,
-        at: stamp.at,
-        date: stamp.date,
-        time: stamp.time,
-        half: stamp.half,
-        is_overnight,
-        line: number,
-      })
+    found = events(pair).map(((action, stamp)) => Note {
+      action,
+      at: stamp.at,
+      date: stamp.date,
+      time: stamp.time,
+      half: stamp.half,
+      is_overnight,
+      line: number,
+    })
+
+    // A range is asked about now, since read as a morning it may overlap another visit.
+    if found is [drop_off, pickup] and care.could_share_pm(drop_off, pickup) {
+      fail Doubt.shared_pm
     }
+
+    notes.append(found)
   }
 
   notes
@@ -85,20 +90,10 @@ fn events(pair: [Item]) -> List<(Action, Stamp)> {
     [:action(action), :stamp(stamp)] | [:stamp(stamp), :action(action)] => [(action, stamp)]
     [:stamp(start), :stamp(end)] if end.link is not none => {
       if end.at <= start.at { fail Doubt.backward_range }
-      if could_share_pm(start, end) { fail Doubt.shared_pm }
       [(:drop_off, start), (:pickup, end)]
     }
     else => fail Doubt.unmatched_time
   }
-}
-
-// People write "5:30-6:30pm" for one hour in the evening, even below "Clock: 24-hour".
-fn could_share_pm(start: Stamp, end: Stamp) -> Bool {
-  start.half is none
-    and end.half is some(:pm)
-    and start.date == end.date
-    and start.time.hour >= 1
-    and (start.time.hour + 12, start.time.minute) < (Int(end.time.hour), end.time.minute)
 }
 
 const punctuation = ascii_set(" .:@*")

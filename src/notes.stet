@@ -36,7 +36,11 @@ pub fn read(file: Str, week: Week) -> Family fails Queried {
 
   if reader.name is none { queries.insert(0, Query { line: 1, doubt: :no_family }) }
   if reader.name is some(name) and queries.is_empty() {
-    return Family { name, stretches: care.stretches(reader.notes, week.period().end) }
+    stretches = care.stretches(reader.notes, week.period().end)
+    unclear = stretches.filter(stretch => care.could_share_pm(stretch.drop_off, stretch.pickup))
+    if unclear.is_empty() { return Family { name, stretches } }
+
+    queries = unclear.map(stretch => Query { line: stretch.drop_off.line, doubt: :shared_pm })
   }
 
   fail Queried { queries }

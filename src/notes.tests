@@ -26,6 +26,10 @@ test "a PM that could go with both ends of a range is queried" {
   expect outcome(["Family: A", "Clock: 24-hour", "1/4 {range}"]) == "3 shared_pm"
 }
 
+test "such a range gets that question even if it would overlap a morning's visit" {
+  expect outcome(["Family: A", "Clock: 24-hour", "1/4 8:00-12:00", "5:30-6:30pm"]) == "4 shared_pm"
+}
+
 test "a range that can only be read one way may mix the clocks" {
   (range, minutes) = each(
     ("9:00-5:30pm", 510),
