@@ -96,3 +96,8 @@ test "a PM that could go with both ends of a visit is queried, as it is in a ran
   visit = each("in 5:30, out 6:30pm", "5:30 drop-off - 6:30pm pickup", "in 5:30\nout 6:30pm")
   expect outcome(["Family: A", "Clock: 24-hour", "1/4 {visit}"]) == "3 shared_pm"
 }
+
+test "a note on the family's line isn't taken for part of its name" {
+  expect outcome(["Family: Okafor 1/4 8am-5pm", "1/5 8am-5pm"]) == "1 note_in_name"
+  expect outcome(["1/4 8am-noon", "Family: Okafor, Tue 1/5", "1pm-5pm"]) == "2 note_in_name"
+}
