@@ -101,3 +101,8 @@ test "a note on the family's line isn't taken for part of its name" {
   expect outcome(["Family: Okafor 1/4 8am-5pm", "1/5 8am-5pm"]) == "1 note_in_name"
   expect outcome(["1/4 8am-noon", "Family: Okafor, Tue 1/5", "1pm-5pm"]) == "2 note_in_name"
 }
+
+test "a name may have a number, or a word that dates and times have" {
+  name = each("2", "Apt 4B", "Levy (2nd floor)", "Noon", "Sun", "May & June", "Omar 2", "4 Amherst")
+  expect outcome(["Family: {name}"]) == "{name} []"
+}

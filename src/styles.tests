@@ -106,3 +106,19 @@ test "in every layout, a drop-off with no PM is queried just when it could be in
     }
   }
 }
+
+test "a note that runs on from a labeled line is queried, in any style" {
+  label = each("Family: Núñez", "Family:", "Family: A\nClock: 24-hour")
+  week = week_of("2027-01-04")
+  var rng = random.new(5)
+  for (start, end) in awkward_visits() {
+    for gap in [" ", ", ", ": ", " - ", "–", "\t", " ("] {
+      for _ in 0..20 {
+        style = Style.random(edit rng)
+        for note in [style.date(start.date), style.time(end, true), style.visit(start, end, true)] {
+          expect notes.read("{label}{gap}{note}", week) fails _
+        }
+      }
+    }
+  }
+}
