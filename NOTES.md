@@ -41,6 +41,7 @@
   "5:30-6:30pm" or "in 5:30, out 6:30pm". "9:00-5:30pm" can't, and starts in the morning.
 - "overnight" applies to every note on its line, and means that the pickup is on the next date.
   Longer care is written as several stretches that meet.
+- A date or a time on the "Family:" line is queried. Anything else there is part of the name.
 - A remark ends with its line, and any of Unicode's line breaks ends a line.
 - A line that has a date has to give one before its first time, even below a heading.
 - Care past Sunday midnight is divided between the two weeks. The statement counts the stretches

@@ -98,6 +98,19 @@ test "each kind of unclear note gets its own question, at its own line" with sce
   })
 }
 
+test "a note in a family's name is asked about" with scenarios {
+  with_sample(() => {
+    write_file("levy", "Family: Levy 1/4 9am-5pm")
+    questions = """
+      levy:1: Is that date or time part of the name? Put it on a line of its own.
+          Family: Levy 1/4 9am-5pm
+      There's no statement until these are answered in the notes.
+      """
+    expect run_command("terms okafor levy --week 2027-01-04")
+      == CommandResult { exit_code: 1, stderr: "{questions}\n" }
+  })
+}
+
 test "each mistake in the agreement is explained" with scenarios {
   (right, wrong, message) = each(
     ("Solo rate", "Tip", "line 1: expected one of these and a colon: solo rate, shared rate, "),

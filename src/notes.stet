@@ -5,6 +5,7 @@ import ./hours { Span }
 import ./lines { Line }
 import ./note_line { Context }
 import ./queries { Doubt, Queried, Query }
+import ./written
 
 // `stretches` is in order of time, and has those of other weeks too.
 pub data Family { name: Text, stretches: List<Stretch> }
@@ -64,6 +65,7 @@ fn Reader.add(edit self, line: Line, week: Week) fails Doubt {
     some(("family", name)) => {
       if @name is not none { fail Doubt.second_family }
       if not name.is_empty() { @name = name }
+      if written.has_date_or_time(name) { fail Doubt.note_in_name }
     }
     some(("clock", style)) => @context.clock = match style.lower_ascii() {
       "12-hour" => :twelve_hour

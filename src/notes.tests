@@ -99,6 +99,7 @@ test "a PM that could go with both ends of a visit is queried, as it is in a ran
 
 test "a note on the family's line isn't taken for part of its name" {
   expect outcome(["Family: Okafor 1/4 8am-5pm", "1/5 8am-5pm"]) == "1 note_in_name"
+  expect outcome(["Family: Núñez {each("(5th Jan.", "(1/5)", "[8am]")}"]) == "1 note_in_name"
   expect outcome(["1/4 8am-noon", "Family: Okafor, Tue 1/5", "1pm-5pm"]) == "2 note_in_name"
 }
 

@@ -20,6 +20,7 @@ pub type Doubt =
   | misplaced_date
   | no_family
   | second_family
+  | note_in_name
   | unknown_clock
 
 pub fn Doubt.question(self) -> Text {
@@ -45,6 +46,7 @@ pub fn Doubt.question(self) -> Text {
     :misplaced_date => "Which time does that date go with? Write each date before its time."
     :no_family => "Whose notes are these? Begin with a line such as \"Family: Okafor\"."
     :second_family => "Whose notes are these? The family has already been named."
+    :note_in_name => "Is that date or time part of the name? Put it on a line of its own."
     :unknown_clock => "Which clock is meant? Write \"12-hour\" or \"24-hour\"."
   }
 }

@@ -201,3 +201,24 @@ fn closest(month: Int, day: Int, near: Date) -> Date? {
   dates = [-1, 0, 1].filter_map(step => Date.of(near.year + step, month, day))
   dates.min_by(date => time.days_between(near, date).abs())
 }
+
+const brackets = ascii_set("()[]")
+
+// Whether a date or a time in figures is anywhere in a name, which needn't be tidy. "Noon" and
+// "May" don't count.
+pub fn has_date_or_time(name: Str) -> Bool {
+  text = tidy(name.split_in(brackets).list().join(" "))
+  var is_in_word = false
+  for at, byte in text.bytes {
+    is_word_byte = byte.is_letter() or byte.is_digit()
+    if is_word_byte and not is_in_word and starts_with_date_or_time(text[at..]) { return true }
+    is_in_word = is_word_byte
+  }
+
+  false
+}
+
+fn starts_with_date_or_time(text: Str) -> Bool {
+  date_patterns.any(pattern => parse_whole(text, pattern) is not none)
+    or time_patterns.any(pattern => parse_whole(text, pattern) is not none)
+}
