@@ -12,6 +12,14 @@
   even if it pays less. On the sample's terms, 36 solo hours pay $864, and a week off pays $1,170.
 - **May the settled days be paid while a query is open?** We say no. One missing pickup can change
   the overtime, the guarantee and both bills, so there's no statement until it's answered.
+- **Which year is a date with no year in?** We take the one closest to the week being paid, since
+  notes may be in any order. So in a file that's kept for a year, last year's "Jan 6" is paid again,
+  even below "Jan 5, 2026", unless it has a weekday or overlaps another visit. And after six months,
+  an old "Mon 6/29" stops the pay until it's given its year. The year could come from the dates
+  above it, but then the notes would have to be in order.
+- **Should "Clock: 24-hour" be believed when a file also has AM and PM?** We believe it, unless a
+  pickup's PM could go with both times. So "Fri 1/8 7:00 - Sat 1/9 1am overnight" is 18 hours there.
+  We could query every such mixture, but that would stop "9:00-5:30pm" too.
 
 ## Rules that must always hold
 1. The two shares add up to the nanny's pay, to the cent.
@@ -24,7 +32,8 @@
 
 ## Other rules
 - Each line of pay is rounded by itself, with a half cent going to the nanny.
-- The family whose name sorts first pays the odd cent, whatever the order of the files.
+- The family whose name sorts first pays the odd cent, whatever the order of the files. Capitals
+  don't count, and a letter with an accent comes after z.
 - Shared hours count toward the overtime threshold first, so overtime replaces solo pay before it
   replaces shared pay. Overtime that both families caused can leave each with half a minute.
 - Guaranteed hours that weren't worked never count toward overtime.
@@ -46,7 +55,6 @@
 - A line that has a date has to give one before its first time, even below a heading.
 - Care past Sunday midnight is divided between the two weeks. The statement counts the stretches
   that are wholly in other weeks, and says if a family has none in this one.
-- A date with no year is the one closest to the week being paid, so notes from over six months away
-  need their years. A weekday needs a date, and has to agree with it.
+- A weekday needs a date, and has to agree with it.
 - Pay is for real minutes when the clocks change. A skipped time is queried, and so is a repeated
   one unless EDT or EST follows it. At other times those two words change nothing.

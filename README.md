@@ -39,13 +39,15 @@ Each family keeps a file, which may run on for many weeks.
     Fri 1/8 7pm - Sat 1/9 1am overnight
 
 - A date comes before its times, and holds until the next date. In 1/4, the month is first.
+- A date with no year is the one closest to `--week`. In a file that covers more than six months,
+  write the year in each date, or last year's notes may be paid again.
 - A time from 1:00 to 12:59 needs AM or PM, unless it's below a line `Clock: 24-hour`.
 - Care past midnight needs the pickup's date, and the word `overnight`.
 
 ## What's proved
 
 Given the drop-offs and pickups that were read, each with its date and its minute:
-- Complete notes are accepted, in any order. They're complete if none is repeated, and each has the
+- Complete notes are paired, in any order. They're complete if none is repeated, and each has the
   other end of its visit, with no note in between. A drop-off after the week may stay open.
 - Otherwise, a note with no other end is queried by its line, and a repeated note stops the pay.
   That doesn't apply to a drop-off after the week.
@@ -53,6 +55,8 @@ Given the drop-offs and pickups that were read, each with its date and its minut
   ends on the same date, or on the very next one if either note says "overnight".
 - A family's stretches are in order and don't overlap. Each note is in exactly one, apart from a
   drop-off after the week, which is in one at most.
+- A visit within one date is never paid from the morning if its pickup's PM could go with both
+  times, as in "in 5:30, out 6:30pm". That clearer visits are still accepted is only tested.
 
 Given the stretches of care, the agreed terms and the minute at which each day begins:
 - The two shares add up to the nanny's pay to the cent, and neither is negative.
@@ -70,8 +74,8 @@ Given the stretches of care, the agreed terms and the minute at which each day b
   or "the second". Putting them into words and columns, under the names, is only tested.
 
 Of the command:
-- No statement is printed if either family's notes were queried, and a line whose drop-offs and
-  pickups can't be read is never passed over.
+- No statement is printed if either family's notes were queried, or if reading a line's drop-offs
+  and pickups failed. That each note in a file gets read and handed on is only tested.
 - The family whose name sorts first goes to the statement as the first, which pays any odd cent.
 - A date's week starts on the Monday on or before it. That `--week` is that date is only tested.
 
@@ -92,8 +96,8 @@ These checks see the line once it's in lower case, with "p.m." spelled "pm". Tha
 - **Reading the notes:** which words, dates and times a line has, and which go together. Each form
   of weekday, date, time, AM/PM, EDT/EST and punctuation in src/writing.tests is read beside each
   form of every other part. Every minute of the day is read from a whole line with each spelling of
-  AM and PM, and every date of a leap year in each form. A range whose PM could go with both of its
-  times has examples.
+  AM and PM, and every date of a leap year in each form. Every line of up to four phrases, such as
+  "in 8am" or "8am-5pm", is read as they say or is queried. Notes on a "Family:" line are queried.
 - **Reading the agreement,** with generated terms in any order.
 - **Midnights and clock changes,** against New York's rule for 2008 to 2067.
 - **Printing.** The whole statement is compared with a plain model's, for generated weeks in mixed
