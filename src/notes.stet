@@ -32,6 +32,8 @@ pub fn read(file: Str, week: Week) -> Family fails Queried {
 
   var reader = Reader {}, queries = List<Query>()
   for line in lines.of(file) {
+    invariant if queries.is_empty() { note_line.read never failed }
+
     reader.add(line, week) catch doubt { queries.push(Query { line: line.number, doubt }) }
   }
 
@@ -61,6 +63,8 @@ spec fn minutes_on_clock(stretch: Stretch) -> Int {
 }
 
 fn Reader.add(edit self, line: Line, week: Week) fails Doubt {
+  claim if succeeds { note_line.read never failed }
+
   match line.labeled() {
     some(("family", name)) => {
       if @name is not none { fail Doubt.second_family }
