@@ -107,3 +107,21 @@ test "a name may have a number, or a word that dates and times have" {
   name = each("2", "Apt 4B", "Levy (2nd floor)", "Noon", "Sun", "May & June", "Omar 2", "4 Amherst")
   expect outcome(["Family: {name}"]) == "{name} []"
 }
+
+// Returns the date of each drop-off, or else the queries. The first of `dates` is on line 2.
+fn days_of_care(dates: [Str], week: Str = "2027-01-04") -> Text {
+  visits = dates.map(date => "{date} 8am-5pm").join("\n")
+  family = read("Family: A\n{visits}", week_of(week)) catch e {
+    return e.queries.map(query => "{query.line} {query.doubt}").join(", ")
+  }
+
+  family.stretches.map(stretch => "{stretch.drop_off.date}").join(" ")
+}
+
+test "last year's care isn't taken for this week's" {
+  expect days_of_care(["Jan 5, 2026", "Jan 6", "Jan 4, 2027"]) == "2026-01-05 2026-01-06 2027-01-04"
+}
+
+test "an old note's weekday doesn't stop this week's pay" {
+  expect days_of_care(["Mon 6/22/2026", "Mon 6/29"]) == "2026-06-22 2026-06-29"
+}
