@@ -6,7 +6,7 @@ import server/scenarios { CommandResult, run_command, write_file }
 import ./helpers { date }
 import ./main
 import ./new_york { midnight, shown_at }
-import ./writing { Style, months, weekdays }
+import ./writing { Part, Style, months, weekdays }
 
 type Gap = Int where 0 <= it <= 1500
 type Length = Int where 1 <= it <= 900
@@ -384,6 +384,58 @@ test "leaving out any one note stops the pay" (deal: Deal, visits: List<Visit>, 
 
       // The other end of the visit has moved up to this line, or was there already.
       expect run.stderr.starts_with("a:{2 * visit + 2}: When was the")
+    }
+  })
+}
+
+// No five months have more days than July to November.
+const five_months = 153
+
+// The visits run on for about five years, with gaps of any length up to five months.
+fn years_of_care(edit rng: Rng) -> List<(Int, Int)> {
+  var care = List<(Int, Int)>(), day = after(date("2009-01-01"), rng.below(50 * 365))
+  for _ in 0..20 {
+    start = midnight(day) + rng.below(23 * 60)
+    end = start + 1 + rng.below(900)
+    care.push((start, end))
+    gap = if rng.below(4) == 0 { five_months } else { 1 + rng.below(five_months) }
+    day = after(shown_at(end).date, gap)
+  }
+
+  care
+}
+
+// The first visit has its year, and few of the others do.
+fn notes_with_few_years(family: Family, edit rng: Rng) -> List<Text> {
+  var lines = List<Text>()
+  for (start, end) in family.care {
+    has_year = lines.is_empty() or rng.below(10) == 0
+    forms = Part.date.forms().filter(form => form.contains("<yy") == has_year)
+    var style = Style.random(edit rng)
+    style.forms[:date] = forms[rng.below(forms.size)]
+    lines.push(style.visit(shown_at(start), shown_at(end), false))
+  }
+
+  lines
+}
+
+test "a file that's kept for years pays each week its own care" (deal: Deal, seed: u64)
+    with scenarios {
+  set_time_limit(120s)
+  var rng = random.new(seed)
+  a = Family { name: "A", care: years_of_care(edit rng) }
+  b = Family { name: "B", care: [] }
+  scenarios.run(main.main, autostart: false, () => {
+    write_notes("a", a.name, notes_with_few_years(a, edit rng))
+    write_notes("b", b.name, [])
+
+    // A visit belongs to its own week, and not to the same week of another year.
+    for (start, _) in [a.care[rng.below(a.care.size)], a.care[a.care.size - 1]] {
+      for days in [-365, 0, 365] {
+        monday = after(shown_at(start).date, days).monday()
+        expect run_week(deal, monday, edit rng)
+          == CommandResult { stdout: modeled_statement(deal, monday, a, b) }
+      }
     }
   })
 }
