@@ -12,11 +12,8 @@
   even if it pays less. On the sample's terms, 36 solo hours pay $864, and a week off pays $1,170.
 - **May the settled days be paid while a query is open?** We say no. One missing pickup can change
   the overtime, the guarantee and both bills, so there's no statement until it's answered.
-- **Which year is a date with no year in?** We take the one closest to the week being paid, since
-  notes may be in any order. So in a file that's kept for a year, last year's "Jan 6" is paid again,
-  even below "Jan 5, 2026", unless it has a weekday or overlaps another visit. And after six months,
-  an old "Mon 6/29" stops the pay until it's given its year. The year could come from the dates
-  above it, but then the notes would have to be in order.
+- **Does the 183-day limit on "2/29" apply before a file has given a year?** We say yes, if there's
+  a date before it. Otherwise "2/26", "2/29" in 2027 would leave a day's care unpaid, in 2028.
 - **Should "Clock: 24-hour" be believed when a file also has AM and PM?** We believe it, unless a
   pickup's PM could go with both times. So "Fri 1/8 7:00 - Sat 1/9 1am overnight" is 18 hours there.
   We could query every such mixture, but that would stop "9:00-5:30pm" too.
@@ -29,6 +26,8 @@
 5. 5:30 PM is never read as 5:30 in the morning.
 6. A family doesn't pay for overtime that only the other family's hours caused.
 7. The nanny is paid for at least the guaranteed hours.
+8. In a file that's kept in order, with a year in its first date and no gap over five months, each
+   minute of care is paid in exactly one week, however long the file runs.
 
 ## Other rules
 - Each line of pay is rounded by itself, with a half cent going to the nanny.
@@ -55,6 +54,11 @@
 - A line that has a date has to give one before its first time, even below a heading.
 - Care past Sunday midnight is divided between the two weeks. The statement counts the stretches
   that are wholly in other weeks, and says if a family has none in this one.
-- A weekday needs a date, and has to agree with it.
+- A weekday needs a date, and has to agree with it. If that date has no year, the question suggests
+  writing it.
+- Of two years that put a date equally close, the earlier is taken. Closeness to the week is measured
+  from its Monday. A date in a remark doesn't count as the date before, but a heading does, and so
+  does a date whose weekday or year is queried.
+- A "2/29" with no year is queried as no such day if it would be over 183 days from the date before.
 - Pay is for real minutes when the clocks change. A skipped time is queried, and so is a repeated
   one unless EDT or EST follows it. At other times those two words change nothing.

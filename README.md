@@ -39,8 +39,11 @@ Each family keeps a file, which may run on for many weeks.
     Fri 1/8 7pm - Sat 1/9 1am overnight
 
 - A date comes before its times, and holds until the next date. In 1/4, the month is first.
-- A date with no year is the one closest to `--week`. In a file that covers more than six months,
-  write the year in each date, or last year's notes may be paid again.
+- Notes may be out of order, but **write the year in a file's first date, and after any jump of six
+  months or more, either way.** Once a file has given a year, a date with none takes the year that
+  puts it closest to the date written just before it.
+- Until then, a date is the one closest to the week being paid. It's queried if going by the date
+  before it would give another year.
 - A time from 1:00 to 12:59 needs AM or PM, unless it's below a line `Clock: 24-hour`.
 - Care past midnight needs the pickup's date, and the word `overnight`.
 

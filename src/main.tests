@@ -77,7 +77,11 @@ test "each kind of unclear note gets its own question, at its own line" with sce
     ("2027-11-07 1:30am-4am", "The clocks showed this time twice."),
     ("Sat 8am-5pm", "Which date was this?"),
     ("2/30 8am-5pm", "Which date is meant? There's no such day."),
-    ("Sun 1/9 8am-5pm", "Which day is meant? 2027-01-09 is a Saturday."),
+    ("Sun 1/9/27 8am-5pm", "Which day is meant? 2027-01-09 is a Saturday.\n"),
+    (
+      "Sun 1/9 8am-5pm",
+      "Which day is meant? 2027-01-09 is a Saturday. If it's in another year, write the year.",
+    ),
     ("1/9 in 8am", "When was the pickup?"),
     ("1/9 out 5pm", "When was the drop-off?"),
     ("1/9 in 7pm overnight", "When was the other end of this overnight?"),
@@ -109,6 +113,28 @@ test "a note in a family's name is asked about" with scenarios {
     expect run_command("terms okafor levy --week 2027-01-04")
       == CommandResult { exit_code: 1, stderr: "{questions}\n" }
   })
+}
+
+// Expects just this question of these notes, the first of which is on line 2.
+fn expect_question(notes: [Str], line: Int, question: Str) {
+  with_sample(() => {
+    write_file("okafor", "Family: Okafor\n{notes.join("\n")}")
+    asked = """
+      okafor:{line}: {question}
+          {notes[line - 2]}
+      There's no statement until these are answered in the notes.
+      """
+    expect run_command("terms okafor levy --week 2027-01-04")
+      == CommandResult { exit_code: 1, stderr: "{asked}\n" }
+  })
+}
+
+test "a long file with no year is asked for one" with scenarios {
+  expect_question(
+    ["1/6 8am-5pm", "4/6 8am-5pm", "8/6 8am-5pm", "11/6 8am-5pm", "1/4 8am-5pm"],
+    4,
+    "Which year is this in? Write the year in the file's first date.",
+  )
 }
 
 test "each mistake in the agreement is explained" with scenarios {

@@ -2,12 +2,13 @@
 import time { Date, TimeOfDay }
 import ./calendar { Season, Week }
 import ./care { Action, Note }
+import ./dates { Dates }
 import ./hours { Minute }
 import ./queries { Doubt }
 import ./written { ClockStyle, Half }
 
 // What earlier lines have said that this one relies on.
-pub data Context { date: Date? = none, clock: ClockStyle = :twelve_hour }
+pub data Context { dates: Dates = Dates {}, clock: ClockStyle = :twelve_hour }
 
 // A dash may be only punctuation, but "to" and "until" always lead to an end.
 type Link = dash | until
@@ -118,7 +119,7 @@ fn read_items(text: Str, week: Week, edit context: Context) -> (List<Item>, Bool
 
       at += size
     } else if written.read_time(rest, context.clock) is some(found) {
-      date = context.date else fail Doubt.no_date
+      date = context.dates.last else fail Doubt.no_date
       (season, season_size) = read_season(rest[found.size..])
       minute = week.minute_at(date, found.time, season)
       items.push(:stamp(Stamp { at: minute, date, time: found.time, half: found.half, link }))
@@ -127,10 +128,11 @@ fn read_items(text: Str, week: Week, edit context: Context) -> (List<Item>, Bool
       has_time = true
       is_date_unused = false
       at += found.size + season_size
-    } else if written.read_date(rest, week.monday) is some(day) {
+    } else if written.read_date(rest) is some(day) {
+      context.dates.advance(day, week.monday)
+
       // In "8am drop-off 1/5", the time would have taken the date of the line before.
       if is_date_unused or (has_time and not has_date) { fail Doubt.misplaced_date }
-      context.date = day.date
       has_date = true
       is_date_unused = true
       at += day.size

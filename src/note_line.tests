@@ -2,7 +2,7 @@ import ./helpers { date, week_of }
 
 // Reads the line as if it came under the heading "Jan 3".
 fn notes(line: Str) -> Text {
-  var context = Context { date: date("2027-01-03") }
+  var context = Context { dates: Dates { last: date("2027-01-03") } }
   found = read(line, 1, week_of("2027-01-04"), edit context)
   found
     .map(note => {

@@ -125,3 +125,45 @@ test "last year's care isn't taken for this week's" {
 test "an old note's weekday doesn't stop this week's pay" {
   expect days_of_care(["Mon 6/22/2026", "Mon 6/29"]) == "2026-06-22 2026-06-29"
 }
+
+test "a year is carried from date to date, and not from a remark" {
+  file: [Str; 6] = [
+    "Family: A",
+    "Mon 6/22/2026 8am-5pm",
+    "Mon 6/29 8am-5pm",
+    "Mon 9/28 8am-5pm   # born 3/2/2025",
+    "Thu 12/31 7pm - Fri 1/1 1am overnight",
+    "Mon 1/4 8am-5pm",
+  ]
+  expect outcome(file, each("2027-01-04", "2031-07-07")) == "A [540, 540, 540, 360, 540]"
+}
+
+test "the date before may be a heading, or on the same line" {
+  expect days_of_care(["1/4/2027", "3/1/24{each("\n", " 8am-5pm, ")}3/2"])
+    .ends_with("2024-03-02 2027-01-04")
+}
+
+test "a date takes the closer year, and the earlier at a tie" {
+  expect days_of_care(["9/1/2027", "3/1"]) == "2027-09-01 2028-03-01"
+  expect days_of_care(["9/1/2027", "3/2"]) == "2027-03-02 2027-09-01"
+}
+
+test "a leap day has to be within 183 days of the date before" {
+  expect days_of_care(["2/26/2027", "2/29", "3/2"], "2027-03-01") == "3 no_such_date"
+  expect days_of_care(["2/26", "2/29", "3/2"], "2027-03-01") == "3 no_such_date"
+  expect days_of_care([each("8/29/2027", "8/31/2028", "2/28/2026"), "2/29"]) == "3 no_such_date"
+  expect days_of_care(["8/30/2027", "2/29"]) == "2027-08-30 2028-02-29"
+  expect days_of_care(["8/30/2028", "2/29"]) == "2028-02-29 2028-08-30"
+}
+
+test "until a year is given, a date has to fit both the week and the date before" {
+  expect days_of_care(["Tue 1/5", "Wed 12/30", "Mon 1/4"]) == "2026-12-30 2027-01-04 2027-01-05"
+  expect days_of_care(["1/6", "4/6", each("8/6", "Fri 8/6"), "8/7"]) == "4 unclear_year"
+  expect days_of_care(["8/6", "4/6"]) == "3 unclear_year"
+  expect days_of_care(["1/6", "4/6/2027", "8/6"]) == "2027-01-06 2027-04-06 2027-08-06"
+}
+
+test "a wrong weekday doesn't put the dates below it in doubt" {
+  expect days_of_care(["Tue 6/22/2026", "Mon 6/29"]) == "2 wrong_weekday(2026-06-22)"
+  expect days_of_care(["6/22/2026", "Tue 9/28", "Mon 1/4"]) == "3 wrong_weekday_or_year(2026-09-28)"
+}

@@ -10,7 +10,9 @@ pub type Doubt =
   | repeated_time
   | no_date
   | no_such_date
+  | unclear_year
   | wrong_weekday(Date)
+  | wrong_weekday_or_year(Date)
   | no_pickup
   | no_drop_off
   | not_overnight
@@ -32,8 +34,9 @@ pub fn Doubt.question(self) -> Text {
     :repeated_time => "The clocks showed this time twice. Add EDT for the first, or EST."
     :no_date => "Which date was this? Write it first, as in \"Mon 1/4\"."
     :no_such_date => "Which date is meant? There's no such day."
-    :wrong_weekday(date) =>
-      "Which day is meant? {date} is a {zone.format("%A", date.start_of_day())}."
+    :unclear_year => "Which year is this in? Write the year in the file's first date."
+    :wrong_weekday(date) => which_day(date)
+    :wrong_weekday_or_year(date) => "{which_day(date)} If it's in another year, write the year."
     :no_pickup => "When was the pickup? If it was the next day, add the word \"overnight\"."
     :no_drop_off => "When was the drop-off? This pickup has none."
     :not_overnight =>
@@ -49,6 +52,10 @@ pub fn Doubt.question(self) -> Text {
     :note_in_name => "Is that date or time part of the name? Put it on a line of its own."
     :unknown_clock => "Which clock is meant? Write \"12-hour\" or \"24-hour\"."
   }
+}
+
+fn which_day(date: Date) -> Text {
+  "Which day is meant? {date} is a {zone.format("%A", date.start_of_day())}."
 }
 
 // A doubt about a line of a family's notes. The first line is number 1.

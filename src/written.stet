@@ -1,6 +1,6 @@
 // Reads dates and times as people write them. Each reader takes text that has been through `tidy`,
 // reads the start of it, and says how much it read.
-import time { Date, TimeOfDay }
+import time { TimeOfDay }
 import unicode
 import ./queries { Doubt }
 import ./strptime { Parsed, Strptime }
@@ -155,7 +155,8 @@ fn starts_with_am_or_pm(rest: Str) -> Bool {
   rest.trim_start().starts_with("am") or rest.trim_start().starts_with("pm")
 }
 
-pub data Day { date: Date, size: Size }
+// The parts of a date as they were written, which needn't be a real day.
+pub data Day { weekday: Int? = none, year: Int?, month: Int, day: Int, size: Size }
 
 // The month comes first, as it does in Brooklyn. Those with a year are tried before those without.
 const date_patterns: [Str; 11] = [
@@ -165,19 +166,17 @@ const date_patterns: [Str; 11] = [
 
 const after_weekday = ascii_set(" .:-")
 
-// Reads a date, which may follow its weekday. With no year, it's the one that's closest to `near`.
-pub fn read_date(text: Str, near: Date) -> Day? {
-  named = parse_whole(text, "%a") else return read_bare_date(text, near)
+// Reads a date, which may follow its weekday.
+pub fn read_date(text: Str) -> Day? {
+  named = parse_whole(text, "%a") else return read_bare_date(text)
 
   // A weekday alone won't do, or last week's notes would be paid again this week.
   start = text.skip(named.bytes_read, after_weekday)
-  day = read_bare_date(text[start..], near) else fail Doubt.no_date
-  if named.weekday != day.date.weekday() { fail Doubt.wrong_weekday(day.date) }
-
-  Day { date: day.date, size: start + day.size }
+  day = read_bare_date(text[start..]) else fail Doubt.no_date
+  Day { ..day, weekday: named.weekday, size: start + day.size }
 }
 
-fn read_bare_date(text: Str, near: Date) -> Day? {
+fn read_bare_date(text: Str) -> Day? {
   for pattern in date_patterns {
     parsed = parse_whole(text, pattern) else continue
 
@@ -185,21 +184,10 @@ fn read_bare_date(text: Str, near: Date) -> Day? {
     if parsed.year is some(year) and year < 1000 { continue }
 
     (some(month), some(day)) = (parsed.month, parsed.day) else panic("each pattern has both")
-    date = if parsed.year is some(year) {
-      Date.of(year, month, day)
-    } else {
-      closest(month, day, near)
-    }
-
-    return Day { date: date else fail Doubt.no_such_date, size: parsed.bytes_read }
+    return Day { year: parsed.year, month, day, size: parsed.bytes_read }
   }
 
   none
-}
-
-fn closest(month: Int, day: Int, near: Date) -> Date? {
-  dates = [-1, 0, 1].filter_map(step => Date.of(near.year + step, month, day))
-  dates.min_by(date => time.days_between(near, date).abs())
 }
 
 const brackets = ascii_set("()[]")

@@ -1,3 +1,4 @@
+import ./dates { Dates }
 import ./helpers { date }
 
 fn clock(text: Str, style: ClockStyle = :twelve_hour) -> Text {
@@ -57,11 +58,13 @@ test "part of a time isn't a time" {
   expect clock(text, each(ClockStyle.all)) == "none"
 }
 
-// Returns the date, and then whatever wasn't read.
+// Returns the date, as the first in a file, and then whatever wasn't read.
 fn day(text: Str, near: Str = "2027-01-04") -> Text {
   tidied = tidy(text)
-  found = read_date(tidied, date(near)) else return "none"
-  "{found.date}{tidied[found.size..]}"
+  found = read_date(tidied) else return "none"
+  var dates = Dates {}
+  dates.advance(found, date(near))
+  "{dates.last else panic("a date was read")}{tidied[found.size..]}"
 }
 
 test "a date is read in each style" {
@@ -96,6 +99,7 @@ test "a missing year is the closest one" {
 
 test "a date that can't be right is queried" {
   expect day(each("2/30", "2027-02-29", "April 31")) fails :no_such_date
-  expect day("Mon 1/5") fails :wrong_weekday(_)
+  expect day("Mon 1/5/2027") fails :wrong_weekday(_)
+  expect day("Mon 1/5") fails :wrong_weekday_or_year(_)
   expect day(each("Monday", "Mon 8:30am")) fails :no_date
 }
