@@ -167,3 +167,8 @@ test "a wrong weekday doesn't put the dates below it in doubt" {
   expect days_of_care(["Tue 6/22/2026", "Mon 6/29"]) == "2 wrong_weekday(2026-06-22)"
   expect days_of_care(["6/22/2026", "Tue 9/28", "Mon 1/4"]) == "3 wrong_weekday_or_year(2026-09-28)"
 }
+
+test "an evening isn't paid from the morning, nor a night until the afternoon" {
+  visit = each("1/8 7:00 - 1/9 1am overnight", "1/8 7pm - 1/9 12:30 overnight")
+  expect outcome(["Family: A", "Clock: 24-hour", visit]).cut('(').0 == "3 mixed_clocks"
+}
