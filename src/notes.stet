@@ -30,6 +30,15 @@ pub fn read(file: Str, week: Week) -> Family fails Queried {
     }
   }
 
+  // If a paid overnight has an AM or a PM at one end, neither end could be twelve hours out.
+  claim if succeeds {
+    every stretch in result.stretches {
+      if is_overnight_with_a_half(stretch) {
+        has_one_reading(stretch.drop_off) and has_one_reading(stretch.pickup)
+      }
+    }
+  }
+
   var reader = Reader {}, queries = List<Query>()
   for line in lines.of(file) {
     invariant if queries.is_empty() { note_line.read never failed }
@@ -60,6 +69,15 @@ spec fn has_only_a_last_pm(stretch: Stretch) -> Bool {
 spec fn minutes_on_clock(stretch: Stretch) -> Int {
   (start, end) = (stretch.drop_off.time, stretch.pickup.time)
   60 * (Int(end.hour) - Int(start.hour)) + Int(end.minute) - Int(start.minute)
+}
+
+spec fn is_overnight_with_a_half(stretch: Stretch) -> Bool {
+  stretch.drop_off.date != stretch.pickup.date
+    and (stretch.drop_off.half is not none or stretch.pickup.half is not none)
+}
+
+spec fn has_one_reading(note: Note) -> Bool {
+  note.half is not none or note.time.hour == 0 or note.time.hour >= 13
 }
 
 fn Reader.add(edit self, line: Line, week: Week) fails Doubt {

@@ -122,3 +122,58 @@ test "a note that runs on from a labeled line is queried, in any style" {
     }
   }
 }
+
+// Returns the queries about these lines, of which the first is line 3.
+fn queries_on_24_hours(lines: Str, week: Week) -> Text {
+  _ = notes.read("Family: A\nClock: 24-hour\n{lines}", week) catch e {
+    return e.queries.map(query => "{query.line} {query.doubt}").join(", ")
+  }
+
+  ""
+}
+
+const with_half: [Str; 4] = ["1am", "7:15 P.M.", "noon", "12:30am"]
+const either_half: [Str; 3] = ["1:00", "07:00", "12:59"]
+const one_half: [Str; 2] = ["0:59", "13:00"]
+
+fn clock_query(line: Int, time: Str) -> Text { "{line} mixed_clocks({time.pad_start(5, '0')}:00)" }
+
+test "in every layout, an overnight is queried just when it mixes the clocks" {
+  layout = each(Part.layout.forms()).replace("<in>", "in").replace("<out>", "out")
+  week = week_of("2027-01-04")
+  times = with_half[..] + either_half[..] + one_half[..]
+  for start in times {
+    for end in times {
+      expected = if either_half.has(start) and with_half.has(end) {
+        clock_query(3, start)
+      } else if with_half.has(start) and either_half.has(end) {
+        clock_query(3 + layout.count("\n"), end)
+      } else {
+        ""
+      }
+
+      visit = "1/8 " + layout.replace("<start>", start).replace("<end>", "1/9 {end}")
+      for note in ["overnight {visit}", "{visit} overnight"] {
+        expect (note, queries_on_24_hours(note, week)) == (note, expected)
+      }
+    }
+  }
+}
+
+test "an overnight's unclear time is asked about, even if it would overlap a day's visit" {
+  (unclear, time, other_end, day) = each(
+    ("1/8 in 9:00", "9:00", "1/9 out 1am overnight", "1/8"),
+    ("1/9 out 12:30 overnight", "12:30", "1/8 in 7pm", "1/9"),
+  )
+  visit = "{day} {each("8:00-12:30", "9:00-17:00", "in 10am\nout noon", "13:00-14:00")}"
+  week = week_of("2027-01-04")
+  for ends in [[unclear, other_end], [other_end, unclear]] {
+    for place in 0..=2 {
+      var parts = ends.map(end => "{end}")
+      parts.insert(place, visit)
+      file = parts.join("\n")
+      line = 3 + file.cut_text(unclear).0.count("\n")
+      expect (file, queries_on_24_hours(file, week)) == (file, clock_query(line, time))
+    }
+  }
+}
