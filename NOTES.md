@@ -14,9 +14,6 @@
   the overtime, the guarantee and both bills, so there's no statement until it's answered.
 - **Does the 183-day limit on "2/29" apply before a file has given a year?** We say yes, if there's
   a date before it. Otherwise "2/26", "2/29" in 2027 would leave a day's care unpaid, in 2028.
-- **Should "Clock: 24-hour" be believed when a file also has AM and PM?** We believe it, unless a
-  pickup's PM could go with both times. So "Fri 1/8 7:00 - Sat 1/9 1am overnight" is 18 hours there.
-  We could query every such mixture, but that would stop "9:00-5:30pm" too.
 
 ## Rules that must always hold
 1. The two shares add up to the nanny's pay, to the cent.
@@ -28,6 +25,8 @@
 7. The nanny is paid for at least the guaranteed hours.
 8. In a file that's kept in order, with a year in its first date and no gap over five months, each
    minute of care is paid in exactly one week, however long the file runs.
+9. An overnight with AM, PM or "noon" at one end, and a time from 1:00 to 12:59 with none at the
+   other, is never paid without a question.
 
 ## Other rules
 - Each line of pay is rounded by itself, with a half cent going to the nanny.
@@ -47,6 +46,8 @@
 - "to" or "until" between an action and its time is queried, as in "out until 1pm".
 - Even below "Clock: 24-hour", a visit is queried if its pickup's PM could go with both times, as in
   "5:30-6:30pm" or "in 5:30, out 6:30pm". "9:00-5:30pm" can't, and starts in the morning.
+- An overnight that mixes the clocks is asked about at the line of its unclear time, even "07:00".
+  Until that's answered, the other notes are queried as if it weren't there.
 - "overnight" applies to every note on its line, and means that the pickup is on the next date.
   Longer care is written as several stretches that meet.
 - A date or a time on the "Family:" line is queried. Anything else there is part of the name.

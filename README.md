@@ -45,7 +45,8 @@ Each family keeps a file, which may run on for many weeks.
 - Until then, a date is the one closest to the week being paid. It's queried if going by the date
   before it would give another year.
 - A time from 1:00 to 12:59 needs AM or PM, unless it's below a line `Clock: 24-hour`.
-- Care past midnight needs the pickup's date, and the word `overnight`.
+- Care past midnight needs the pickup's date, and the word `overnight`. If one end has AM, PM or
+  `noon`, a time from 1:00 to 12:59 at the other needs AM or PM too, on either clock.
 
 ## What's proved
 
@@ -53,13 +54,16 @@ Given the drop-offs and pickups that were read, each with its date and its minut
 - Complete notes are paired, in any order. They're complete if none is repeated, and each has the
   other end of its visit, with no note in between. A drop-off after the week may stay open.
 - Otherwise, a note with no other end is queried by its line, and a repeated note stops the pay.
-  That doesn't apply to a drop-off after the week.
+  That doesn't apply to a drop-off after the week. If pairing fails, any overnight that mixes the
+  clocks is asked about and set aside, and the rest are paired again. That step is only tested.
 - Every stretch runs from a noted drop-off to a later noted pickup, with no note in between. It
   ends on the same date, or on the very next one if either note says "overnight".
 - A family's stretches are in order and don't overlap. Each note is in exactly one, apart from a
   drop-off after the week, which is in one at most.
 - A visit within one date is never paid from the morning if its pickup's PM could go with both
   times, as in "in 5:30, out 6:30pm". That clearer visits are still accepted is only tested.
+- An overnight is never paid with AM or PM at one end, and a time from 1:00 to 12:59 with neither at
+  the other. That "noon" counts as PM, and which line is asked about, are only tested.
 
 Given the stretches of care, the agreed terms and the minute at which each day begins:
 - The two shares add up to the nanny's pay to the cent, and neither is negative.

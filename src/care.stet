@@ -21,6 +21,19 @@ pub data Stretch { drop_off: Note, pickup: Note }
 
 pub fn Stretch.span(self) -> Span { Span { start: @drop_off.at, end: @pickup.at } }
 
+// Asks about an end that may have been read in the wrong half of the day.
+pub fn Stretch.unclear_time(self) -> Query? {
+  if could_share_pm(@drop_off, @pickup) { return Query { line: @drop_off.line, doubt: :shared_pm } }
+  if @drop_off.date == @pickup.date { return none }
+  mixed_clocks(@drop_off, @pickup) else mixed_clocks(@pickup, @drop_off)
+}
+
+// Whoever wrote "1am" at one end of an overnight may have meant 7pm by "7:00" at the other.
+fn mixed_clocks(end: Note, other_end: Note) -> Query? {
+  is_unclear = end.half is none and 1 <= end.time.hour <= 12 and other_end.half is not none
+  if is_unclear { Query { line: end.line, doubt: :mixed_clocks(end.time) } } else { none }
+}
+
 // People write "5:30-6:30pm" for one hour in the evening, even below "Clock: 24-hour".
 pub fn could_share_pm(drop_off: Note, pickup: Note) -> Bool {
   (start, end) = (drop_off.time, pickup.time)
@@ -39,6 +52,35 @@ fn can_pair(first: Note, second: Note) -> Bool {
     and second.action is :pickup
     and first.at < second.at
     and time.days_between(first.date, second.date) == nights
+}
+
+// At a tie the pickup goes first, so one stretch can begin as another ends.
+fn by_time(notes: [Note]) -> List<Note> {
+  notes.sorted_by(note => (note.at, note.action is :drop_off))
+}
+
+// Returns the overnights that would pair if no day's visit were in their way. This is only for
+// choosing a question. The notes are in the order that they were written.
+pub fn likely_overnights(notes: [Note]) -> List<Stretch> {
+  var rest = List<Note>()
+  for note in notes {
+    if rest.last() is some(last) and last.date == note.date and can_pair(last, note) {
+      _ = rest.pop()
+    } else {
+      rest.push(note)
+    }
+  }
+
+  in_order = by_time(rest)
+  var nights = List<Stretch>()
+  for at in 1..in_order.size {
+    (drop_off, pickup) = (in_order[at - 1], in_order[at])
+    if drop_off.date != pickup.date and can_pair(drop_off, pickup) {
+      nights.push(Stretch { drop_off, pickup })
+    }
+  }
+
+  nights
 }
 
 // The notes may be in any order. Every one has to pair up, apart from a drop-off at or after
@@ -112,8 +154,7 @@ pub fn stretches(notes: [Note], week_end: Minute) -> List<Stretch> {
     }
   }
 
-  // At a tie the pickup goes first, so one stretch can begin as another ends.
-  in_order = notes.sorted_by(note => (note.at, note.action is :drop_off))
+  in_order = by_time(notes)
 
   // Sorting brings the two ends of a visit together, so it's enough to look at neighbors.
   spec complete = is_complete(notes, week_end)

@@ -15,9 +15,7 @@ pub fn Dates.advance(edit self, day: Day, monday: Date) fails Doubt {
   // From then on, a date within 182 days of the last is read as it was meant, whatever the week.
   claim if old @has_year and (old @last) is some(last) {
     every meant: Date {
-      if could_mean(day, meant) and is_within(182, last, meant) {
-        succeeds and @last == meant
-      }
+      if could_mean(day, meant) and is_within(182, last, meant) { succeeds and @last == meant }
     }
   }
 
@@ -70,7 +68,10 @@ fn closest(day: Day, near: Date) -> Date? {
     if date.month == day.month and date.day == day.day and is_within(182, near, date) {
       result == date
     }
-  } by { years_apart(near, date); if result is some(found) { years_apart(found, date) } }
+  } by {
+    years_apart(near, date)
+    if result is some(found) { years_apart(found, date) }
+  }
 
   dates = [-1, 0, 1].filter_map(step => Date.of(near.year + step, day.month, day.day))
   dates.min_by(date => time.days_between(near, date).abs())

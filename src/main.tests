@@ -73,6 +73,7 @@ test "each kind of unclear note gets its own question, at its own line" with sce
   (note, question) = each(
     ("1/9 8am-17:30 PM", "Which time is meant? That AM or PM doesn't fit the hour before it."),
     ("1/9 5:30-6:30pm", "Does the PM go with both times?"),
+    ("1/8 7:00 - 1/9 1am overnight", "Is 7:00 AM or PM? Say which at both ends of this overnight."),
     ("3/14 2:30am-4am", "Which time is meant? The clocks jumped over this one."),
     ("2027-11-07 1:30am-4am", "The clocks showed this time twice."),
     ("Sat 8am-5pm", "Which date was this?"),

@@ -1,7 +1,7 @@
 // Reads one family's file of notes.
 import ./calendar { Week }
 import ./care { Note, Stretch }
-import ./hours { Span }
+import ./hours { Minute, Span }
 import ./lines { Line }
 import ./note_line { Context }
 import ./queries { Doubt, Queried, Query }
@@ -22,6 +22,9 @@ pub fn read(file: Str, week: Week) -> Family fails Queried {
   claim if succeeds {
     any care.stretches(_, _) returned paired { result.stretches == paired }
   }
+
+  // Nothing is refused without a question.
+  claim if fails Queried { queries: asked } { not asked.is_empty() }
 
   // Leaving the PM off a drop-off never adds twelve hours to a visit that ends with one.
   claim if succeeds {
@@ -48,14 +51,33 @@ pub fn read(file: Str, week: Week) -> Family fails Queried {
 
   if reader.name is none { queries.insert(0, Query { line: 1, doubt: :no_family }) }
   if reader.name is some(name) and queries.is_empty() {
-    stretches = care.stretches(reader.notes, week.period().end)
-    unclear = stretches.filter(stretch => care.could_share_pm(stretch.drop_off, stretch.pickup))
-    if unclear.is_empty() { return Family { name, stretches } }
+    week_end = week.period().end
+    stretches = care.stretches(reader.notes, week_end) catch e {
+      fail Queried { queries: ask_clocks_first(e.queries, reader.notes, week_end) }
+    }
 
-    queries = unclear.map(stretch => Query { line: stretch.drop_off.line, doubt: :shared_pm })
+    queries = stretches.filter_map(stretch => stretch.unclear_time())
+    if queries.is_empty() { return Family { name, stretches } }
   }
 
   fail Queried { queries }
+}
+
+// Read in the wrong half of the day, an overnight may overlap another visit, so that neither pairs.
+// So this asks about its time, and then only about what's still wrong without it.
+fn ask_clocks_first(take unpaired: List<Query>, notes: [Note], week_end: Minute) -> List<Query> {
+  var unclear = List<Query>(), set_aside = Set<Note>()
+  for night in care.likely_overnights(notes) {
+    query = night.unclear_time() else continue
+    unclear.push(query)
+    set_aside.extend([night.drop_off, night.pickup])
+  }
+
+  if unclear.is_empty() { return unpaired }
+
+  others = notes.filter(note => not set_aside.has(note))
+  _ = care.stretches(others, week_end) catch e { return unclear + e.queries }
+  unclear
 }
 
 // Nobody writes "0:30" for an afternoon.

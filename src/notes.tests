@@ -169,6 +169,19 @@ test "a wrong weekday doesn't put the dates below it in doubt" {
 }
 
 test "an evening isn't paid from the morning, nor a night until the afternoon" {
-  visit = each("1/8 7:00 - 1/9 1am overnight", "1/8 7pm - 1/9 12:30 overnight")
-  expect outcome(["Family: A", "Clock: 24-hour", visit]).cut('(').0 == "3 mixed_clocks"
+  expect outcome(["Family: A", "Clock: 24-hour", "1/8 7:00 - 1/9 1am overnight"])
+    == "3 mixed_clocks(07:00:00)"
+  expect outcome(["Family: A", "Clock: 24-hour", "1/8 7pm - 1/9 12:30 overnight"])
+    == "3 mixed_clocks(12:30:00)"
+  expect outcome([
+    "Family: A",
+    "Clock: 24-hour",
+    "1/4 9:00-5:30pm",
+    "1/8 19:00 - 1/9 1am overnight",
+  ]) == "A [510, 360]"
+}
+
+test "an overnight's unclear time doesn't hide another visit's missing pickup" {
+  expect outcome(["Family: A", "Clock: 24-hour", "1/8 7:00 - 1/9 1am overnight", "1/10 in 9:00"])
+    == "3 mixed_clocks(07:00:00), 4 no_pickup"
 }

@@ -1,11 +1,12 @@
 // The questions that go back to a family, in place of a guess.
-import time { Date }
+import time { Date, TimeOfDay }
 import zone
 
 pub type Doubt =
   | unread_am_or_pm
   | no_am_or_pm
   | shared_pm
+  | mixed_clocks(TimeOfDay)
   | skipped_time
   | repeated_time
   | no_date
@@ -30,6 +31,8 @@ pub fn Doubt.question(self) -> Text {
     :unread_am_or_pm => "Which time is meant? That AM or PM doesn't fit the hour before it."
     :no_am_or_pm => "Is that AM or PM? Say which, or add the line \"Clock: 24-hour\"."
     :shared_pm => "Does the PM go with both times? Write AM or PM after each."
+    :mixed_clocks(time) =>
+      "Is {time.hour}:{time.minute.zero_pad(2)} AM or PM? Say which at both ends of this overnight."
     :skipped_time => "Which time is meant? The clocks jumped over this one."
     :repeated_time => "The clocks showed this time twice. Add EDT for the first, or EST."
     :no_date => "Which date was this? Write it first, as in \"Mon 1/4\"."
