@@ -185,3 +185,7 @@ test "an overnight's unclear time doesn't hide another visit's missing pickup" {
   expect outcome(["Family: A", "Clock: 24-hour", "1/8 7:00 - 1/9 1am overnight", "1/10 in 9:00"])
     == "3 mixed_clocks(07:00:00), 4 no_pickup"
 }
+
+test "a repeated line is queried once, as a repeat" {
+  expect outcome(["Family: A", "1/8 8am-5pm", "1/8 8am-5pm"]) == "3 repeats(2)"
+}
