@@ -154,6 +154,15 @@ pub fn stretches(notes: [Note], week_end: Minute) -> List<Stretch> {
     }
   }
 
+  // Nobody is asked for a pickup or a drop-off that's there.
+  claim if fails Queried { queries: asked } and repeats_agree(notes) {
+    every query in asked {
+      if query.doubt is :no_pickup | :no_drop_off | :not_overnight {
+        any note in notes { note.line == query.line and not has_other_end(note, notes) }
+      }
+    }
+  }
+
   in_order = by_time(notes)
 
   // Sorting brings the two ends of a visit together, so it's enough to look at neighbors.
@@ -236,6 +245,16 @@ spec fn is_in(note: Note, stretch: Stretch) -> Bool {
 
 spec fn is_repeat(note: Note, other: Note) -> Bool {
   note.action == other.action and note.at == other.at
+}
+
+spec fn repeats_agree(notes: [Note]) -> Bool {
+  every note in notes {
+    every other in notes {
+      if is_repeat(note, other) {
+        note.date == other.date and note.is_overnight == other.is_overnight
+      }
+    }
+  }
 }
 
 // Whether these are the two ends of one visit.

@@ -1,3 +1,4 @@
+import random
 import ./helpers { week_of }
 
 // Returns the name and each stretch's minutes, or else the queries.
@@ -188,4 +189,38 @@ test "an overnight's unclear time doesn't hide another visit's missing pickup" {
 
 test "a repeated line is queried once, as a repeat" {
   expect outcome(["Family: A", "1/8 8am-5pm", "1/8 8am-5pm"]) == "3 repeats(2)"
+}
+
+// These are complete, and some are before or after the week. Each has two spellings.
+const complete_lines: [[Str; 2]; 7] = [
+  ["12/30 8am-5pm", "Wed Dec 30 in 8am, out 17:00"],
+  ["1/8 8am-noon", "Jan 8 out 12pm, in 8:00 AM"],
+  ["1/8 in noon", "1/8 12pm drop-off"],
+  ["1/8 out 5pm", "2027-01-08 17:00 pickup"],
+  ["1/8 7pm - 1/9 1am overnight", "1/8 19:00 - 1/9 1am overnight"],
+  ["1/10 8am-9am, 2pm-3pm", "1/10 2pm-3pm, 8am-9am"],
+  ["1/12 8am-5pm", "Tue 1/12 8am to 5pm"],
+]
+
+type LineIndex = Int where 0 <= it < 7
+
+test "each copy of a line is asked about once, and nothing else is" (
+  copies: List<LineIndex>,
+  seed: u64,
+) {
+  var rng = random.new(seed), order = List.filled_by(7, index => index)
+  for index in copies { order.push(index) }
+  order.push(rng.below(7))
+  rng.shuffle(edit order)
+
+  var file: Text = "Family: A", expected = List<Text>()
+  for at, index in order {
+    file += "\n{complete_lines[index][rng.below(2)]}"
+    if order[..at].find(index) is some(first) { expected.push("{at + 2} repeats({first + 2})") }
+  }
+
+  expect outcome([file]) == expected.join(", ")
+
+  // Nor do the copies hide a pickup that really is missing.
+  expect outcome([file, "1/7 in 8am"]) == "{expected.join(", ")}, {order.size + 2} no_pickup"
 }
