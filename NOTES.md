@@ -39,8 +39,11 @@
   hours that are over 168 or aren't whole minutes.
 - An unclear line or an unpaired note is queried whatever its week, apart from a drop-off after the
   week being paid. A family's unpaired notes are queried once all of its lines can be read.
-- Notes are paired in order of time, so an answer can go anywhere in the file. A repeated note is
-  queried, and so is any word that isn't understood.
+- Notes are paired in order of time, so an answer can go anywhere in the file. Any word that isn't
+  understood is queried.
+- A note repeats an earlier one if it has the same action and minute, however it's spelled. A line
+  with repeats is queried once, naming the line that its first repeat came from. Only the first copy
+  is paired, so that's the one that needs any "overnight". A drop-off after the week may be repeated.
 - A range is a whole visit, so its two times can't go to two actions. "drop-off 8am-8:15am, pickup"
   is queried, and so is "drop-off 8am - 5pm pickup", which differs only by a comma.
 - "to" or "until" between an action and its time is queried, as in "out until 1pm".

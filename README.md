@@ -56,6 +56,8 @@ Given the drop-offs and pickups that were read, each with its date and its minut
 - Otherwise, a note with no other end is queried by its line, and a repeated note stops the pay.
   That doesn't apply to a drop-off after the week. If pairing fails, any overnight that mixes the
   clocks is asked about and set aside, and the rest are paired again. That step is only tested.
+- A missing pickup or drop-off is asked for only on the line of a note that has no other end, so
+  long as copies of a note agree on "overnight". Which line a repeat names is only tested.
 - Every stretch runs from a noted drop-off to a later noted pickup, with no note in between. It
   ends on the same date, or on the very next one if either note says "overnight".
 - A family's stretches are in order and don't overlap. Each note is in exactly one, apart from a

@@ -134,13 +134,7 @@ pub fn stretches(notes: [Note], week_end: Minute) -> List<Stretch> {
   }
 
   // A note that's written twice isn't taken for one.
-  claim if succeeds {
-    every later in 0..notes.size {
-      every earlier in 0..later {
-        if is_repeat(notes[earlier], notes[later]) { may_stay_open(notes[later], week_end) }
-      }
-    }
-  }
+  claim if succeeds { repeats_may_stay_open(notes, week_end) }
 
   // Complete notes are accepted, whatever their order.
   claim if is_complete(notes, week_end) { succeeds }
@@ -158,14 +152,24 @@ pub fn stretches(notes: [Note], week_end: Minute) -> List<Stretch> {
   claim if fails Queried { queries: asked } and repeats_agree(notes) {
     every query in asked {
       if query.doubt is :no_pickup | :no_drop_off | :not_overnight {
-        any note in notes { note.line == query.line and not has_other_end(note, notes) }
+        lacks_an_end(query.line, notes, week_end)
       }
     }
   }
 
-  in_order = by_time(notes)
+  (distinct, repeats) = without_repeats(notes, week_end)
+  in_order = by_time(distinct)
 
   // Sorting brings the two ends of a visit together, so it's enough to look at neighbors.
+  spec agree = repeats_agree(notes)
+  prove every at in 0..in_order.size {
+    if agree and not may_stay_open(in_order[at], week_end) and has_other_end(in_order[at], notes) {
+      is_beside_other_end(in_order, at, notes)
+    }
+  } by {
+    ends_are_neighbors(in_order, at, notes, week_end)
+  }
+
   spec complete = is_complete(notes, week_end)
   prove every at in 0..in_order.size {
     if complete {
@@ -184,18 +188,10 @@ pub fn stretches(notes: [Note], week_end: Minute) -> List<Stretch> {
       }
     }
 
-    invariant if queries.is_empty() and next > 0 {
-      in_order[next - 1].action is :pickup or may_stay_open(in_order[next - 1], week_end)
-    }
+    invariant if 0 < next < in_order.size { not can_pair(in_order[next - 1], in_order[next]) }
 
-    invariant if queries.is_empty() {
-      every later in 0..next {
-        every earlier in 0..later {
-          if is_repeat(in_order[earlier], in_order[later]) {
-            may_stay_open(in_order[later], week_end)
-          }
-        }
-      }
+    invariant if agree {
+      every query in queries { lacks_an_end(query.line, notes, week_end) }
     }
 
     invariant if complete {
@@ -213,8 +209,7 @@ pub fn stretches(notes: [Note], week_end: Minute) -> List<Stretch> {
       paired.push(Stretch { drop_off: note, pickup: in_order[next + 1] })
       next += 2
     } else {
-      may_be_in_care = note.action is :drop_off and note.at >= week_end
-      if not may_be_in_care {
+      if not may_be_in_care(note, week_end) {
         queries.push(Query { line: note.line, doubt: what_is_missing(note) })
       }
 
@@ -222,9 +217,61 @@ pub fn stretches(notes: [Note], week_end: Minute) -> List<Stretch> {
     }
   }
 
+  queries = repeats + queries
   if not queries.is_empty() { fail Queried { queries } }
 
   paired
+}
+
+fn may_be_in_care(note: Note, week_end: Minute) -> Bool {
+  note.action is :drop_off and note.at >= week_end
+}
+
+// Keeps the first of each note, and asks once about each line that repeats one.
+fn without_repeats(notes: [Note], week_end: Minute) -> (List<Note>, List<Query>) {
+  claim every kept in result.0 { notes.has(kept) }
+  claim every note in notes {
+    any kept in result.0 { is_repeat(kept, note) }
+  }
+
+  claim every note in notes {
+    result.0.has(note) or any query in result.1 { query.line == note.line }
+  }
+
+  claim repeats_may_stay_open(result.0, week_end)
+  claim if result.1.is_empty() { result.0 == notes }
+  claim if has_no_repeats(notes) { result.1.is_empty() }
+  claim every query in result.1 { query.doubt is :repeats(_) }
+
+  var distinct = List<Note>(), queries = List<Query>(), first_lines = Map<(Action, Minute), Int>()
+  for at, note in notes {
+    invariant every kept in distinct { first_lines.has((kept.action, kept.at)) }
+    invariant every key, _ in first_lines {
+      any kept in distinct { key == (kept.action, kept.at) }
+    }
+
+    invariant if queries.is_empty() { distinct == notes[..at] }
+
+    key = (note.action, note.at)
+    if first_lines.get(key) is some(first) and not may_be_in_care(note, week_end) {
+      if queries.last()?.line != note.line {
+        queries.push(Query { line: note.line, doubt: :repeats(first) })
+      }
+    } else {
+      distinct.push(note)
+      first_lines[key] = note.line
+    }
+  }
+
+  (distinct, queries)
+}
+
+spec fn repeats_may_stay_open(notes: [Note], week_end: Minute) -> Bool {
+  every later in 0..notes.size {
+    every earlier in 0..later {
+      if is_repeat(notes[earlier], notes[later]) { may_stay_open(notes[later], week_end) }
+    }
+  }
 }
 
 spec fn has_right_dates(drop_off: Note, pickup: Note) -> Bool {
@@ -270,6 +317,12 @@ spec fn has_other_end(note: Note, notes: [Note]) -> Bool {
   any other in notes { is_visit(note, other, notes) or is_visit(other, note, notes) }
 }
 
+spec fn lacks_an_end(line: Int, notes: [Note], week_end: Minute) -> Bool {
+  any note in notes {
+    note.line == line and not may_stay_open(note, week_end) and not has_other_end(note, notes)
+  }
+}
+
 spec fn has_no_repeats(notes: [Note]) -> Bool {
   every later in 0..notes.size {
     every earlier in 0..later { not is_repeat(notes[earlier], notes[later]) }
@@ -284,6 +337,39 @@ spec fn is_complete(notes: [Note], week_end: Minute) -> Bool {
 spec fn is_beside_other_end(in_order: [Note], at: Int, notes: [Note]) -> Bool {
   (0 <= at < in_order.size - 1 and is_visit(in_order[at], in_order[at + 1], notes))
     or (0 < at < in_order.size and is_visit(in_order[at - 1], in_order[at], notes))
+}
+
+proof fn ends_are_neighbors(in_order: [Note], at: Int, notes: [Note], week_end: Minute) {
+  require is_by_time(in_order), repeats_may_stay_open(in_order, week_end), repeats_agree(notes)
+  require every kept in in_order { notes.has(kept) }
+  require every note in notes {
+    any kept in in_order { is_repeat(kept, note) }
+  }
+
+  require 0 <= at < in_order.size, not may_stay_open(in_order[at], week_end)
+  require has_other_end(in_order[at], notes)
+  claim is_beside_other_end(in_order, at, notes)
+
+  prove every other in notes {
+    if is_visit(in_order[at], other, notes) {
+      at + 1 < in_order.size and is_repeat(in_order[at + 1], other)
+    }
+  }
+
+  prove every other in notes {
+    if is_visit(other, in_order[at], notes) { at > 0 and is_repeat(in_order[at - 1], other) }
+  }
+}
+
+spec fn is_by_time(notes: [Note]) -> Bool {
+  every later in 0..notes.size {
+    every earlier in 0..later { not comes_before(notes[later], notes[earlier]) }
+  }
+}
+
+spec fn comes_before(note: Note, other: Note) -> Bool {
+  note.at < other.at
+    or (note.at == other.at and note.action is :pickup and other.action is :drop_off)
 }
 
 fn what_is_missing(note: Note) -> Doubt {

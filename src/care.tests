@@ -49,7 +49,7 @@ test "an overnight ends on the next date" {
 }
 
 test "a repeated note or an empty stretch is queried" {
-  expect outcome([note(:drop_off, 8), note(:drop_off, 8), note(:pickup, 17)]) == "8 no_pickup"
+  expect outcome([note(:drop_off, 8), note(:drop_off, 8), note(:pickup, 17)]) == "8 repeats(8)"
   expect outcome([note(:drop_off, 8), note(:pickup, 8)]) == "8 no_drop_off, 8 no_pickup"
 }
 

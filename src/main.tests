@@ -138,6 +138,10 @@ test "a long file with no year is asked for one" with scenarios {
   )
 }
 
+test "a repeated line is told which line it repeats" with scenarios {
+  expect_question(["1/8 8am-5pm", "1/8 8am-5pm"], 3, "Was this noted twice? It repeats line 2.")
+}
+
 test "each mistake in the agreement is explained" with scenarios {
   (right, wrong, message) = each(
     ("Solo rate", "Tip", "line 1: expected one of these and a colon: solo rate, shared rate, "),

@@ -224,3 +224,18 @@ test "each copy of a line is asked about once, and nothing else is" (
   // Nor do the copies hide a pickup that really is missing.
   expect outcome([file, "1/7 in 8am"]) == "{expected.join(", ")}, {order.size + 2} no_pickup"
 }
+
+test "a repeated note may also lack its other end" {
+  expect outcome(["Family: A", "1/8 in 8am", "1/8 in 8am"]) == "3 repeats(2), 2 no_pickup"
+  expect outcome(["Family: A", "1/8 8am-5pm", "1/8 8am-6pm"]) == "3 repeats(2), 3 no_drop_off"
+}
+
+test "a line may repeat itself, or several others" {
+  expect outcome(["Family: A", "1/8 8am-5pm, 8am-5pm"]) == "2 repeats(2)"
+  expect outcome(["Family: A", "1/8 in 8am", "out 5pm", "8am-5pm"]) == "4 repeats(2)"
+}
+
+test "a drop-off after the week may be repeated" {
+  expect outcome(["Family: A", "1/11 in 8am", "1/11 in 8am"]) == "A []"
+  expect outcome(["Family: A", "1/11 in 8am", "1/11 8am-5pm"]) == "A [540]"
+}

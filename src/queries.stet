@@ -17,6 +17,7 @@ pub type Doubt =
   | no_pickup
   | no_drop_off
   | not_overnight
+  | repeats(line: Int)
   | unknown_word(Text)
   | unmatched_time
   | backward_range
@@ -44,6 +45,7 @@ pub fn Doubt.question(self) -> Text {
     :no_drop_off => "When was the drop-off? This pickup has none."
     :not_overnight =>
       "When was the other end of this overnight? The pickup has to be on the next date."
+    :repeats(line) => "Was this noted twice? It repeats line {line}."
     :unknown_word(word) => "What does \"{word}\" mean? If it's a remark, put # before it."
     :unmatched_time =>
       "Which time goes with what? Write \"drop-off 8am\", \"5pm pickup\" or \"8am-5pm\"."
