@@ -1,17 +1,6 @@
 # Notes
 
 ## Open questions about the spec
-- **Whose hours caused the overtime?** The spec gives no rule. Charging whoever comes last on Friday
-  would make one family pay for the other's late Monday. So each family answers for the overtime
-  that its own hours would have made alone, and the rest is halved.
-- **Is there one overtime rate?** We take it that there is, in dollars an hour. It's checked against
-  the solo and shared rates, but not against wage law, which may ask for more.
-- **Who pays for guaranteed hours that weren't worked?** Neither family used them, so each pays
-  half, even if one was away all week.
-- **Is the guarantee of hours, or of dollars?** We take it to be hours, so a solo hour uses one up
-  even if it pays less. On the sample's terms, 36 solo hours pay $864, and a week off pays $1,170.
-- **May the settled days be paid while a query is open?** We say no. One missing pickup can change
-  the overtime, the guarantee and both bills, so there's no statement until it's answered.
 - **Does the 183-day limit on "2/29" apply before a file has given a year?** We say yes, if there's
   a date before it. Otherwise "2/26", "2/29" in 2027 would leave a day's care unpaid, in 2028.
 
@@ -29,6 +18,11 @@
    other, is never paid without a question.
 
 ## Other rules
+- Each family answers for the overtime that its hours would have made alone, and the rest is halved.
+  There is one overtime rate, which isn't checked against wage law.
+- "Guaranteed hours" guarantees hours, and not dollars. Each family pays half of those that weren't
+  worked, even if it was away all week.
+- There's no statement while a query is open, even for the days that are settled.
 - Each line of pay is rounded by itself, with a half cent going to the nanny.
 - The family whose name sorts first pays the odd cent, whatever the order of the files. Capitals
   don't count, and a letter with an accent comes after z.

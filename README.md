@@ -26,6 +26,9 @@ A family pays for its solo hours. Each pays half of the shared hours, and half o
 hours that weren't worked. Overtime goes to whoever caused it, wherever it fell in the week: a
 family takes what its hours would have made alone, and the rest is halved.
 
+**The guarantee is of hours, and not of dollars,** so a week of solo hours can pay less than a week
+off. On the terms above, 36 solo hours pay $864, and a week off pays $1,170.
+
 ## The notes
 
 Each family keeps a file, which may run on for many weeks.
@@ -49,6 +52,12 @@ Each family keeps a file, which may run on for many weeks.
   `noon`, a time from 1:00 to 12:59 at the other needs AM or PM too, on either clock.
 
 ## What's proved
+
+Given the parts of a date as they were read, and the date before it:
+- Once a year has been given, a date within 182 days of the one before is read as it was meant,
+  whatever week is being paid.
+- A date that's accepted has the month, the day and any year or weekday that were written. With no
+  year, it's never over 183 days from the one before.
 
 Given the drop-offs and pickups that were read, each with its date and its minute:
 - Complete notes are paired, in any order. They're complete if none is repeated, and each has the
@@ -107,6 +116,9 @@ These checks see the line once it's in lower case, with "p.m." spelled "pm". Tha
   form of every other part. Every minute of the day is read from a whole line with each spelling of
   AM and PM, and every date of a leap year in each form. Every line of up to four phrases, such as
   "in 8am" or "8am-5pm", is read as they say or is queried. Notes on a "Family:" line are queried.
+- **Years over a whole file.** Generated files of about five years, in order, with a year in the
+  first date and gaps of up to five months, pay each week that's tried just its own care. Ties, and
+  going by the week until a year is given, have examples.
 - **Reading the agreement,** with generated terms in any order.
 - **Midnights and clock changes,** against New York's rule for 2008 to 2067.
 - **Printing.** The whole statement is compared with a plain model's, for generated weeks in mixed
