@@ -37,3 +37,20 @@ echo 'Family: D' > d
 "$PROGRAM" agreement c d --week 2027-01-04 > out
 grep -q '^Worked 63h 00m' out
 grep -q "C's 33,593 stretches outside this week" out
+
+# The same century, with a year in only its first date.
+awk 'BEGIN {
+  print "Family: C\n1/1/2000"
+  for (y = 2000; y < 2100; y++) for (m = 1; m <= 12; m++) for (d = 1; d <= 28; d++)
+    printf "%d/%d 8am-5pm\n", m, d
+}' > e
+"$PROGRAM" agreement e d --week 2027-01-04 > same
+cmp out same
+
+# All of that twice.
+{ cat e; tail -n +2 e; } > f
+code=0
+"$PROGRAM" agreement f d --week 2027-01-04 2> err || code=$?
+test "$code" = 1
+test "$(grep -c '^f:' err)" = 33600
+test "$(grep -c '^f:.* repeats line' err)" = 33600
