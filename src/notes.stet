@@ -76,8 +76,8 @@ fn ask_clocks_first(take unpaired: List<Query>, notes: [Note], week_end: Minute)
   if unclear.is_empty() { return unpaired }
 
   others = notes.filter(note => not set_aside.has(note))
-  _ = care.stretches(others, week_end) catch e { return unclear + e.queries }
-  unclear
+  stretches = care.stretches(others, week_end) catch e { return unclear + e.queries }
+  unclear + stretches.filter_map(stretch => stretch.unclear_time())
 }
 
 // Nobody writes "0:30" for an afternoon.

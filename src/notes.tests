@@ -182,7 +182,13 @@ test "an evening isn't paid from the morning, nor a night until the afternoon" {
   ]) == "A [510, 360]"
 }
 
-test "an overnight's unclear time doesn't hide another visit's missing pickup" {
+test "an overnight's unclear time doesn't hide what's wrong with another visit" {
+  expect outcome([
+    "Family: A",
+    "Clock: 24-hour",
+    "1/8 7:00 - 1/9 1am overnight",
+    "1/8 in 1:00, out 2pm",
+  ]) == "3 mixed_clocks(07:00:00), 4 shared_pm"
   expect outcome(["Family: A", "Clock: 24-hour", "1/8 7:00 - 1/9 1am overnight", "1/10 in 9:00"])
     == "3 mixed_clocks(07:00:00), 4 no_pickup"
 }
