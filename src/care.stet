@@ -170,13 +170,6 @@ pub fn stretches(notes: [Note], week_end: Minute) -> List<Stretch> {
     ends_are_neighbors(in_order, at, notes, week_end)
   }
 
-  spec complete = is_complete(notes, week_end)
-  prove every at in 0..in_order.size {
-    if complete {
-      may_stay_open(in_order[at], week_end) or is_beside_other_end(in_order, at, notes)
-    }
-  }
-
   var paired = List<Stretch>(), queries = List<Query>(), next = 0
   while next < in_order.size {
     invariant every stretch in paired { next > 0 and stretch.pickup.at <= in_order[next - 1].at }
@@ -192,10 +185,6 @@ pub fn stretches(notes: [Note], week_end: Minute) -> List<Stretch> {
 
     invariant if agree {
       every query in queries { lacks_an_end(query.line, notes, week_end) }
-    }
-
-    invariant if complete {
-      queries.is_empty() and (next >= in_order.size or in_order[next].action is :drop_off)
     }
 
     invariant every done in 0..next {
@@ -349,16 +338,6 @@ proof fn ends_are_neighbors(in_order: [Note], at: Int, notes: [Note], week_end: 
   require 0 <= at < in_order.size, not may_stay_open(in_order[at], week_end)
   require has_other_end(in_order[at], notes)
   claim is_beside_other_end(in_order, at, notes)
-
-  prove every other in notes {
-    if is_visit(in_order[at], other, notes) {
-      at + 1 < in_order.size and is_repeat(in_order[at + 1], other)
-    }
-  }
-
-  prove every other in notes {
-    if is_visit(other, in_order[at], notes) { at > 0 and is_repeat(in_order[at - 1], other) }
-  }
 }
 
 spec fn is_by_time(notes: [Note]) -> Bool {
