@@ -1,34 +1,42 @@
 # Notes
 
 ## Open questions about the spec
-- **Does the 183-day limit on "2/29" apply before a file has given a year?** We say yes, if there's
-  a date before it. Otherwise "2/26", "2/29" in 2027 would leave a day's care unpaid, in 2028.
+- **Should a day off that's noted far ahead set the year of the dates below it?** We say yes, since
+  it's "dated like any note", and rule 8 needs that. But then "8/2/2027 nanny vacation", written
+  between "1/4/2027" and "1/5", puts 1/5 in 2028 unless its year is written. So rule 11 holds only
+  while the other notes keep their dates.
+- **Does "1/4 until 1/8" include the 8th?** The ticket names only a dash and "to", so it's queried.
 
 ## Rules that must always hold
 1. The two shares add up to the nanny's pay, to the cent.
 2. No minute is paid twice, and no minute of care goes unpaid.
-3. Swapping the families' names only swaps their bills, apart from an odd cent.
+3. Swapping the families' names, in notes and bookings, only swaps their bills, apart from an odd
+   cent.
 4. A missing pickup is queried, and never guessed.
 5. 5:30 PM is never read as 5:30 in the morning.
-6. A family doesn't pay for overtime that only the other family's hours caused.
-7. The nanny is paid for at least the guaranteed hours.
+6. A family doesn't pay for overtime that only the other family's billed hours caused.
+7. The nanny is paid for at least the guaranteed hours, less the time booked on unpaid days off.
 8. In a file that's kept in order, with a year in its first date and no gap over five months, each
    minute of care is paid in exactly one week, however long the file runs.
 9. An overnight with AM, PM or "noon" at one end, and a time from 1:00 to 12:59 with none at the
    other, is never paid without a question.
+10. Whether a child comes during its booked hours changes neither the nanny's pay nor either bill.
+11. Noting a later day off never changes an earlier week's pay.
+12. No year pays more sick or vacation days than agreed.
 
 ## Other rules
 - Each family answers for the overtime that its hours would have made alone, and the rest is halved.
   There is one overtime rate, which isn't checked against wage law.
 - "Guaranteed hours" guarantees hours, and not dollars. Each family pays half of those that weren't
-  worked, even if it was away all week.
+  billed, even if it was away all week.
 - There's no statement while a query is open, even for the days that are settled.
 - Each line of pay is rounded by itself, with a half cent going to the nanny.
 - The family whose name sorts first pays the odd cent, whatever the order of the files. Capitals
   don't count, and a letter with an accent comes after z.
 - Shared hours count toward the overtime threshold first, so overtime replaces solo pay before it
   replaces shared pay. Overtime that both families caused can leave each with half a minute.
-- Guaranteed hours that weren't worked never count toward overtime.
+- Guaranteed hours that weren't billed never count toward overtime. Booked hours do, even on a paid
+  day off.
 - An overtime rate below the solo or the shared rate is refused. So is a rate over $1,000,000, or
   hours that are over 168 or aren't whole minutes.
 - An unclear line or an unpaired note is queried whatever its week, apart from a drop-off after the
@@ -57,6 +65,18 @@
 - Of two years that put a date equally close, the earlier is taken. Closeness to the week is measured
   from its Monday. A date in a remark doesn't count as the date before, but a heading does, and so
   does a date whose weekday or year is queried.
-- A "2/29" with no year is queried as no such day if it would be over 183 days from the date before.
+- A "2/29" with no year is queried as no such day if it would be over 183 days from the date before,
+  whether or not the file has given a year.
 - Pay is for real minutes when the clocks change. A skipped time is queried, and so is a repeated
   one unless EDT or EST follows it. At other times those two words change nothing.
+- A booking goes by the clock, so it misses a skipped time and covers a repeated one twice. Its
+  weekday has a booking even if all of its time is skipped.
+- A booking's days and times are each joined by a dash or "to". It can't end at midnight, which
+  begins a day. The name is all that follows the first "for".
+- A booking for an unknown family is refused once both files of notes can be read and paired.
+- A line notes one day off, or one range of them, before or after its dates. Any other date, time or
+  action there is queried. The last date of a range is the one that holds for the lines below.
+- With no booking, the words for a day off are queried like any other that isn't understood.
+- Days off that clash are queried once the notes have no other query. Each line that notes one is
+  asked once, about its first such date. A drop-off counts even if it's still open.
+- A sick or vacation day with no booking is never marked "unpaid", since nothing lapses.
