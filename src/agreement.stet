@@ -1,4 +1,5 @@
 // Reads the agreement, which has a line such as "Solo rate: $24" for each term.
+import ./bookings { Booking, DayCount, Schedule }
 import ./hours { Minutes }
 import ./lines
 import ./pay { Rate, Terms, Usd }
@@ -10,7 +11,13 @@ pub table Term    | label: Str {
   guaranteed_rate | "guaranteed rate"
   overtime_after  | "overtime after"
   guaranteed      | "guaranteed hours"
+  booked          | "booked"
+  sick_days       | "sick days"
+  vacation_days   | "vacation days"
 }
+
+// `schedule` is none if nothing is booked.
+pub data Agreement { terms: Terms, schedule: Schedule? }
 
 pub type Problem =
   | unknown_term(line: Int)
@@ -19,6 +26,10 @@ pub type Problem =
   | bad_rate(line: Int)
   | bad_hours(line: Int)
   | cheap_overtime
+  | bad_booking(line: Int)
+  | backward_booking(line: Int)
+  | bad_days(line: Int)
+  | needs_booking(line: Int, Term)
 
 pub fn Problem.message(self) -> Text {
   match self {
@@ -29,18 +40,25 @@ pub fn Problem.message(self) -> Text {
     :bad_hours(line) => "line {line}: expected hours, such as 37.5, from 0 to 168 in whole minutes"
     :cheap_overtime =>
       "the overtime rate is in dollars an hour, and can't be below the solo or the shared rate"
+    :bad_booking(line) =>
+      "line {line}: expected a booking, such as \"Mon-Thu 8:30am-5:30pm for Okafor\""
+    :backward_booking(line) =>
+      "line {line}: a booking runs forward, within Monday to Sunday and within one day"
+    :bad_days(line) => "line {line}: expected whole days, from 0 to 366"
+    :needs_booking(line, term) => "line {line}: \"{term.label}\" needs a \"Booked:\" line"
   }
 }
 
-// Every term is required, since a default would be a term that nobody agreed to.
-pub fn read(file: Str) -> Terms fails Problem {
-  var given = Map<Term, Entry>()
+// No term has a default, since that would be a term that nobody agreed to.
+pub fn read(file: Str) -> Agreement fails Problem {
+  var given = Map<Term, Entry>(), booked = List<Booking>()
   for line in lines.of(file) {
     (label, value) = line.labeled() else fail Problem.unknown_term(line.number)
     term =
       Term.all.first_where(term => term.label == label) else fail Problem.unknown_term(line.number)
     if given.has(term) { fail Problem.repeated(line.number, term) }
-    given[term] = Entry { line: line.number, value }
+    found = Entry { line: line.number, value }
+    if term is :booked { booked.push(found.booking()) } else { given[term] = found }
   }
 
   terms = Terms {
@@ -55,7 +73,23 @@ pub fn read(file: Str) -> Terms fails Problem {
   // Someone who writes 1.5 means time and a half, and not $1.50.
   if terms.overtime_rate < max(terms.solo_rate, terms.shared_rate) { fail Problem.cheap_overtime }
 
-  terms
+  Agreement { terms, schedule: schedule(booked, given) }
+}
+
+fn schedule(take booked: List<Booking>, given: Map<Term, Entry>) -> Schedule? {
+  if booked.is_empty() {
+    for term in [Term.sick_days, Term.vacation_days] {
+      if given.get(term) is some(found) { fail Problem.needs_booking(found.line, term) }
+    }
+
+    return none
+  }
+
+  Schedule {
+    bookings: booked,
+    sick_days: entry(given, :sick_days).days(),
+    vacation_days: entry(given, :vacation_days).days(),
+  }
 }
 
 data Entry { line: Int, value: Text }
@@ -75,4 +109,18 @@ fn Entry.minutes(self) -> Minutes {
   count = HourCount.read(@value.trim_suffix(" hours")) else fail Problem.bad_hours(@line)
   if not (0 <= count <= 168) or count.units * 60 % 100 != 0 { fail Problem.bad_hours(@line) }
   count.units * 60 / 100
+}
+
+fn Entry.days(self) -> DayCount {
+  count = @value.parse_digits(10) else fail Problem.bad_days(@line)
+  DayCount.of(count) else fail Problem.bad_days(@line)
+}
+
+fn Entry.booking(self) -> Booking {
+  booking = bookings.read(@value, @line) else fail Problem.bad_booking(@line)
+  if booking.last_day < booking.first_day or booking.end <= booking.start {
+    fail Problem.backward_booking(@line)
+  }
+
+  booking
 }

@@ -10,7 +10,7 @@ const sample = """
   """
 
 test "each term is read" {
-  expect read(sample) == Terms {
+  expect read(sample).terms == Terms {
     solo_rate: 24.50,
     shared_rate: 32,
     overtime_rate: 48,
@@ -40,7 +40,7 @@ test "hours are whole minutes, within a week" {
 test "overtime can't be a pay cut" {
   expect read(sample.replace("$48", each("1.5", "31.99"))) fails :cheap_overtime
   expect read(sample.replace("24.50", "49")) fails :cheap_overtime
-  expect read(sample.replace("$48", "32")).overtime_rate == 32
+  expect read(sample.replace("$48", "32")).terms.overtime_rate == 32
 }
 
 type Cents = Int where 0 <= it <= 100_000_000
@@ -67,7 +67,7 @@ test "any terms are read back, in any order" (
   if overtime < solo or overtime < shared {
     expect read(written.join("\n")) fails :cheap_overtime
   } else {
-    expect read(written.join("\n")) == Terms {
+    expect read(written.join("\n")).terms == Terms {
       solo_rate: Usd.units(solo),
       shared_rate: Usd.units(shared),
       overtime_rate: Usd.units(overtime),
@@ -76,4 +76,48 @@ test "any terms are read back, in any order" (
       guaranteed: 3 * times[1],
     }
   }
+}
+
+const booked = """
+  Booked: Mon-Thu 8:30am-5:30pm for Okafor
+  BOOKED: Fri 9am-noon for Levy  # from March
+  Sick days: 2
+  Vacation days: 10
+  """
+
+fn read_booked(right: Str, wrong: Str) -> Agreement {
+  read("{sample}\n{booked.replace(right, wrong)}")
+}
+
+test "bookings and allowances are read, and are optional" {
+  expect read(sample).schedule is none
+  agreed = read("{sample}\n{booked}")
+  expect agreed.terms == read(sample).terms
+  found = agreed.schedule else panic("there are bookings")
+  expect found.bookings.map(booking => "{booking.line} {booking.family}") == ["7 Okafor", "8 Levy"]
+  expect (found.sick_days, found.vacation_days) == (2, 10)
+}
+
+test "both allowances go with a booking, and only with one" {
+  expect read_booked("Sick", "#") fails :missing(:sick_days)
+  expect read_booked("Vacation", "#") fails :missing(:vacation_days)
+  expect read_booked("Vacation", "Sick") fails :repeated(10, :sick_days)
+  expect read("{sample}\nSick days: 0") fails :needs_booking(7, :sick_days)
+  expect read("{sample}\nVacation days: 5") fails :needs_booking(7, :vacation_days)
+}
+
+test "an allowance is whole days, within a year" {
+  expect read_booked(
+    "10",
+    each("", "-1", "2.5", "367", "ten", "99999999999999999999"),
+  ) fails :bad_days(10)
+  days = each(0, 366)
+  expect read_booked("10", "{days}").schedule?.vacation_days == days
+}
+
+test "a booking's days and times run forward" {
+  expect read_booked("Mon-Thu", each("Thu-Mon", "Sun-Mon")) fails :backward_booking(7)
+  expect read_booked("noon", each("9am", "8am", "12am")) fails :backward_booking(8)
+  expect read_booked("noon", "12") fails :bad_booking(8)
+  expect read_booked("Mon-Thu", each("Mon-Mon", "Mon-Sun")).schedule is not none
 }

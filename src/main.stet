@@ -72,8 +72,8 @@ fn run(options: Options) {
   }
 
   week = Week.containing(options.week) else fail Failure.bad_input("--week is out of range")
-  agreed = read_file(options.agreement)
-  terms = agreement.read(agreed) catch e {
+  agreement_text = read_file(options.agreement)
+  agreed = agreement.read(agreement_text) catch e {
     fail Failure.bad_input("{options.agreement}: {e.message()}")
   }
 
@@ -90,9 +90,9 @@ fn run(options: Options) {
 
   // The names decide who's first, and so who pays an odd cent. The files' order doesn't.
   output = if one_key < other_key {
-    statement.text(week, terms, one, other)
+    statement.text(week, agreed.terms, one, other)
   } else {
-    statement.text(week, terms, other, one)
+    statement.text(week, agreed.terms, other, one)
   }
 
   io.write_stdout(output) catch e { fail Failure.write_failed("the output is incomplete: {e}") }

@@ -149,6 +149,10 @@ test "each mistake in the agreement is explained" with scenarios {
     ("$48.75", "lots", "line 3: expected dollars an hour"),
     ("40 hours", "169", "line 4: expected hours"),
     ("$48.75", "1.5", "the overtime rate is in dollars an hour, and can't be below"),
+    ("Solo rate", "Booked", "line 1: expected a booking, such as \"Mon-Thu 8:30am-5:30pm for "),
+    ("Solo", "Booked: Mon 5pm-9am for Levy\nSolo", "line 1: a booking runs forward"),
+    ("Solo", "Booked: Mon 9am-5pm for Levy\nSick days: 1.5\nSolo", "line 2: expected whole days"),
+    ("Solo", "Sick days: 2\nSolo", "line 1: \"sick days\" needs a \"Booked:\" line"),
   )
   with_sample(() => {
     write_file("terms", agreed.replace(right, wrong))

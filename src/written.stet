@@ -166,14 +166,20 @@ const date_patterns: [Str; 11] = [
 
 const after_weekday = ascii_set(" .:-")
 
+// Returns the weekday, where Monday is 1, and its size.
+pub fn read_weekday(text: Str) -> (Int, Size)? {
+  named = try parse_whole(text, "%a")
+  (named.weekday else panic("the pattern has a weekday"), named.bytes_read)
+}
+
 // Reads a date, which may follow its weekday.
 pub fn read_date(text: Str) -> Day? {
-  named = parse_whole(text, "%a") else return read_bare_date(text)
+  (weekday, size) = read_weekday(text) else return read_bare_date(text)
 
   // A weekday alone won't do, or last week's notes would be paid again this week.
-  start = text.skip(named.bytes_read, after_weekday)
+  start = text.skip(size, after_weekday)
   day = read_bare_date(text[start..]) else fail Doubt.no_date
-  Day { ..day, weekday: named.weekday, size: start + day.size }
+  Day { ..day, weekday, size: start + day.size }
 }
 
 fn read_bare_date(text: Str) -> Day? {

@@ -1,0 +1,55 @@
+// The hours that a family books every week, such as "Mon-Thu 8:30am-5:30pm for Okafor".
+import time { TimeOfDay }
+import unicode
+import ./written
+
+// Monday is day 1. The last day is included, and the time `end` isn't.
+pub data Booking {
+  first_day: Int,
+  last_day: Int,
+  start: TimeOfDay,
+  end: TimeOfDay,
+  family: Text,  // as it was written
+  line: Int,
+}
+
+pub type DayCount = Int where 0 <= it <= 366
+
+// The bookings, and the paid days off in each calendar year that come with them.
+pub data Schedule { bookings: List<Booking>, sick_days: DayCount, vacation_days: DayCount }
+
+// Returns none if the text isn't a booking. Its ranges may still be backward.
+pub fn read(text: Str, line: Int) -> Booking? {
+  // The name is cut off first, since tidying would respell it.
+  at = try text.lower_ascii().replace("\t", " ").find_bytes(" for ")
+  family = unicode.trim(text[at + " for ".size..])
+  when = written.tidy(text[..at])
+
+  (first_day, after_day) = try weekday(when)
+  (last_day, times) = match after_link(after_day) {
+    some(rest) => try weekday(rest)
+    none => (first_day, after_day)
+  }
+
+  (start, after_start) = try clock(times)
+  (end, unread) = try clock(try after_link(after_start))
+  if unread.is_empty() { Booking { first_day, last_day, start, end, family, line } } else { none }
+}
+
+const punctuation = ascii_set(" .:")
+
+// These three read the start of the text, and return the rest.
+fn weekday(text: Str) -> (Int, Str)? {
+  (day, size) = try written.read_weekday(text)
+  (day, text[text.skip(size, punctuation)..])
+}
+
+fn clock(text: Str) -> (TimeOfDay, Str)? {
+  found = try (written.read_time(text, :twelve_hour) catch _ { none })
+  (found.time, text[text.skip(found.size, punctuation)..])
+}
+
+fn after_link(text: Str) -> Str? {
+  rest = try (text.strip_prefix("-") else text.strip_prefix("to "))
+  rest.trim_start()
+}
