@@ -30,6 +30,7 @@ pub type Problem =
   | backward_booking(line: Int)
   | bad_days(line: Int)
   | needs_booking(line: Int, Term)
+  | unknown_family(line: Int, name: Text)
 
 pub fn Problem.message(self) -> Text {
   match self {
@@ -46,6 +47,7 @@ pub fn Problem.message(self) -> Text {
       "line {line}: a booking runs forward, within Monday to Sunday and within one day"
     :bad_days(line) => "line {line}: expected whole days, from 0 to 366"
     :needs_booking(line, term) => "line {line}: \"{term.label}\" needs a \"Booked:\" line"
+    :unknown_family(line, name) => "line {line}: neither file of notes is for {name}"
   }
 }
 
@@ -89,6 +91,16 @@ fn schedule(take booked: List<Booking>, given: Map<Term, Entry>) -> Schedule? {
     bookings: booked,
     sick_days: entry(given, :sick_days).days(),
     vacation_days: entry(given, :vacation_days).days(),
+  }
+}
+
+// A booking under a misspelled name would be billed to nobody.
+pub fn Agreement.check_names(self, one: Str, other: Str) fails Problem {
+  agreed = @schedule else return
+  for booking in agreed.bookings {
+    if not booking.is_for(one) and not booking.is_for(other) {
+      fail Problem.unknown_family(booking.line, booking.family)
+    }
   }
 }
 

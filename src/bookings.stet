@@ -1,6 +1,8 @@
 // The hours that a family books every week, such as "Mon-Thu 8:30am-5:30pm for Okafor".
 import time { TimeOfDay }
 import unicode
+import ./calendar { Week }
+import ./hours { Span }
 import ./written
 
 // Monday is day 1. The last day is included, and the time `end` isn't.
@@ -11,6 +13,35 @@ pub data Booking {
   end: TimeOfDay,
   family: Text,  // as it was written
   line: Int,
+}
+
+pub fn Booking.is_for(self, name: Str) -> Bool {
+  unicode.name_key(@family) == unicode.name_key(name)
+}
+
+pub fn Booking.is_on(self, weekday: Int) -> Bool { @first_day <= weekday <= @last_day }
+
+// Returns the time that's booked in one day of the week, where day 0 is the Monday. It goes minute
+// by minute, since on the night that the clocks go back, one booking may cover two spans.
+pub fn spans(bookings: [Booking], week: Week, day: Int) -> List<Span> {
+  period = week.day_period(day)
+  var booked = List<Span>()
+  for minute in period.start..period.end {
+    shown = week.clock_at(minute)
+    if not bookings.any(
+      booking => booking.is_on(day + 1) and booking.start <= shown < booking.end
+    ) {
+      continue
+    }
+
+    if booked.last()?.end == minute {
+      booked[booked.size - 1].end = minute + 1
+    } else {
+      booked.push(Span { start: minute, end: minute + 1 })
+    }
+  }
+
+  booked
 }
 
 pub type DayCount = Int where 0 <= it <= 366

@@ -1,3 +1,5 @@
+import ./helpers { week_of }
+
 fn shown(text: Str) -> Text? {
   booking = try read(text, 1)
   "{booking.first_day}-{booking.last_day} {booking.start}-{booking.end} {booking.family}"
@@ -40,4 +42,23 @@ test "anything else isn't a booking" {
     "Mon 7pm-11pm overnight for A",
   )
   expect read(text, 1) is none
+}
+
+// Returns each span that's booked on this Sunday, in minutes since its midnight.
+fn on_sunday(sunday: Str, times: [Str]) -> List<(Int, Int)> {
+  week = week_of(sunday)
+  booked = times.map(time => read("{time} for A", 1) else panic("that's a booking"))
+  spans(booked, week, 6).map(span => (span.start - week.midnight(6), span.end - week.midnight(6)))
+}
+
+test "bookings that overlap or meet cover each minute once" {
+  times: [Str; 4] = ["Sun 2am-4am", "Mon-Sun 1am-3am", "Sat-Sun 4am-5am", "Mon-Sat 9am-5pm"]
+  expect on_sunday("2027-01-10", times) == [(60, 300)]
+}
+
+test "a booking follows the clock when it changes" {
+  expect on_sunday("2027-03-14", ["Sun 2:30am-4am"]) == [(120, 180)]
+  expect on_sunday("2027-03-14", ["Sun 2am-3am"]) == []
+  expect on_sunday("2027-11-07", ["Sun 1:30am-3am"]) == [(90, 120), (150, 240)]
+  expect on_sunday("2027-11-07", ["Sun 12am-1:30am"]) == [(0, 90), (120, 150)]
 }

@@ -37,6 +37,11 @@ pub fn Week.day_period(self, index: Int) -> Period {
 
 pub fn Week.midnight(self, index: Int) -> Minute { minute_of(@zone.start_of_day(@day(index))) }
 
+// What the clocks showed at that minute.
+pub fn Week.clock_at(self, minute: Minute) -> TimeOfDay {
+  @zone.to_local(Moment.from_seconds(60 * minute)).time
+}
+
 fn minute_of(moment: Moment) -> Minute { moment.seconds().floor_div(60) }
 
 // Tells apart the two times that the clocks show 1:30 on the night that they go back.

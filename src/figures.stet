@@ -1,6 +1,7 @@
 // Every number on the statement, with the day or the family that it belongs to.
 part proofs/figures
 
+import ./billing { Booked }
 import ./calendar { Week }
 import ./hours { Hours, Minute, Period, Span, minutes_when }
 import ./notes { Family }
@@ -16,6 +17,8 @@ pub data Charge { kind: Kind, payer: Payer, line: Line }
 pub data Figures {
   days: List<Hours>,
   worked: Hours,
+  billed_days: List<Hours>,  // These two have the time that was booked or used.
+  billed: Hours,
   charges: List<Charge>,  // Those with no time are left out.
   causes: Causes,
   total: Usd,
@@ -23,34 +26,44 @@ pub data Figures {
   shares: Shares,
 }
 
-pub fn of(week: Week, terms: Terms, first: Family, second: Family) -> Figures {
+pub fn of(week: Week, terms: Terms, first: Family, second: Family, booked: Booked) -> Figures {
   // The hours are those of each family's own notes, for the week and for each day.
-  claim is_counted(result.worked, first, second, week.period())
+  claim is_counted(result.worked, first, second, Booked {}, week.period())
   claim result.days.size == 7
   claim every day in 0..7 {
-    is_counted(result.days[day], first, second, week.day_period(day))
+    is_counted(result.days[day], first, second, Booked {}, week.day_period(day))
+  }
+
+  // The billed hours are the minutes that each family booked or used.
+  claim is_counted(result.billed, first, second, booked, week.period())
+  claim result.billed_days.size == 7
+  claim every day in 0..7 {
+    is_counted(result.billed_days[day], first, second, booked, week.day_period(day))
   }
 
   // The days add up to the week.
   claim result.days.sum(day => day.shared) == result.worked.shared
   claim result.days.sum(day => day.first_solo) == result.worked.first_solo
   claim result.days.sum(day => day.second_solo) == result.worked.second_solo
+  claim result.billed_days.sum(day => day.shared) == result.billed.shared
+  claim result.billed_days.sum(day => day.first_solo) == result.billed.first_solo
+  claim result.billed_days.sum(day => day.second_solo) == result.billed.second_solo
 
-  // The lines of pay have those hours under the right payer, and what's missing of the guarantee.
+  // The lines of pay have the billed hours under the right payer, and the rest of the guarantee.
   spec charges = result.charges
-  spec unworked = max(terms.guaranteed - result.worked.worked(), 0)
+  spec unworked = max(terms.guaranteed - result.billed.worked(), 0)
   claim time_on(charges, :shared, :both) + time_on(charges, :overtime, :both)
-    == 2 * result.worked.shared
+    == 2 * result.billed.shared
   claim time_on(charges, :solo, :first) + time_on(charges, :overtime, :first)
-    == 2 * result.worked.first_solo
+    == 2 * result.billed.first_solo
   claim time_on(charges, :solo, :second) + time_on(charges, :overtime, :second)
-    == 2 * result.worked.second_solo
+    == 2 * result.billed.second_solo
   claim time_on(charges, :unworked, :both) == 2 * unworked
-  claim charges.sum(charge => charge.line.time) == 2 * max(result.worked.worked(), terms.guaranteed)
+  claim charges.sum(charge => charge.line.time) == 2 * max(result.billed.worked(), terms.guaranteed)
   claim every charge in charges { charge.line.rate == agreed_rate(charge.kind, terms) }
 
   // The causes of overtime are those of this week, and they account for each line of it.
-  claim result.causes == overtime.causes(result.worked, terms.overtime_after)
+  claim result.causes == overtime.causes(result.billed, terms.overtime_after)
   claim time_on(charges, :overtime, :both) == 2 * result.causes.shared
   claim time_on(charges, :overtime, :first) == 2 * result.causes.first + result.causes.together
   claim time_on(charges, :overtime, :second) == 2 * result.causes.second + result.causes.together
@@ -65,53 +78,60 @@ pub fn of(week: Week, terms: Terms, first: Family, second: Family) -> Figures {
   claim result.shares.first.total() + result.shares.second.total() == result.total
 
   // What's proved of a payslip holds for these totals.
-  spec priced = pay.payslip(result.worked, terms)
+  spec priced = pay.payslip(result.billed, terms)
   claim result.total == priced.total() and result.shares == priced.shares()
 
-  worked = count(first, second, week.period())
-  days = count_days(first, second, week)
-  slip = pay.payslip(worked, terms)
+  billed = count(first, second, booked, week.period())
+  slip = pay.payslip(billed, terms)
   Figures {
-    days,
-    worked,
+    days: count_days(first, second, Booked {}, week),
+    worked: count(first, second, Booked {}, week.period()),
+    billed_days: count_days(first, second, booked, week),
+    billed,
     charges: without_empty(charges_on(slip)),
-    causes: overtime.causes(worked, terms.overtime_after),
+    causes: overtime.causes(billed, terms.overtime_after),
     total: slip.total(),
     common: slip.common(),
     shares: slip.shares(),
   }
 }
 
-fn count(first: Family, second: Family, period: Period) -> Hours {
-  claim is_counted(result, first, second, period)
+fn count(first: Family, second: Family, booked: Booked, period: Period) -> Hours {
+  claim is_counted(result, first, second, booked, period)
 
-  first_care = first.spans()
-  second_care = second.spans()
+  first_time = first.spans() + booked.first
+  second_time = second.spans() + booked.second
   prove every m in period.start..period.end {
-    hours.is_in_care(first_care, m) == has_child_in(first, m)
+    hours.is_in_care(first_time, m) == is_billed(first, booked.first, m)
   }
 
   prove every m in period.start..period.end {
-    hours.is_in_care(second_care, m) == has_child_in(second, m)
+    hours.is_in_care(second_time, m) == is_billed(second, booked.second, m)
   }
 
-  hours.count(first_care, second_care, period)
+  hours.count(first_time, second_time, period)
 }
 
-fn count_days(first: Family, second: Family, week: Week) -> List<Hours> {
+fn count_days(first: Family, second: Family, booked: Booked, week: Week) -> List<Hours> {
   claim result.size == 7
-  claim every day in 0..7 { is_counted(result[day], first, second, week.day_period(day)) }
-  claim sum_of(result) == noted(first, second, week.midnight(0), week.midnight(7))
+  claim every day in 0..7 {
+    is_counted(result[day], first, second, booked, week.day_period(day))
+  }
+
+  claim sum_of(result) == noted(first, second, booked, week.midnight(0), week.midnight(7))
 
   var days = List<Hours>()
   for day in 0..7 {
     invariant days.size == day
-    invariant every done in 0..day { is_counted(days[done], first, second, week.day_period(done)) }
-    invariant sum_of(days) == noted(first, second, week.midnight(0), week.midnight(day))
+    invariant every done in 0..day {
+      is_counted(days[done], first, second, booked, week.day_period(done))
+    }
+
+    invariant sum_of(days) == noted(first, second, booked, week.midnight(0), week.midnight(day))
 
     period = week.day_period(day)
-    counted = count(first, second, period)
-    proof periods_join(first, second, week.midnight(0), period.start, period.end)
+    counted = count(first, second, booked, period)
+    proof periods_join(first, second, booked, week.midnight(0), period.start, period.end)
     days.push(counted)
   }
 
@@ -170,20 +190,37 @@ spec fn has_child_in(family: Family, minute: Minute) -> Bool {
   any stretch in family.stretches { stretch.drop_off.at <= minute < stretch.pickup.at }
 }
 
+spec fn is_billed(family: Family, booked: [Span], minute: Minute) -> Bool {
+  has_child_in(family, minute) or hours.is_in_care(booked, minute)
+}
+
 spec data Tally { shared: Int, first_solo: Int, second_solo: Int }
 
-// The minutes from `start` to `end` in which both families, or just one, had a child in care.
-spec fn noted(first: Family, second: Family, start: Minute, end: Minute) -> Tally {
+// The minutes from `start` to `end` in which both families, or just one, had a child in care or
+// a booking.
+spec fn noted(first: Family, second: Family, booked: Booked, start: Minute, end: Minute) -> Tally {
   minutes = range_list(start, end)
   Tally {
-    shared: minutes.count(m => has_child_in(first, m) and has_child_in(second, m)),
-    first_solo: minutes.count(m => has_child_in(first, m) and not has_child_in(second, m)),
-    second_solo: minutes.count(m => has_child_in(second, m) and not has_child_in(first, m)),
+    shared: minutes.count(
+      m => is_billed(first, booked.first, m) and is_billed(second, booked.second, m)
+    ),
+    first_solo: minutes.count(
+      m => is_billed(first, booked.first, m) and not is_billed(second, booked.second, m)
+    ),
+    second_solo: minutes.count(
+      m => is_billed(second, booked.second, m) and not is_billed(first, booked.first, m)
+    ),
   }
 }
 
-spec fn is_counted(counted: Hours, first: Family, second: Family, period: Span) -> Bool {
-  noted(first, second, period.start, period.end) == Tally {
+spec fn is_counted(
+  counted: Hours,
+  first: Family,
+  second: Family,
+  booked: Booked,
+  period: Span,
+) -> Bool {
+  noted(first, second, booked, period.start, period.end) == Tally {
     shared: counted.shared,
     first_solo: counted.first_solo,
     second_solo: counted.second_solo,

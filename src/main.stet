@@ -88,11 +88,15 @@ fn run(options: Options) {
     fail Failure.bad_input("both files of notes are for {one.name}")
   }
 
+  agreed.check_names(one.name, other.name) catch e {
+    fail Failure.bad_input("{options.agreement}: {e.message()}")
+  }
+
   // The names decide who's first, and so who pays an odd cent. The files' order doesn't.
   output = if one_key < other_key {
-    statement.text(week, agreed.terms, one, other)
+    statement.text(week, agreed, one, other)
   } else {
-    statement.text(week, agreed.terms, other, one)
+    statement.text(week, agreed, other, one)
   }
 
   io.write_stdout(output) catch e { fail Failure.write_failed("the output is incomplete: {e}") }

@@ -3,6 +3,8 @@ import printf
 import time { Date, TimeOfDay }
 import unicode
 import zone
+import ./agreement { Agreement }
+import ./billing { Booked, Plan }
 import ./calendar { Week }
 import ./care { Stretch }
 import ./figures { Figures, Kind, Payer }
@@ -12,8 +14,9 @@ import ./overtime { Causes }
 import ./pay { Terms, Usd }
 
 // The first family pays any odd cent.
-pub fn text(week: Week, terms: Terms, first: Family, second: Family) -> Text {
-  shown = figures.of(week, terms, first, second)
+pub fn text(week: Week, agreed: Agreement, first: Family, second: Family) -> Text {
+  plan = agreed.schedule.map(schedule => billing.plan(week, schedule, first, second))
+  shown = figures.of(week, agreed.terms, first, second, plan?.booked else Booked {})
   names = Names {
     first: printf.replace_control_chars(first.name),
     second: printf.replace_control_chars(second.name),
@@ -21,7 +24,8 @@ pub fn text(week: Week, terms: Terms, first: Family, second: Family) -> Text {
 
   sections = [
     "Nanny's statement, {day_name(week.monday)} to {day_name(week.day(6))}, {week.day(6).year}\n",
-    days(shown, week, first, second, names) + hours_worked(shown.worked, terms),
+    days(shown, week, first, second, names) + hours_worked(shown.worked, agreed.terms),
+    if plan is some(planned) { billed(shown, planned, week, names) } else { "" },
     earnings(shown, names),
     causes(shown.causes, names),
     shares(shown, names),
@@ -85,6 +89,22 @@ fn hour_cells(counted: Hours) -> List<Text> {
 fn hours_worked(worked: Hours, terms: Terms) -> Text {
   "Worked {duration(worked.worked())}, with {duration(terms.guaranteed)} guaranteed"
     + " and overtime after {duration(terms.overtime_after)}.\n"
+}
+
+fn billed(shown: Figures, plan: Plan, week: Week, names: Names) -> Text {
+  var rows: List<List<Text>> = [
+    ["Billed", "Day off", "Shared", "{names.first} solo", "{names.second} solo"],
+  ]
+  for index, counted in shown.billed_days {
+    if counted.worked() > 0 {
+      rows.push([day_name(week.day(index)), ""] + hour_cells(counted))
+    }
+  }
+
+  total: List<Text> = ["Total", ""]
+  rows.push(total + hour_cells(shown.billed))
+  unicode.format_table(rows, [:left, :left, :right, :right, :right])
+    + "Paid days left in {week.day(6).year}: {plan.sick_left} sick, {plan.vacation_left} vacation.\n"
 }
 
 table label(kind: Kind) -> Str {

@@ -14,7 +14,7 @@ fn statement(first: Str, second: Str) -> List<Text> {
   week = week_of("2027-01-04")
   printed = text(
     week,
-    terms,
+    Agreement { terms, schedule: none },
     notes.read("Family: A\n{first}", week),
     notes.read("Family: B\n{second}", week),
   )

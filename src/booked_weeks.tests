@@ -1,0 +1,133 @@
+// Whole weeks with bookings, run through the real main.
+import server/scenarios { CommandResult, run_command, write_file }
+import ./main
+
+const rates: Str = embed "../sample/agreement.txt"
+
+const same_hours = """
+  Booked: Mon-Thu 8am-5pm for Okafor
+  Booked: Mon-Thu 8am-5pm for Levy
+  Sick days: 2
+  Vacation days: 10
+  """
+
+const own_hours = """
+  Booked: Mon-Thu 8:30am-5:30pm for Okafor
+  Booked: Fri 9am-noon for Okafor
+  Booked: Mon-Fri 9am-5pm for Levy
+  Sick days: 2
+  Vacation days: 10
+  """
+
+// The bookings begin on line 7 of the agreement, and each family's notes on line 2 of its file.
+data Case { booked: Text, okafor: Text = "", levy: Text = "", week: Text = "2027-01-04" }
+
+fn Case.gives(self, expected: CommandResult) {
+  scenarios.run(main.main, autostart: false, () => {
+    write_file("terms", "{rates}{@booked}")
+    write_file("okafor", "Family: Okafor\n{@okafor}")
+    write_file("levy", "Family: Levy\n{@levy}")
+    for files in ["okafor levy", "levy okafor"] {
+      expect run_command("terms {files} --week {@week}") == expected
+    }
+  })
+}
+
+fn Case.prints(self, statement: Str) { @gives(CommandResult { stdout: "{statement}\n" }) }
+
+test "a family that's away pays for the hours that it booked" with scenarios {
+  week = Case {
+    booked: same_hours,
+    okafor: "1/4/2027 8am-5pm\n1/5 8am-5pm\n1/6 8am-5pm\n1/7 8am-5pm",
+    levy: "# away all week",
+    week: "2027-01-04",
+  }
+
+  statement = """
+    Nanny's statement, Mon Jan 4 to Sun Jan 10, 2027
+
+    Day        Levy  Okafor         Shared  Levy solo  Okafor solo
+    Mon Jan 4        8:00am-5:00pm  0h 00m     0h 00m       9h 00m
+    Tue Jan 5        8:00am-5:00pm  0h 00m     0h 00m       9h 00m
+    Wed Jan 6        8:00am-5:00pm  0h 00m     0h 00m       9h 00m
+    Thu Jan 7        8:00am-5:00pm  0h 00m     0h 00m       9h 00m
+    Total                           0h 00m     0h 00m      36h 00m
+    Worked 36h 00m, with 36h 00m guaranteed and overtime after 40h 00m.
+
+    Billed     Day off   Shared  Levy solo  Okafor solo
+    Mon Jan 4            9h 00m     0h 00m       0h 00m
+    Tue Jan 5            9h 00m     0h 00m       0h 00m
+    Wed Jan 6            9h 00m     0h 00m       0h 00m
+    Thu Jan 7            9h 00m     0h 00m       0h 00m
+    Total               36h 00m     0h 00m       0h 00m
+    Paid days left in 2027: 2 sick, 10 vacation.
+
+    Pay          Paid by     Time    Rate     Amount
+    Shared       both     36h 00m  $32.50  $1,170.00
+    Nanny's pay                            $1,170.00
+
+    Shares                Levy   Okafor
+    Half of $1,170.00  $585.00  $585.00
+    Own hours            $0.00    $0.00
+    Owes               $585.00  $585.00
+
+    Levy's notes have no care in this week.
+    """
+  week.prints(statement)
+}
+
+test "bookings may overlap or span a clock change, and a family may have none" with scenarios {
+  week = Case {
+    booked: """
+      Booked: Mon-Tue 9am-1pm for OKAFOR
+      Booked: Tue noon-3pm for okafor
+      Booked: Sun 1am-4am for Okafor
+      Sick days: 0
+      Vacation days: 366
+      """,
+    okafor: "3/8/2027 9am-1pm",
+    levy: "3/9/2027 2pm-4:07pm",
+    week: "2027-03-08",
+  }
+
+  statement = """
+    Nanny's statement, Mon Mar 8 to Sun Mar 14, 2027
+
+    Day        Levy           Okafor         Shared  Levy solo  Okafor solo
+    Mon Mar 8                 9:00am-1:00pm  0h 00m     0h 00m       4h 00m
+    Tue Mar 9  2:00pm-4:07pm                 0h 00m     2h 07m       0h 00m
+    Total                                    0h 00m     2h 07m       4h 00m
+    Worked 6h 07m, with 36h 00m guaranteed and overtime after 40h 00m.
+
+    Billed      Day off  Shared  Levy solo  Okafor solo
+    Mon Mar 8            0h 00m     0h 00m       4h 00m
+    Tue Mar 9            1h 00m     1h 07m       5h 00m
+    Sun Mar 14           0h 00m     0h 00m       2h 00m
+    Total                1h 00m     1h 07m      11h 00m
+    Paid days left in 2027: 0 sick, 366 vacation.
+
+    Pay                     Paid by     Time    Rate     Amount
+    Shared                  both      1h 00m  $32.50     $32.50
+    Solo                    Levy      1h 07m  $24.00     $26.80
+    Solo                    Okafor   11h 00m  $24.00    $264.00
+    Guaranteed, not worked  both     22h 53m  $32.50    $743.71
+    Nanny's pay                                       $1,067.01
+
+    Shares              Levy   Okafor
+    Half of $776.21  $388.11  $388.10
+    Own hours         $26.80  $264.00
+    Owes             $414.91  $652.10
+    """
+  week.prints(statement)
+}
+
+test "a booking for an unknown family is refused" with scenarios {
+  week = Case {
+    booked: own_hours.replace("Levy", "Levi"),
+    okafor: "1/4/2027 8:30am-5:30pm",
+    levy: "1/4/2027 9am-5pm",
+  }
+
+  message = "nanny-pay: terms: line 9: neither file of notes is for Levi\n"
+  week.gives(CommandResult { exit_code: 2, stderr: message })
+}
