@@ -22,18 +22,24 @@ const own_hours = """
 // The bookings begin on line 7 of the agreement, and each family's notes on line 2 of its file.
 data Case { booked: Text, okafor: Text = "", levy: Text = "", week: Text = "2027-01-04" }
 
-fn Case.gives(self, expected: CommandResult) {
+fn Case.gives(self, expected: CommandResult, orders: [Str] = ["okafor levy", "levy okafor"]) {
   scenarios.run(main.main, autostart: false, () => {
     write_file("terms", "{rates}{@booked}")
     write_file("okafor", "Family: Okafor\n{@okafor}")
     write_file("levy", "Family: Levy\n{@levy}")
-    for files in ["okafor levy", "levy okafor"] {
+    for files in orders {
       expect run_command("terms {files} --week {@week}") == expected
     }
   })
 }
 
 fn Case.prints(self, statement: Str) { @gives(CommandResult { stdout: "{statement}\n" }) }
+
+// Questions come in the order of the files, so this tries just one order.
+fn Case.asks(self, questions: [Str]) {
+  asked = "{questions.join("\n")}\nThere's no statement until these are answered in the notes.\n"
+  @gives(CommandResult { exit_code: 1, stderr: asked }, ["okafor levy"])
+}
 
 test "a family that's away pays for the hours that it booked" with scenarios {
   week = Case {
@@ -130,4 +136,35 @@ test "a booking for an unknown family is refused" with scenarios {
 
   message = "nanny-pay: terms: line 9: neither file of notes is for Levi\n"
   week.gives(CommandResult { exit_code: 2, stderr: message })
+}
+
+test "an unclear day off is queried" with scenarios {
+  (note, question) = each(
+    (
+      "1/5 sick",
+      "Does \"sick\" mean the nanny? Write \"nanny sick\", or for the child put # before it.",
+    ),
+    ("1/8 - 1/5 holiday", "Which days are meant? 2027-01-08 to 2027-01-05 runs backward."),
+    (
+      "1/5 to 3/6 nanny vacation",
+      "Which days are meant? 2027-01-05 to 2027-03-06 is over 60 days.",
+    ),
+    (
+      "1/5 nanny sick 8am-noon",
+      "Is this a day off? Write only a date or a range, and \"holiday\", \"nanny sick\" or \"nanny vacation\". If it's a remark, put # before it.",
+    ),
+  )
+  week = Case {
+    booked: own_hours,
+    okafor: "1/4/2027 8:30am-5:30pm\n{note}",
+    levy: "1/4/2027 9am-5pm",
+  }
+
+  week.asks(["okafor:3: {question}", "    {note}"])
+}
+
+test "with no booking, a day off is queried" with scenarios {
+  (note, word) = each(("1/5 holiday", "holiday"), ("1/5 nanny sick", "nanny"))
+  week = Case { booked: "", levy: note }
+  week.asks(["levy:2: What does \"{word}\" mean? If it's a remark, put # before it.", "    {note}"])
 }

@@ -7,7 +7,7 @@ import printf
 import system
 import time { Date }
 import unicode
-import ./agreement
+import ./agreement { Agreement }
 import ./calendar { Week }
 import ./lines
 import ./notes { Family }
@@ -34,9 +34,9 @@ fn read_file(file: cli.File) -> Text {
 }
 
 // Returns none if the notes raise queries, and adds those to `questions`.
-fn read_family(file: cli.File, week: Week, edit questions: Text) -> Family? {
+fn read_family(file: cli.File, week: Week, agreed: Agreement, edit questions: Text) -> Family? {
   text = read_file(file)
-  notes.read(text, week) catch e {
+  notes.read(text, week, has_bookings: agreed.schedule is not none) catch e {
     questions.add(ask(e.queries, "{file}", text))
     return none
   }
@@ -78,8 +78,8 @@ fn run(options: Options) {
   }
 
   var questions = ""
-  read_one = read_family(options.notes, week, edit questions)
-  read_other = read_family(options.other_notes, week, edit questions)
+  read_one = read_family(options.notes, week, agreed, edit questions)
+  read_other = read_family(options.other_notes, week, agreed, edit questions)
   (some(one), some(other)) = (read_one, read_other) else fail Failure.queried(questions)
 
   one_key = unicode.name_key(one.name)

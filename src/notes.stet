@@ -1,24 +1,32 @@
 // Reads one family's file of notes.
 import ./calendar { Week }
 import ./care { Note, Stretch }
+import ./days_off { DayOff }
 import ./hours { Minute, Span }
 import ./lines { Line }
 import ./note_line { Context }
+import ./off_line
 import ./queries { Doubt, Queried, Query }
 import ./written
 
 // `stretches` is in order of time, and has those of other weeks too.
-pub data Family { name: Text, stretches: List<Stretch> }
+pub data Family { name: Text, stretches: List<Stretch>, days_off: List<DayOff> }
 
 pub fn Family.spans(self) -> List<Span> { @stretches.map(stretch => stretch.span()) }
 
-type Reader { name: Text? = none, context: Context = Context {}, notes: List<Note> = [] }
+type Reader {
+  has_bookings: Bool,
+  name: Text? = none,
+  context: Context = Context {},
+  notes: List<Note> = [],
+  days_off: List<DayOff> = [],
+}
 
 // Nothing is paired until every line can be read, since a pickup that looks missing may be on a
-// line that can't.
-pub fn read(file: Str, week: Week) -> Family fails Queried {
+// line that can't. The words for a day off are understood only if the agreement has bookings.
+pub fn read(file: Str, week: Week, has_bookings: Bool = false) -> Family fails Queried {
   // No unclear line is passed over, and the stretches are just those that were paired.
-  claim if succeeds { note_line.read never failed }
+  claim if succeeds { note_line.read never failed and off_line.read never failed }
   claim if succeeds {
     any care.stretches(_, _) returned paired { result.stretches == paired }
   }
@@ -42,9 +50,9 @@ pub fn read(file: Str, week: Week) -> Family fails Queried {
     }
   }
 
-  var reader = Reader {}, queries = List<Query>()
+  var reader = Reader { has_bookings }, queries = List<Query>()
   for line in lines.of(file) {
-    invariant if queries.is_empty() { note_line.read never failed }
+    invariant if queries.is_empty() { note_line.read never failed and off_line.read never failed }
 
     reader.add(line, week) catch doubt { queries.push(Query { line: line.number, doubt }) }
   }
@@ -57,7 +65,7 @@ pub fn read(file: Str, week: Week) -> Family fails Queried {
     }
 
     queries = stretches.filter_map(stretch => stretch.unclear_time())
-    if queries.is_empty() { return Family { name, stretches } }
+    if queries.is_empty() { return Family { name, stretches, days_off: reader.days_off } }
   }
 
   fail Queried { queries }
@@ -103,7 +111,7 @@ spec fn has_one_reading(note: Note) -> Bool {
 }
 
 fn Reader.add(edit self, line: Line, week: Week) fails Doubt {
-  claim if succeeds { note_line.read never failed }
+  claim if succeeds { note_line.read never failed and off_line.read never failed }
 
   match line.labeled() {
     some(("family", name)) => {
@@ -116,6 +124,8 @@ fn Reader.add(edit self, line: Line, week: Week) fails Doubt {
       "24-hour" => :twenty_four_hour
       else => fail Doubt.unknown_clock
     }
+    _ if @has_bookings and off_line.mentions_one(line.text) =>
+      @days_off.append(off_line.read(line.text, line.number, week.monday, edit @context.dates))
     else => @notes.append(note_line.read(line.text, line.number, week, edit @context))
   }
 }

@@ -245,3 +245,11 @@ test "a drop-off after the week may be repeated" {
   expect outcome(["Family: A", "1/11 in 8am", "1/11 in 8am"]) == "A []"
   expect outcome(["Family: A", "1/11 in 8am", "1/11 8am-5pm"]) == "A [540]"
 }
+
+test "the last date of a day off is the date before, for the lines below it" {
+  file = "Family: A\n12/21/2025 - 1/1 holiday\n9am-10am\n1/2 9am-10am\n1/5\nnanny sick"
+  family = read(file, week_of("2027-01-04"), has_bookings: true)
+  expect family.stretches.map(stretch => "{stretch.drop_off.date}") == ["2026-01-01", "2026-01-02"]
+  expect family.days_off.last_items(2).map(day => "{day.line} {day.date} {day.reason}")
+    == ["2 2026-01-01 holiday", "6 2026-01-05 sick"]
+}

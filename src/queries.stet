@@ -26,6 +26,10 @@ pub type Doubt =
   | second_family
   | note_in_name
   | unknown_clock
+  | unclear_day_off
+  | whose_day_off(word: Text)
+  | backward_days_off(first: Date, last: Date)
+  | long_days_off(first: Date, last: Date)
 
 pub fn Doubt.question(self) -> Text {
   match self {
@@ -56,6 +60,13 @@ pub fn Doubt.question(self) -> Text {
     :second_family => "Whose notes are these? The family has already been named."
     :note_in_name => "Is that date or time part of the name? Put it on a line of its own."
     :unknown_clock => "Which clock is meant? Write \"12-hour\" or \"24-hour\"."
+    :unclear_day_off =>
+      "Is this a day off? Write only a date or a range, and \"holiday\", \"nanny sick\" or"
+        + " \"nanny vacation\". If it's a remark, put # before it."
+    :whose_day_off(word) =>
+      "Does \"{word}\" mean the nanny? Write \"nanny {word}\", or for the child put # before it."
+    :backward_days_off(first, last) => "Which days are meant? {first} to {last} runs backward."
+    :long_days_off(first, last) => "Which days are meant? {first} to {last} is over 60 days."
   }
 }
 

@@ -1,0 +1,76 @@
+// Reads a line that notes days off, such as "12/21 - 1/5 nanny vacation".
+import time { Date }
+import ./dates { Dates }
+import ./days_off { DayOff, Reason }
+import ./queries { Doubt }
+import ./written
+
+const longest_range = 60
+
+// Whether the line is for this module to read. No note of care has one of these words.
+pub fn mentions_one(line: Str) -> Bool {
+  lower = line.lower_ascii()
+  Reason.all.any(reason => lower.contains(reason.name))
+}
+
+type Item = off(Reason) | date(Date) | starting | link
+
+const phrases: [(Str, Item?); 6] = [
+  ("holiday", :off(:holiday)),
+  ("nanny sick", :off(:sick)),
+  ("nanny vacation", :off(:vacation)),
+  ("from", :starting),
+  ("to", :link),
+  ("on", none),
+]
+
+// `monday` begins the week that's being paid.
+pub fn read(line: Str, number: Int, monday: Date, edit dates: Dates) -> List<DayOff> fails Doubt {
+  (reason, first, last) = match read_items(written.tidy(line), monday, edit dates) {
+    [:off(reason)] => {
+      heading = dates.last else fail Doubt.no_date
+      (reason, heading, heading)
+    }
+    [:date(date), :off(reason)] | [:off(reason), :date(date)] => (reason, date, date)
+    [:date(first), :link, :date(last), :off(reason)]
+      | [:starting, :date(first), :link, :date(last), :off(reason)]
+      | [:off(reason), :date(first), :link, :date(last)]
+      | [:off(reason), :starting, :date(first), :link, :date(last)] => (reason, first, last)
+    else => fail Doubt.unclear_day_off
+  }
+
+  if last < first { fail Doubt.backward_days_off(first, last) }
+  if time.days_between(first, last) + 1 > longest_range { fail Doubt.long_days_off(first, last) }
+
+  first.through(last).map(date => DayOff { date, reason, line: number })
+}
+
+// A dash is only punctuation, unless it's between two dates.
+const punctuation = ascii_set(" .:@*-")
+
+fn read_items(text: Str, monday: Date, edit dates: Dates) -> List<Item> fails Doubt {
+  var items = List<Item>(), end = 0, at = text.skip(0, punctuation)
+  while at < text.size {
+    rest = text[at..]
+    if phrases.first_where(((phrase, _)) => written.starts_with_word(rest, phrase))
+        is some((phrase, item)) {
+      if item is some(meant) { items.push(meant) }
+      end = at + phrase.size
+    } else if written.read_date(rest) is some(day) {
+      dates.advance(day, monday)
+      if items.last() is some(:date(_)) and text[end..at].has('-') { items.push(:link) }
+      items.push(:date(dates.last else panic("a date was just read")))
+      end = at + day.size
+    } else {
+      for word in ["sick", "vacation"] {
+        if written.starts_with_word(rest, word) { fail Doubt.whose_day_off(word) }
+      }
+
+      fail Doubt.unclear_day_off
+    }
+
+    at = text.skip(end, punctuation)
+  }
+
+  items
+}
