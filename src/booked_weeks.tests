@@ -168,3 +168,27 @@ test "with no booking, a day off is queried" with scenarios {
   week = Case { booked: "", levy: note }
   week.asks(["levy:2: What does \"{word}\" mean? If it's a remark, put # before it.", "    {note}"])
 }
+
+test "a sick day with a drop-off is queried" with scenarios {
+  week = Case {
+    booked: own_hours,
+    okafor: "1/4/2027 8:30am-5:30pm\n1/5 nanny sick",
+    levy: "1/4/2027 9am-5pm\n1/5 9am-5pm",
+  }
+
+  week.asks([
+    "okafor:3: Was 2027-01-05 a day off? A drop-off is noted on that date.",
+    "    1/5 nanny sick",
+  ])
+}
+
+test "families that disagree about a day off are both asked" with scenarios {
+  week = Case { booked: own_hours, okafor: "3/5 nanny sick", levy: "3/5\nnanny vacation" }
+  question = "Which day off was 2027-03-05? It's noted as both sick and vacation."
+  week.asks([
+    "okafor:2: {question}",
+    "    3/5 nanny sick",
+    "levy:3: {question}",
+    "    nanny vacation",
+  ])
+}

@@ -9,6 +9,7 @@ import time { Date }
 import unicode
 import ./agreement { Agreement }
 import ./calendar { Week }
+import ./clashes
 import ./lines
 import ./notes { Family }
 import ./queries { Query }
@@ -34,8 +35,13 @@ fn read_file(file: cli.File) -> Text {
 }
 
 // Returns none if the notes raise queries, and adds those to `questions`.
-fn read_family(file: cli.File, week: Week, agreed: Agreement, edit questions: Text) -> Family? {
-  text = read_file(file)
+fn read_family(
+  file: cli.File,
+  text: Str,
+  week: Week,
+  agreed: Agreement,
+  edit questions: Text,
+) -> Family? {
   notes.read(text, week, has_bookings: agreed.schedule is not none) catch e {
     questions.add(ask(e.queries, "{file}", text))
     return none
@@ -77,9 +83,11 @@ fn run(options: Options) {
     fail Failure.bad_input("{options.agreement}: {e.message()}")
   }
 
+  one_text = read_file(options.notes)
+  other_text = read_file(options.other_notes)
   var questions = ""
-  read_one = read_family(options.notes, week, agreed, edit questions)
-  read_other = read_family(options.other_notes, week, agreed, edit questions)
+  read_one = read_family(options.notes, one_text, week, agreed, edit questions)
+  read_other = read_family(options.other_notes, other_text, week, agreed, edit questions)
   (some(one), some(other)) = (read_one, read_other) else fail Failure.queried(questions)
 
   one_key = unicode.name_key(one.name)
@@ -90,6 +98,15 @@ fn run(options: Options) {
 
   agreed.check_names(one.name, other.name) catch e {
     fail Failure.bad_input("{options.agreement}: {e.message()}")
+  }
+
+  one_clashes = clashes.find(one, other)
+  other_clashes = clashes.find(other, one)
+  if not one_clashes.is_empty() or not other_clashes.is_empty() {
+    fail Failure.queried(
+      ask(one_clashes, "{options.notes}", one_text)
+        + ask(other_clashes, "{options.other_notes}", other_text)
+    )
   }
 
   // The names decide who's first, and so who pays an odd cent. The files' order doesn't.

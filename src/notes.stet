@@ -1,4 +1,5 @@
 // Reads one family's file of notes.
+import time { Date }
 import ./calendar { Week }
 import ./care { Note, Stretch }
 import ./days_off { DayOff }
@@ -10,7 +11,12 @@ import ./queries { Doubt, Queried, Query }
 import ./written
 
 // `stretches` is in order of time, and has those of other weeks too.
-pub data Family { name: Text, stretches: List<Stretch>, days_off: List<DayOff> }
+pub data Family {
+  name: Text,
+  stretches: List<Stretch>,
+  drop_off_dates: List<Date>,  // This includes those that are still open.
+  days_off: List<DayOff>,
+}
 
 pub fn Family.spans(self) -> List<Span> { @stretches.map(stretch => stretch.span()) }
 
@@ -65,7 +71,10 @@ pub fn read(file: Str, week: Week, has_bookings: Bool = false) -> Family fails Q
     }
 
     queries = stretches.filter_map(stretch => stretch.unclear_time())
-    if queries.is_empty() { return Family { name, stretches, days_off: reader.days_off } }
+    if queries.is_empty() {
+      drop_off_dates = reader.notes.filter(note => note.action is :drop_off).map(note => note.date)
+      return Family { name, stretches, drop_off_dates, days_off: reader.days_off }
+    }
   }
 
   fail Queried { queries }

@@ -30,6 +30,8 @@ pub type Doubt =
   | whose_day_off(word: Text)
   | backward_days_off(first: Date, last: Date)
   | long_days_off(first: Date, last: Date)
+  | sick_and_vacation(Date)
+  | care_on_day_off(Date)
 
 pub fn Doubt.question(self) -> Text {
   match self {
@@ -67,6 +69,8 @@ pub fn Doubt.question(self) -> Text {
       "Does \"{word}\" mean the nanny? Write \"nanny {word}\", or for the child put # before it."
     :backward_days_off(first, last) => "Which days are meant? {first} to {last} runs backward."
     :long_days_off(first, last) => "Which days are meant? {first} to {last} is over 60 days."
+    :sick_and_vacation(date) => "Which day off was {date}? It's noted as both sick and vacation."
+    :care_on_day_off(date) => "Was {date} a day off? A drop-off is noted on that date."
   }
 }
 
