@@ -44,7 +44,12 @@ fn Case.asks(self, questions: [Str]) {
 test "a family that's away pays for the hours that it booked" with scenarios {
   week = Case {
     booked: same_hours,
-    okafor: "1/4/2027 8am-5pm\n1/5 8am-5pm\n1/6 8am-5pm\n1/7 8am-5pm",
+    okafor: """
+      1/4/2027 8am-5pm
+      1/5 8am-5pm
+      1/6 8am-5pm
+      1/7 8am-5pm
+      """,
     levy: "# away all week",
     week: "2027-01-04",
   }
@@ -191,4 +196,164 @@ test "families that disagree about a day off are both asked" with scenarios {
     "levy:3: {question}",
     "    nanny vacation",
   ])
+}
+
+test "a holiday and a sick day are billed as booked, and count toward overtime" with scenarios {
+  week = Case {
+    booked: own_hours,
+    okafor: """
+      Mon 1/18/2027 holiday
+      Tue 1/19 8:30am-7pm
+      Wed 1/20
+        Nanny sick
+      Thu 1/21 10am-5:30pm
+      Fri 1/22 9am-2pm
+      """,
+    levy: """
+      2027-01-18 10am-noon
+      2027-01-19 9am-5pm
+      2027-01-20 nanny sick
+      2027-01-21 9am-5pm
+      """,
+    week: "2027-01-18",
+  }
+
+  statement = """
+    Nanny's statement, Mon Jan 18 to Sun Jan 24, 2027
+
+    Day         Levy             Okafor           Shared  Levy solo  Okafor solo
+    Mon Jan 18  10:00am-12:00pm                   0h 00m     2h 00m       0h 00m
+    Tue Jan 19  9:00am-5:00pm    8:30am-7:00pm    8h 00m     0h 00m       2h 30m
+    Thu Jan 21  9:00am-5:00pm    10:00am-5:30pm   7h 00m     1h 00m       0h 30m
+    Fri Jan 22                   9:00am-2:00pm    0h 00m     0h 00m       5h 00m
+    Total                                        15h 00m     3h 00m       8h 00m
+    Worked 26h 00m, with 36h 00m guaranteed and overtime after 40h 00m.
+
+    Billed      Day off   Shared  Levy solo  Okafor solo
+    Mon Jan 18  holiday   8h 00m     0h 00m       1h 00m
+    Tue Jan 19            8h 00m     0h 00m       2h 30m
+    Wed Jan 20  sick      8h 00m     0h 00m       1h 00m
+    Thu Jan 21            8h 00m     0h 00m       1h 00m
+    Fri Jan 22            5h 00m     3h 00m       0h 00m
+    Total                37h 00m     3h 00m       5h 30m
+    Paid days left in 2027: 1 sick, 10 vacation.
+
+    Pay          Paid by     Time    Rate     Amount
+    Shared       both     37h 00m  $32.50  $1,202.50
+    Solo         Levy      1h 30m  $24.00     $36.00
+    Solo         Okafor    1h 30m  $24.00     $36.00
+    Overtime     Levy      1h 30m  $48.75     $73.13
+    Overtime     Okafor    4h 00m  $48.75    $195.00
+    Nanny's pay                            $1,542.63
+
+    2h 30m of overtime came from Okafor's solo hours.
+    3h 00m of overtime came from both families' solo hours together, so each takes half.
+
+    Shares                Levy   Okafor
+    Half of $1,202.50  $601.25  $601.25
+    Own hours          $109.13  $231.00
+    Owes               $710.38  $832.25
+    """
+  week.prints(statement)
+}
+
+test "a sick day past the allowance is unpaid, apart from care that runs on into it"
+    with scenarios {
+  week = Case {
+    booked: same_hours,
+    okafor: """
+      12/29/2026 nanny sick
+      1/5 nanny sick
+      1/8 nanny sick
+      1/12 8am-5pm
+      1/12 7pm - 1/13 1am overnight
+      1/14 8am-5pm
+      1/19 nanny vacation
+      """,
+    levy: """
+      1/13/2027 nanny sick
+      1/11 nanny sick
+      1/12 8am-5pm
+      1/14 8am-5pm
+      """,
+    week: "2027-01-11",
+  }
+
+  statement = """
+    Nanny's statement, Mon Jan 11 to Sun Jan 17, 2027
+
+    Day         Levy           Okafor            Shared  Levy solo  Okafor solo
+    Tue Jan 12  8:00am-5:00pm  8:00am-5:00pm     9h 00m     0h 00m       5h 00m
+                               7:00pm-midnight
+    Wed Jan 13                 midnight-1:00am   0h 00m     0h 00m       1h 00m
+    Thu Jan 14  8:00am-5:00pm  8:00am-5:00pm     9h 00m     0h 00m       0h 00m
+    Total                                       18h 00m     0h 00m       6h 00m
+    Worked 24h 00m, with 27h 00m guaranteed and overtime after 40h 00m.
+
+    Billed      Day off        Shared  Levy solo  Okafor solo
+    Mon Jan 11  sick           9h 00m     0h 00m       0h 00m
+    Tue Jan 12                 9h 00m     0h 00m       5h 00m
+    Wed Jan 13  sick, unpaid   0h 00m     0h 00m       1h 00m
+    Thu Jan 14                 9h 00m     0h 00m       0h 00m
+    Total                     27h 00m     0h 00m       6h 00m
+    Paid days left in 2027: 0 sick, 10 vacation.
+
+    Pay          Paid by     Time    Rate     Amount
+    Shared       both     27h 00m  $32.50    $877.50
+    Solo         Okafor    6h 00m  $24.00    $144.00
+    Nanny's pay                            $1,021.50
+
+    Shares              Levy   Okafor
+    Half of $877.50  $438.75  $438.75
+    Own hours          $0.00  $144.00
+    Owes             $438.75  $582.75
+    """
+  week.prints(statement)
+}
+
+test "vacation runs out, and each year has its own allowance" with scenarios {
+  week = Case {
+    booked: own_hours.replace("days: 10", "days: 6"),
+    okafor: "12/21/2026 - 1/5 nanny vacation",
+    levy: """
+      12/25/2026 holiday
+      12/28 to 12/29 nanny vacation
+      1/1 holiday
+      """,
+    week: "2026-12-28",
+  }
+
+  statement = """
+    Nanny's statement, Mon Dec 28 to Sun Jan 3, 2027
+
+    Day    Levy  Okafor  Shared  Levy solo  Okafor solo
+    Total                0h 00m     0h 00m       0h 00m
+    Worked 0h 00m, with 18h 00m guaranteed and overtime after 40h 00m.
+
+    Billed      Day off            Shared  Levy solo  Okafor solo
+    Mon Dec 28  vacation           8h 00m     0h 00m       1h 00m
+    Tue Dec 29  vacation           8h 00m     0h 00m       1h 00m
+    Wed Dec 30  vacation, unpaid   0h 00m     0h 00m       0h 00m
+    Thu Dec 31  vacation, unpaid   0h 00m     0h 00m       0h 00m
+    Fri Jan 1   holiday            3h 00m     5h 00m       0h 00m
+    Sat Jan 2   vacation           0h 00m     0h 00m       0h 00m
+    Sun Jan 3   vacation           0h 00m     0h 00m       0h 00m
+    Total                         19h 00m     5h 00m       2h 00m
+    Paid days left in 2027: 2 sick, 6 vacation.
+
+    Pay          Paid by     Time    Rate   Amount
+    Shared       both     19h 00m  $32.50  $617.50
+    Solo         Levy      5h 00m  $24.00  $120.00
+    Solo         Okafor    2h 00m  $24.00   $48.00
+    Nanny's pay                            $785.50
+
+    Shares              Levy   Okafor
+    Half of $617.50  $308.75  $308.75
+    Own hours        $120.00   $48.00
+    Owes             $428.75  $356.75
+
+    Levy's notes have no care in this week.
+    Okafor's notes have no care in this week.
+    """
+  week.prints(statement)
 }

@@ -1,5 +1,5 @@
 // The hours that a family books every week, such as "Mon-Thu 8:30am-5:30pm for Okafor".
-import time { TimeOfDay }
+import time { Date, TimeOfDay }
 import unicode
 import ./calendar { Week }
 import ./hours { Span }
@@ -48,6 +48,10 @@ pub type DayCount = Int where 0 <= it <= 366
 
 // The bookings, and the paid days off in each calendar year that come with them.
 pub data Schedule { bookings: List<Booking>, sick_days: DayCount, vacation_days: DayCount }
+
+pub fn Schedule.has_booking(self, date: Date) -> Bool {
+  @bookings.any(booking => booking.is_on(date.weekday()))
+}
 
 // Returns none if the text isn't a booking. Its ranges may still be backward.
 pub fn read(text: Str, line: Int) -> Booking? {

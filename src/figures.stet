@@ -3,7 +3,7 @@ part proofs/figures
 
 import ./billing { Booked }
 import ./calendar { Week }
-import ./hours { Hours, Minute, Period, Span, minutes_when }
+import ./hours { Hours, Minute, Minutes, Period, Span, minutes_when }
 import ./notes { Family }
 import ./overtime { Causes }
 import ./pay { Line, Payslip, Shares, Terms, Usd }
@@ -19,6 +19,7 @@ pub data Figures {
   worked: Hours,
   billed_days: List<Hours>,  // These two have the time that was booked or used.
   billed: Hours,
+  guaranteed: Minutes,    // This is less than was agreed if bookings have lapsed.
   charges: List<Charge>,  // Those with no time are left out.
   causes: Causes,
   total: Usd,
@@ -49,9 +50,12 @@ pub fn of(week: Week, terms: Terms, first: Family, second: Family, booked: Booke
   claim result.billed_days.sum(day => day.first_solo) == result.billed.first_solo
   claim result.billed_days.sum(day => day.second_solo) == result.billed.second_solo
 
+  // The guarantee falls by the time that lapsed, but not below zero.
+  claim result.guaranteed == max(terms.guaranteed - booked.lapsed, 0)
+
   // The lines of pay have the billed hours under the right payer, and the rest of the guarantee.
   spec charges = result.charges
-  spec unworked = max(terms.guaranteed - result.billed.worked(), 0)
+  spec unworked = max(result.guaranteed - result.billed.worked(), 0)
   claim time_on(charges, :shared, :both) + time_on(charges, :overtime, :both)
     == 2 * result.billed.shared
   claim time_on(charges, :solo, :first) + time_on(charges, :overtime, :first)
@@ -59,7 +63,8 @@ pub fn of(week: Week, terms: Terms, first: Family, second: Family, booked: Booke
   claim time_on(charges, :solo, :second) + time_on(charges, :overtime, :second)
     == 2 * result.billed.second_solo
   claim time_on(charges, :unworked, :both) == 2 * unworked
-  claim charges.sum(charge => charge.line.time) == 2 * max(result.billed.worked(), terms.guaranteed)
+  claim charges.sum(charge => charge.line.time)
+    == 2 * max(result.billed.worked(), result.guaranteed)
   claim every charge in charges { charge.line.rate == agreed_rate(charge.kind, terms) }
 
   // The causes of overtime are those of this week, and they account for each line of it.
@@ -78,16 +83,18 @@ pub fn of(week: Week, terms: Terms, first: Family, second: Family, booked: Booke
   claim result.shares.first.total() + result.shares.second.total() == result.total
 
   // What's proved of a payslip holds for these totals.
-  spec priced = pay.payslip(result.billed, terms)
+  spec priced = pay.payslip(result.billed, Terms { ..terms, guaranteed: result.guaranteed })
   claim result.total == priced.total() and result.shares == priced.shares()
 
   billed = count(first, second, booked, week.period())
-  slip = pay.payslip(billed, terms)
+  guaranteed = max(terms.guaranteed - booked.lapsed, 0)
+  slip = pay.payslip(billed, Terms { ..terms, guaranteed })
   Figures {
     days: count_days(first, second, Booked {}, week),
     worked: count(first, second, Booked {}, week.period()),
     billed_days: count_days(first, second, booked, week),
     billed,
+    guaranteed,
     charges: without_empty(charges_on(slip)),
     causes: overtime.causes(billed, terms.overtime_after),
     total: slip.total(),

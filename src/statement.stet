@@ -7,6 +7,7 @@ import ./agreement { Agreement }
 import ./billing { Booked, Plan }
 import ./calendar { Week }
 import ./care { Stretch }
+import ./days_off { Mark }
 import ./figures { Figures, Kind, Payer }
 import ./hours { Hours, Period }
 import ./notes { Family }
@@ -24,7 +25,7 @@ pub fn text(week: Week, agreed: Agreement, first: Family, second: Family) -> Tex
 
   sections = [
     "Nanny's statement, {day_name(week.monday)} to {day_name(week.day(6))}, {week.day(6).year}\n",
-    days(shown, week, first, second, names) + hours_worked(shown.worked, agreed.terms),
+    days(shown, week, first, second, names) + hours_worked(shown, agreed.terms),
     if plan is some(planned) { billed(shown, planned, week, names) } else { "" },
     earnings(shown, names),
     causes(shown.causes, names),
@@ -86,8 +87,8 @@ fn hour_cells(counted: Hours) -> List<Text> {
   [duration(counted.shared), duration(counted.first_solo), duration(counted.second_solo)]
 }
 
-fn hours_worked(worked: Hours, terms: Terms) -> Text {
-  "Worked {duration(worked.worked())}, with {duration(terms.guaranteed)} guaranteed"
+fn hours_worked(shown: Figures, terms: Terms) -> Text {
+  "Worked {duration(shown.worked.worked())}, with {duration(shown.guaranteed)} guaranteed"
     + " and overtime after {duration(terms.overtime_after)}.\n"
 }
 
@@ -96,8 +97,9 @@ fn billed(shown: Figures, plan: Plan, week: Week, names: Names) -> Text {
     ["Billed", "Day off", "Shared", "{names.first} solo", "{names.second} solo"],
   ]
   for index, counted in shown.billed_days {
-    if counted.worked() > 0 {
-      rows.push([day_name(week.day(index)), ""] + hour_cells(counted))
+    mark = plan.marks[index]
+    if counted.worked() > 0 or mark is not none {
+      rows.push([day_name(week.day(index)), mark_cell(mark)] + hour_cells(counted))
     }
   }
 
@@ -105,6 +107,11 @@ fn billed(shown: Figures, plan: Plan, week: Week, names: Names) -> Text {
   rows.push(total + hour_cells(shown.billed))
   unicode.format_table(rows, [:left, :left, :right, :right, :right])
     + "Paid days left in {week.day(6).year}: {plan.sick_left} sick, {plan.vacation_left} vacation.\n"
+}
+
+fn mark_cell(mark: Mark?) -> Text {
+  off = mark else return ""
+  "{off.reason.name}{if off.is_unpaid { ", unpaid" } else { "" }}"
 }
 
 table label(kind: Kind) -> Str {
