@@ -12,6 +12,7 @@ type Gap = Int where 0 <= it <= 1500
 type Length = Int where 1 <= it <= 900
 type Cents = Int where 0 <= it <= 6000
 type HourCount = Int where 0 <= it <= 50
+type Allowance = Int where 0 <= it <= 12
 
 // A visit begins `gap` minutes after the one before it ended.
 data Visit { gap: Gap, length: Length }
@@ -23,6 +24,8 @@ data Deal {
   guaranteed: Cents,
   overtime_after: HourCount,
   guaranteed_hours: HourCount,
+  sick_days: Allowance = 0,  // These two are written only with a booking.
+  vacation_days: Allowance = 0,
 }
 
 fn Deal.overtime(self) -> Int { max(@solo, @shared) + @premium }
@@ -54,8 +57,14 @@ fn after(day: Date, days: Int) -> Date { day.plus_days(days) else panic("it's in
 // These are in the order that they sort, which ignores capitals.
 const names: [Str; 5] = ["abara", "de Souza", "Levy", "Núñez", "Okafor-Wojciechowski"]
 
+// A booking. Monday is day 1, and the times are minutes on the clock.
+data Slot { first_day: Int, last_day: Int, start: Int, end: Int }
+
+// A note of days off. `kind` is "holiday", "sick" or "vacation".
+data Leave { kind: Text, first: Date, last: Date }
+
 // `care` has the start and the end of each visit, in minutes since 1970.
-data Family { name: Text, care: List<(Int, Int)> }
+data Family { name: Text, care: List<(Int, Int)>, slots: List<Slot> = [], leave: List<Leave> = [] }
 
 // The visits start on the evening before the week, and may go on into the next.
 fn schedule(visits: [Visit], monday: Date) -> List<(Int, Int)> {
@@ -184,13 +193,20 @@ fn day_rows(day: Date, a: Family, b: Family) -> List<List<Text>> {
   rows
 }
 
-fn modeled_days(deal: Deal, monday: Date, a: Family, b: Family, week: Counts) -> Text {
+fn modeled_days(
+  deal: Deal,
+  monday: Date,
+  a: Family,
+  b: Family,
+  week: Counts,
+  guaranteed: Int,
+) -> Text {
   var rows: List<List<Text>> = [["Day", a.name, b.name, "Shared", "{a.name} solo", "{b.name} solo"]]
   for day in monday.through(after(monday, 6)) { rows += day_rows(day, a, b) }
   total: List<Text> = ["Total", "", ""]
   rows.push(total + week.cells())
   columns(rows, 3)
-    + "Worked {length(60 * week.either)}, with {deal.guaranteed_hours}h 00m guaranteed"
+    + "Worked {length(60 * week.either)}, with {length(60 * guaranteed)} guaranteed"
     + " and overtime after {deal.overtime_after}h 00m.\n"
 }
 
@@ -218,10 +234,10 @@ fn item(label: Str, payer: Str, seconds: Int, rate: Int) -> Item {
 
 fn Item.cents(self) -> Int { price(@seconds, @rate) }
 
-fn pay_items(deal: Deal, a: Str, b: Str, week: Counts) -> List<Item> {
+fn pay_items(deal: Deal, a: Str, b: Str, week: Counts, guaranteed: Int) -> List<Item> {
   a_over = own_overtime(deal, week, week.a, week.b)
   b_over = own_overtime(deal, week, week.b, week.a)
-  unworked = 60 * max(deal.guaranteed_hours * 60 - week.either, 0)
+  unworked = 60 * max(guaranteed - week.either, 0)
   [
     item("Shared", "both", 60 * week.both - over(week.both, deal), deal.shared),
     item("Solo", a, 60 * (week.a - week.both) - a_over, deal.solo),
@@ -285,16 +301,86 @@ fn modeled_remarks(family: Family, from: Int, to: Int) -> Text {
   said
 }
 
+fn is_noted(a: Family, b: Family, kind: Str, day: Date) -> Bool {
+  (a.leave + b.leave).any(leave => leave.kind == kind and leave.first <= day <= leave.last)
+}
+
+// Each day off has the words that mark it, and `left` has the allowances that are unused.
+data Ledger { marks: Map<Date, Text>, left: Map<Text, Int> }
+
+// Goes through the days in order, from the start of the Monday's year to the Sunday.
+fn ledger(deal: Deal, monday: Date, a: Family, b: Family) -> Ledger {
+  var marks = Map<Date, Text>(), left = Map<Text, Int>()
+  for day in date("{monday.year}-01-01").through(after(monday, 6)) {
+    if day.month == 1 and day.day == 1 {
+      left["sick"] = deal.sick_days
+      left["vacation"] = deal.vacation_days
+    }
+
+    kind =
+      ["holiday", "sick", "vacation"].first_where(kind => is_noted(a, b, kind, day)) else continue
+    marks[day] = kind
+    if (a.slots + b.slots).any(slot => slot.first_day <= day.weekday() <= slot.last_day) {
+      edit days = left.get(kind) else continue
+      if days > 0 { days -= 1 } else { marks[day] = "{kind}, unpaid" }
+    }
+  }
+
+  Ledger { marks, left }
+}
+
+// Returns the minutes that the family booked on the week's unpaid days, or else on its others.
+fn booked(family: Family, monday: Date, days: Ledger, on_unpaid: Bool) -> List<(Int, Int)> {
+  var minutes = List<(Int, Int)>()
+  if family.slots.is_empty() { return minutes }
+
+  for minute in midnight(monday)..midnight(after(monday, 7)) {
+    shown = shown_at(minute)
+    is_unpaid = days.marks.get(shown.date) is some(mark) and mark.ends_with("unpaid")
+    is_booked = family.slots.any(
+      slot => slot.first_day <= shown.date.weekday() <= slot.last_day
+        and slot.start <= 60 * shown.hour + shown.minute < slot.end
+    )
+    if is_booked and is_unpaid == on_unpaid { minutes.push((minute, minute + 1)) }
+  }
+
+  minutes
+}
+
+// These families have their billed time in place of their care.
+fn modeled_billing(monday: Date, a: Family, b: Family, week: Counts, days: Ledger) -> Text {
+  if (a.slots + b.slots).is_empty() { return "" }
+
+  var rows: List<List<Text>> = [["Billed", "Day off", "Shared", "{a.name} solo", "{b.name} solo"]]
+  for day in monday.through(after(monday, 6)) {
+    counted = counts(a, b, midnight(day), midnight(after(day, 1)))
+    row: List<Text> = [day_name(day), days.marks.get(day) else ""]
+    if counted.either > 0 or days.marks.has(day) { rows.push(row + counted.cells()) }
+  }
+
+  total: List<Text> = ["Total", ""]
+  rows.push(total + week.cells())
+  left = days.left.map((kind, count) => "{count} {kind}").join(", ")
+  columns(rows, 2) + "Paid days left in {after(monday, 6).year}: {left}.\n"
+}
+
 // a is the family whose name sorts first.
 fn modeled_statement(deal: Deal, monday: Date, a: Family, b: Family) -> Text {
   sunday = after(monday, 6)
   from = midnight(monday)
   to = midnight(after(monday, 7))
-  week = counts(a, b, from, to)
-  items = pay_items(deal, a.name, b.name, week)
+  days = ledger(deal, monday, a, b)
+  a_billed = Family { ..a, care: a.care + booked(a, monday, days, on_unpaid: false) }
+  b_billed = Family { ..b, care: b.care + booked(b, monday, days, on_unpaid: false) }
+  lapsed =
+    Set.of(booked(a, monday, days, on_unpaid: true) + booked(b, monday, days, on_unpaid: true))
+  guaranteed = max(60 * deal.guaranteed_hours - lapsed.size, 0)
+  week = counts(a_billed, b_billed, from, to)
+  items = pay_items(deal, a.name, b.name, week, guaranteed)
   sections = [
     "Nanny's statement, {day_name(monday)} to {day_name(sunday)}, {sunday.year}\n",
-    modeled_days(deal, monday, a, b, week),
+    modeled_days(deal, monday, a, b, counts(a, b, from, to), guaranteed),
+    modeled_billing(monday, a_billed, b_billed, week, days),
     modeled_pay(items),
     modeled_causes(deal, a.name, b.name, week),
     modeled_shares(items, a.name, b.name),
@@ -303,8 +389,8 @@ fn modeled_statement(deal: Deal, monday: Date, a: Family, b: Family) -> Text {
   sections.filter(section => section != "").join("\n")
 }
 
-fn run_week(deal: Deal, monday: Date, edit rng: Rng) -> CommandResult {
-  write_file("terms", deal.file())
+fn run_week(deal: Deal, monday: Date, edit rng: Rng, bookings: Str = "") -> CommandResult {
+  write_file("terms", deal.file() + bookings)
   files = if rng.below(2) == 0 { "a b" } else { "b a" }
   run_command("terms {files} --week {after(monday, rng.below(7))}")
 }
@@ -436,6 +522,108 @@ test "a file that's kept for years pays each week its own care" (deal: Deal, see
         expect run_week(deal, monday, edit rng)
           == CommandResult { stdout: modeled_statement(deal, monday, a, b) }
       }
+    }
+  })
+}
+
+// Some bookings begin in the small hours, when the clocks change.
+fn any_slot(edit rng: Rng) -> Slot {
+  first_day = 1 + rng.below(7)
+  start = rng.below(if rng.below(3) == 0 { 180 } else { 1439 })
+  Slot {
+    first_day,
+    last_day: first_day + rng.below(8 - first_day),
+    start,
+    end: start + 1 + rng.below(1439 - start),
+  }
+}
+
+// Most days off are near the week, and the rest are up to a year either side of it.
+fn any_leave(monday: Date, edit rng: Rng) -> Leave {
+  first = after(monday, if rng.below(4) == 0 { rng.below(730) - 365 } else { rng.below(21) - 10 })
+  last = after(first, rng.below([1, 5, 60][rng.below(3)]))
+  Leave { kind: ["holiday", "sick", "vacation"][rng.below(3)], first, last }
+}
+
+fn booking_lines(family: Family) -> Text {
+  var lines = ""
+  for slot in family.slots {
+    days = [slot.first_day, slot.last_day].map(day => weekdays[day - 1][..3]).join("-")
+    times =
+      [slot.start, slot.end].map(at => clock(midnight(date("2027-01-04")) + at, 0, Int.max_value()))
+    lines += "\nBooked: {days} {times.join("-")} for {family.name.upper_ascii()}"
+  }
+
+  lines
+}
+
+// These come last in a file, and a range's first date has its year, since they're in no order.
+fn leave_lines(family: Family, edit rng: Rng) -> List<Text> {
+  var lines = List<Text>()
+  for leave in family.leave {
+    last = Style.random(edit rng).date(leave.last)
+    rest = if leave.last == leave.first { "" } else { "{[" - ", "–", " to "][rng.below(3)]}{last}" }
+    lines.push(
+      "{leave.first}{rest} {if leave.kind == "holiday" { "" } else { "nanny " }}{leave.kind}"
+    )
+  }
+
+  lines
+}
+
+fn run_booked(deal: Deal, monday: Date, a: Family, b: Family, edit rng: Rng) -> CommandResult {
+  write_notes("a", a.name, styled_notes(a, edit rng) + leave_lines(a, edit rng))
+  write_notes("b", b.name, styled_notes(b, edit rng) + leave_lines(b, edit rng))
+  allowances = "\nSick days: {deal.sick_days}\nVacation days: {deal.vacation_days}"
+  run_week(deal, monday, edit rng, booking_lines(a) + booking_lines(b) + allowances)
+}
+
+// Leaves out the family's drop-offs on sick or vacation days, and its sick days in a vacation.
+fn without_clashes(family: Family, a: Family, b: Family) -> Family {
+  care = family.care.filter(((start, _)) => {
+    day = shown_at(start).date
+    is_noted(a, b, "holiday", day)
+      or not (is_noted(a, b, "sick", day) or is_noted(a, b, "vacation", day))
+  })
+
+  leave = family.leave.filter(
+    leave => leave.kind != "sick"
+      or leave.first.through(leave.last)
+        .all(day => is_noted(a, b, "holiday", day) or not is_noted(a, b, "vacation", day))
+  )
+  Family { ..family, care, leave }
+}
+
+fn any_family(name: Str, monday: Date, least_slots: Int, edit rng: Rng) -> Family {
+  visits =
+    List.filled_by(rng.below(12), _ => Visit { gap: rng.below(1500), length: 1 + rng.below(900) })
+  Family {
+    name,
+    care: schedule(visits, monday),
+    slots: List.filled_by(least_slots + rng.below(4), _ => any_slot(edit rng)),
+    leave: List.filled_by(rng.below(5), _ => any_leave(monday, edit rng)),
+  }
+}
+
+test "a week with bookings and days off matches the model's" (deal: Deal, seed: u64)
+    with scenarios {
+  set_time_limit(120s)
+  var rng = random.new(seed)
+  monday = any_monday(edit rng)
+  a_noted = any_family("de Souza", monday, 1, edit rng)
+  b_noted = any_family("Núñez", monday, 0, edit rng)
+  a = without_clashes(a_noted, a_noted, b_noted)
+  b = without_clashes(b_noted, a_noted, b_noted)
+  scenarios.run(main.main, autostart: false, () => {
+    if (a, b) != (a_noted, b_noted) {
+      asked = run_booked(deal, monday, a_noted, b_noted, edit rng)
+      expect asked.exit_code == 1 and asked.stdout == "" and asked.stderr.contains("day off")
+    }
+
+    // The second pair has the names swapped, in the notes and the bookings.
+    for (first, second) in [(a, b), (Family { ..b, name: a.name }, Family { ..a, name: b.name })] {
+      expect run_booked(deal, monday, first, second, edit rng)
+        == CommandResult { stdout: modeled_statement(deal, monday, first, second) }
     }
   })
 }
