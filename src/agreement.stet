@@ -96,6 +96,11 @@ fn schedule(take booked: List<Booking>, given: Map<Term, Entry>) -> Schedule? {
 
 // A booking under a misspelled name would be billed to nobody.
 pub fn Agreement.check_names(self, one: Str, other: Str) fails Problem {
+  claim succeeds
+    == if @schedule is some(given) {
+      every booking in given.bookings { booking.is_for(one) or booking.is_for(other) }
+    }
+
   agreed = @schedule else return
   for booking in agreed.bookings {
     if not booking.is_for(one) and not booking.is_for(other) {

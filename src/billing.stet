@@ -1,5 +1,5 @@
 // Works out what the bookings and the days off mean for one week.
-import ./bookings { Schedule }
+import ./bookings { Booking, Schedule, is_booked }
 import ./calendar { Week }
 import ./days_off { Mark }
 import ./hours { Span }
@@ -17,23 +17,44 @@ pub fn plan(week: Week, schedule: Schedule, first: Family, second: Family) -> Pl
   marks = List.filled_by(7, day => noted.mark(week.day(day), schedule))
   first_bookings = schedule.bookings.filter(booking => booking.is_for(first.name))
   second_bookings = schedule.bookings.filter(booking => booking.is_for(second.name))
-  var booked = Booked {}
-  for day, mark in marks {
-    first_time = bookings.spans(first_bookings, week, day)
-    second_time = bookings.spans(second_bookings, week, day)
-    if mark is some(off) and off.is_unpaid {
-      booked.lapsed += hours.count(first_time, second_time, week.day_period(day)).worked()
-    } else {
-      booked.first += first_time
-      booked.second += second_time
-    }
-  }
-
+  days = List.filled_by(7, day => booked_on(week, day, marks[day], first_bookings, second_bookings))
   sunday = week.day(6)
   Plan {
-    booked,
+    booked: Booked {
+      first: days.flat_map(day => day.first),
+      second: days.flat_map(day => day.second),
+      lapsed: days.sum(day => day.lapsed),
+    },
     marks,
     sick_left: max(schedule.sick_days - noted.taken(:sick, sunday, schedule), 0),
     vacation_left: max(schedule.vacation_days - noted.taken(:vacation, sunday, schedule), 0),
+  }
+}
+
+fn booked_on(week: Week, day: Int, mark: Mark?, first: [Booking], second: [Booking]) -> Booked {
+  // Each family has just the minutes of its own bookings, unless the day is unpaid.
+  spec whole = week.day_period(day)
+  spec lapses = mark is some(marked) and marked.is_unpaid
+  claim every m in whole.start..whole.end {
+    hours.is_in_care(result.first, m) == (not lapses and is_booked(first, day, week.clock_at(m)))
+  }
+
+  claim every m in whole.start..whole.end {
+    hours.is_in_care(result.second, m) == (not lapses and is_booked(second, day, week.clock_at(m)))
+  }
+
+  // Then the time that either had booked lapses, and each minute counts once.
+  claim if not lapses { result.lapsed == 0 }
+  spec either = bookings.spans(first, week, day) + bookings.spans(second, week, day)
+  claim if lapses {
+    result.lapsed == hours.minutes_when(whole, m => hours.is_in_care(either, m))
+  }
+
+  first_time = bookings.spans(first, week, day)
+  second_time = bookings.spans(second, week, day)
+  if mark is some(off) and off.is_unpaid {
+    Booked { lapsed: hours.count(first_time, second_time, week.day_period(day)).worked() }
+  } else {
+    Booked { first: first_time, second: second_time }
   }
 }

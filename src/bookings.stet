@@ -24,9 +24,20 @@ pub fn Booking.is_on(self, weekday: Int) -> Bool { @first_day <= weekday <= @las
 // Returns the time that's booked in one day of the week, where day 0 is the Monday. It goes minute
 // by minute, since on the night that the clocks go back, one booking may cover two spans.
 pub fn spans(bookings: [Booking], week: Week, day: Int) -> List<Span> {
+  spec whole = week.day_period(day)
+  claim every span in result { whole.start <= span.start and span.end <= whole.end }
+  claim every minute in whole.start..whole.end {
+    hours.is_in_care(result, minute) == is_booked(bookings, day, week.clock_at(minute))
+  }
+
   period = week.day_period(day)
   var booked = List<Span>()
   for minute in period.start..period.end {
+    invariant every span in booked { period.start <= span.start < span.end <= minute }
+    invariant every done in period.start..minute {
+      hours.is_in_care(booked, done) == is_booked(bookings, day, week.clock_at(done))
+    }
+
     shown = week.clock_at(minute)
     if not bookings.any(
       booking => booking.is_on(day + 1) and booking.start <= shown < booking.end
@@ -42,6 +53,12 @@ pub fn spans(bookings: [Booking], week: Week, day: Int) -> List<Span> {
   }
 
   booked
+}
+
+pub spec fn is_booked(bookings: [Booking], day: Int, shown: TimeOfDay) -> Bool {
+  any booking in bookings {
+    booking.first_day <= day + 1 <= booking.last_day and booking.start <= shown < booking.end
+  }
 }
 
 pub type DayCount = Int where 0 <= it <= 366

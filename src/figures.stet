@@ -103,6 +103,30 @@ pub fn of(week: Week, terms: Terms, first: Family, second: Family, booked: Booke
   }
 }
 
+// Whether a child comes during its booked hours changes neither the pay nor either bill.
+pub proof fn coming_when_booked_changes_nothing(
+  week: Week,
+  terms: Terms,
+  booked: Booked,
+  one: (Family, Family),
+  other: (Family, Family),
+) {
+  require every m: Minute {
+    hours.is_in_care(booked.first, m) or has_child_in(one.0, m) == has_child_in(other.0, m)
+  }
+
+  require every m: Minute {
+    hours.is_in_care(booked.second, m) or has_child_in(one.1, m) == has_child_in(other.1, m)
+  }
+
+  claim if of(week, terms, one.0, one.1, booked) returns these
+      and of(week, terms, other.0, other.1, booked) returns those {
+    these.total == those.total and these.shares == those.shares
+  } by {
+    billed_alike(one, other, booked, week.period())
+  }
+}
+
 fn count(first: Family, second: Family, booked: Booked, period: Period) -> Hours {
   claim is_counted(result, first, second, booked, period)
 

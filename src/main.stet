@@ -77,6 +77,21 @@ fn run(options: Options) {
     unicode.name_key(first.name) < unicode.name_key(second.name)
   }
 
+  // Nor while a day off is in doubt, or a booking would be billed to nobody.
+  claim before statement.text(_, _, first, second) {
+    every day in first.days_off + second.days_off {
+      not clashes.is_contradicted(day.date, first, second)
+    }
+  }
+
+  claim before statement.text(_, given, first, second) {
+    if given.schedule is some(schedule) {
+      every booking in schedule.bookings {
+        booking.is_for(first.name) != booking.is_for(second.name)
+      }
+    }
+  }
+
   week = Week.containing(options.week) else fail Failure.bad_input("--week is out of range")
   agreement_text = read_file(options.agreement)
   agreed = agreement.read(agreement_text) catch e {
