@@ -62,3 +62,10 @@ test "a booking follows the clock when it changes" {
   expect on_sunday("2027-11-07", ["Sun 1:30am-3am"]) == [(90, 120), (150, 240)]
   expect on_sunday("2027-11-07", ["Sun 12am-1:30am"]) == [(0, 90), (120, 150)]
 }
+
+test "a damaged booking is read or refused, and never panics" (at: u8, inserted: Text, cut: u8) {
+  line = "Mon-Thurs. 8:30 a.m. to noon for Okafor"
+  start = Int(at) % line.size
+  end = min(start + cut % 4, line.size)
+  _ = read("{line[..start]}{inserted}{line[end..]}", 1)
+}

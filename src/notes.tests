@@ -253,3 +253,11 @@ test "the last date of a day off is the date before, for the lines below it" {
   expect family.days_off.last_items(2).map(day => "{day.line} {day.date} {day.reason}")
     == ["2 2026-01-01 holiday", "6 2026-01-05 sick"]
 }
+
+test "a damaged day off is read or queried, and never panics" (at: u8, inserted: Text, cut: u8) {
+  line = each("Fri 12/31/9999 to 1/2 nanny vacation", "Holiday from Jan. 4th - 2027-01-08")
+  start = Int(at) % line.size
+  end = min(start + cut % 4, line.size)
+  file = "Family: A\n{line[..start]}{inserted}{line[end..]}"
+  _ = read(file, week_of("2027-01-04"), has_bookings: true) catch _ { return }
+}

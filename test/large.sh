@@ -54,3 +54,40 @@ code=0
 test "$code" = 1
 test "$(grep -c '^f:' err)" = 33600
 test "$(grep -c '^f:.* repeats line' err)" = 33600
+
+# A booking for every other minute of the week, and a century of vacations that overlap, each of up
+# to sixty days. A leap year has 366 days off, so only the smaller allowance runs out.
+booked() {
+  cat agreement
+  printf 'Sick days: 0\nVacation days: %s\n' "$1"
+  awk '
+    function clock(m) {
+      return sprintf("%d:%02d%s", (int(m / 60) + 11) % 12 + 1, m % 60, m < 720 ? "am" : "pm")
+    }
+    BEGIN {
+      split("Mon Tue Wed Thu Fri Sat Sun", days)
+      for (d = 1; d <= 7; d++) for (m = 0; m < 1440; m += 2)
+        printf "Booked: %s %s-%s for C\nBooked: %s %s-%s for D\n",
+          days[d], clock(m), clock(m + 1), days[d], clock(m), clock(m + 1)
+    }'
+}
+booked 366 > generous
+booked 362 > strict
+awk 'BEGIN {
+  print "Family: C"
+  for (y = 2000; y < 2100; y++) for (m = 1; m <= 12; m++) for (d = 4; d <= 28; d++)
+    printf "%d/%d/%d - %d/%d nanny vacation\n", m, d, y, (m + 1) % 12 + 1, d - 3
+}' > away
+"$PROGRAM" generous away d --week 2028-12-31 > out
+grep -q '^Total  *84h 00m  *0h 00m  *0h 00m$' out
+grep -q '^Paid days left in 2028: 0 sick, 0 vacation' out
+"$PROGRAM" strict away d --week 2028-12-31 > out
+test "$(grep -c 'vacation, unpaid' out)" = 4
+grep -q '^Worked 0h 00m, with 120h 00m guaranteed' out
+
+# Every one of those vacations clashes with the other family's care.
+sed 's/Family: C/Family: D/' e > present
+code=0
+"$PROGRAM" generous away present --week 2028-12-31 2> err || code=$?
+test "$code" = 1
+test "$(grep -c '^away:.* day off' err)" = 30000
