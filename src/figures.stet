@@ -86,13 +86,20 @@ pub fn of(week: Week, terms: Terms, first: Family, second: Family, booked: Booke
   spec priced = pay.payslip(result.billed, Terms { ..terms, guaranteed: result.guaranteed })
   claim result.total == priced.total() and result.shares == priced.shares()
 
-  billed = count(first, second, booked, week.period())
+  worked = count(first, second, Booked {}, week.period())
+  days = count_days(first, second, Booked {}, week)
+
+  // With nothing booked, the week needn't be counted again.
+  is_just_care = booked == Booked {}
+  billed = if is_just_care { worked } else { count(first, second, booked, week.period()) }
+  billed_days = if is_just_care { days } else { count_days(first, second, booked, week) }
+
   guaranteed = max(terms.guaranteed - booked.lapsed, 0)
   slip = pay.payslip(billed, Terms { ..terms, guaranteed })
   Figures {
-    days: count_days(first, second, Booked {}, week),
-    worked: count(first, second, Booked {}, week.period()),
-    billed_days: count_days(first, second, booked, week),
+    days,
+    worked,
+    billed_days,
     billed,
     guaranteed,
     charges: without_empty(charges_on(slip)),
