@@ -68,15 +68,6 @@ fn run(options: Options) {
   // Nothing is paid while either family has a query.
   claim before io.write_stdout(_) { notes.read never failed }
 
-  // What's printed is the statement, and the family whose name sorts first is its first.
-  claim before io.write_stdout(printed) {
-    last statement.text returned text and printed == text.bytes
-  }
-
-  claim before statement.text(_, _, first, second) {
-    unicode.name_key(first.name) < unicode.name_key(second.name)
-  }
-
   // Nor while a day off is in doubt, or a booking would be billed to nobody.
   claim before statement.text(_, _, first, second) {
     every day in first.days_off + second.days_off {
@@ -90,6 +81,15 @@ fn run(options: Options) {
         booking.is_for(first.name) != booking.is_for(second.name)
       }
     }
+  }
+
+  // What's printed is the statement, and the family whose name sorts first is its first.
+  claim before io.write_stdout(printed) {
+    last statement.text returned text and printed == text.bytes
+  }
+
+  claim before statement.text(_, _, first, second) {
+    unicode.name_key(first.name) < unicode.name_key(second.name)
   }
 
   week = Week.containing(options.week) else fail Failure.bad_input("--week is out of range")

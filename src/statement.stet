@@ -106,7 +106,8 @@ fn billed(shown: Figures, plan: Plan, week: Week, names: Names) -> Text {
   total: List<Text> = ["Total", ""]
   rows.push(total + hour_cells(shown.billed))
   unicode.format_table(rows, [:left, :left, :right, :right, :right])
-    + "Paid days left in {week.day(6).year}: {plan.sick_left} sick, {plan.vacation_left} vacation.\n"
+    + "Paid days left in {week.day(6).year}:"
+    + " {plan.sick_left} sick, {plan.vacation_left} vacation.\n"
 }
 
 fn mark_cell(mark: Mark?) -> Text {
