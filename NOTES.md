@@ -76,6 +76,7 @@
 - A booking for an unknown family is refused once both files of notes can be read and paired.
 - A line notes one day off, or one range of them, before or after its dates. Any other date, time or
   action there is queried. The last date of a range is the one that holds for the lines below.
+- A day off with "from" needs a whole range, so "nanny vacation from 1/4" is queried.
 - With no booking, the words for a day off are queried like any other that isn't understood.
 - Days off that clash are queried once the notes have no other query. Each line that notes one is
   asked once, about its first such date. A drop-off counts even if it's still open.

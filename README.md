@@ -13,7 +13,7 @@ and lost output with 3.
 
 ## The agreement
 
-All six lines are required. Rates are in dollars an hour.
+These six lines are required. Rates are in dollars an hour.
 
     Solo rate: $24.00
     Shared rate: $32.50      # for both families together
@@ -27,7 +27,26 @@ hours that weren't worked. Overtime goes to whoever caused it, wherever it fell 
 family takes what its hours would have made alone, and the rest is halved.
 
 **The guarantee is of hours, and not of dollars,** so a week of solo hours can pay less than a week
-off. On the terms above, 36 solo hours pay $864, and a week off pays $1,170.
+off. On the terms above, 36 solo hours pay $864, and a week off pays $1,170. Booked
+hours keep the pay steady.
+
+### Booked hours
+
+The agreement may add these lines. Both allowances are required with a booking, and refused without
+one. Each is for a calendar year, and may be from 0 to 366 days.
+
+    Booked: Mon-Thu 8:30am-5:30pm for Okafor
+    Booked: Fri 9am-noon for Okafor
+    Booked: Mon-Fri 9am-5pm for Levy
+    Sick days: 2
+    Vacation days: 10
+
+A booking has a weekday or a range within Monday to Sunday, two times of one day, and the name on a
+family's notes, in any capitals. Bookings may overlap, and a family may have none.
+
+**A family is billed for each minute that it booked or used,** and those minutes take the place of
+care in every rule above. So a minute that one family used and the other booked is shared. The
+statement still shows the real care, and then a "Billed" table with the paid days that are left.
 
 ## The notes
 
@@ -50,6 +69,27 @@ Each family keeps a file, which may run on for many weeks.
 - A time from 1:00 to 12:59 needs AM or PM, unless it's below a line `Clock: 24-hour`.
 - Care past midnight needs the pickup's date, and the word `overnight`. If one end has AM, PM or
   `noon`, a time from 1:00 to 12:59 at the other needs AM or PM too, on either clock.
+
+### Days off
+
+If the agreement has a booking, either family may note the nanny's days off, on a line with no time.
+**Days off are whole days.** There's no way to note half of one.
+
+    Mon 1/18 holiday
+    1/20 nanny sick
+    2/15 - 2/19 nanny vacation
+
+- A range has a dash or "to", includes both dates, and covers 60 days at most. A date counts once,
+  however often it's noted. "sick" or "vacation" alone is queried, since it may mean the child.
+- These dates are like any others, so **after noting a day that's far ahead, write the year in the
+  next date.**
+- A date that either family calls a holiday is only a holiday. It's billed like any day, care
+  included, and uses no allowance.
+- Any other date that's both sick and vacation, or is either and has a drop-off, is queried,
+  whatever the week. Care that runs on from the night before is paid as usual.
+- Sick and vacation days use their own allowances, in order of date, on days that have a booking.
+  Such a day with no allowance left is unpaid. Its bookings lapse, and the week's guaranteed hours
+  fall by the time that either family had booked in it, but not below zero.
 
 ## What's proved
 
@@ -76,24 +116,41 @@ Given the drop-offs and pickups that were read, each with its date and its minut
 - An overnight is never paid with AM or PM at one end, and a time from 1:00 to 12:59 with neither at
   the other. That "noon" counts as PM, and which line is asked about, are only tested.
 
-Given the stretches of care, the agreed terms and the minute at which each day begins:
+Given the bookings, and the days off and the dates of drop-offs that were read:
+- A sick or vacation day that clashes with the other kind, or with a drop-off, is queried at its
+  line unless it's a holiday. No line is queried for a clash that it doesn't have.
+- No year has more booked sick or vacation days marked as paid than were agreed. A holiday, or a day
+  with no booking, is never unpaid. That the rest of the allowance is paid, and the count of days
+  left, are only tested.
+- Days off on later dates never change whether a day is off, or is paid.
+- In each day, a family's bookings cover just the minutes when the clock shows their times. On an
+  unpaid day they cover none, and each minute that either family had booked lapses once. Picking
+  out a family's bookings by its name, and joining the days into a week, are only tested.
+
+Given the stretches of care, the booked and the lapsed time, the agreed terms and the minute at
+which each day begins:
+- A family is billed for just the minutes that it booked or used. Whether a child comes during its
+  booked time changes neither the nanny's pay nor either bill.
 - The two shares add up to the nanny's pay to the cent, and neither is negative.
-- Each minute of care in the week is on exactly one line of the pay, at that line's agreed rate.
+- Each billed minute of the week is on exactly one line of the pay, at that line's agreed rate.
   Each line is rounded to the nearest cent.
-- Swapping the families leaves the pay alone, and swaps their bills to within a cent.
-- The time paid is the time worked or the guaranteed hours, whichever is more. So the pay is at
-  least the guaranteed hours at the lowest of the four rates, less 3.5 cents of rounding.
+- Swapping the families' billed time leaves the pay alone, and swaps their bills to within a cent.
+- The guarantee falls by the lapsed time, but not below zero. The time paid is the time billed or
+  that guarantee, whichever is more. So the pay is at least those hours at the lowest of the four
+  rates, less 3.5 cents of rounding.
 - A family is charged for no more overtime of its own than would vanish without its solo hours.
   One with no solo hours is never billed more because the other had more of them.
-- The statement's numbers agree. Each day has the shared and solo minutes of that day's care, and
-  the days add up to the week. The lines of pay have those hours under the right payer, and add up
-  to the pay. Each payer's lines add up to its part of the bills, and the causes of overtime account
-  for each line of overtime. These proofs stop at the numbers, which belong to "the first family"
-  or "the second". Putting them into words and columns, under the names, is only tested.
+- The statement's numbers agree. Each day has the shared and solo minutes of that day's care and of
+  its billed time, and the days add up to the week. The lines of pay have the billed hours under the
+  right payer, and add up to the pay. Each payer's lines add up to its part of the bills, and the
+  causes of overtime account for each line of overtime. These proofs stop at the numbers, which
+  belong to "the first family" or "the second". Putting them into words and columns, under the
+  names, is only tested.
 
 Of the command:
-- No statement is printed if either family's notes were queried, or if reading a line's drop-offs
-  and pickups failed. That each note in a file gets read and handed on is only tested.
+- No statement is printed if either family's notes were queried, or if reading a line's drop-offs,
+  pickups or days off failed. That each note in a file gets read and handed on is only tested.
+- Nor is one made while a day off clashes, or unless each booking is for just one of the families.
 - The family whose name sorts first goes to the statement as the first, which pays any odd cent.
 - A date's week starts on the Monday on or before it. That `--week` is that date is only tested.
 
@@ -120,7 +177,9 @@ These checks see the line once it's in lower case, with "p.m." spelled "pm". Tha
   first date and gaps of up to five months, pay each week that's tried just its own care. Ties, and
   going by the week until a year is given, have examples.
 - **Reading the agreement,** with generated terms in any order.
+- **Reading bookings and days off,** with examples of each form, and of what's refused or queried.
 - **Midnights and clock changes,** against New York's rule for 2008 to 2067.
 - **Printing.** The whole statement is compared with a plain model's, for generated weeks in mixed
   styles, on both clocks, with the names and the files swapped. They include weeks with a clock
-  change, a new year and a leap day. The wording of questions and the exit codes have examples.
+  change, a new year and a leap day, and weeks with generated bookings and days off. The wording of
+  questions and the exit codes have examples.
