@@ -357,3 +357,158 @@ test "vacation runs out, and each year has its own allowance" with scenarios {
     """
   week.prints(statement)
 }
+
+const full_time = """
+  Booked: Mon-Fri 9am-5pm for Okafor
+  Booked: Mon-Fri 9am-5pm for Levy
+  Sick days: 2
+  Vacation days: 10
+  """
+
+const holidays = """
+  1/1/2027 holiday
+  1/18/2027 holiday
+  5/31/2027 holiday
+  7/5/2027 holiday
+  9/6/2027 holiday
+  11/25/2027 holiday
+  12/24/2027 holiday
+  """
+
+fn full_time_week(okafor: Str, week: Str = "2027-01-04") -> Case {
+  Case { booked: full_time, okafor, levy: "1/4/2027 9am-5pm", week }
+}
+
+const which_year = "Which year is this in? Write the year, since a day off above leaves it unclear."
+
+test "a date that a day off would move to another year is asked for its year" with scenarios {
+  (notes, line) = each(
+    ("1/4/2027 9am-5pm\n7/1 - 7/9 nanny vacation\n1/5 9am-9pm", 4),
+    ("{holidays}\n1/4 9am-5pm\n1/5 9am-9pm", 9),
+    ("1/4/2027 9am-5pm\n8/2/2027 - 8/13 nanny vacation\n1/6 nanny sick", 4),
+    ("1/4/2027 9am-5pm\n8/2/2027\n  nanny vacation\n1/5 9am-9pm", 5),
+    ("1/4/2027 9am-5pm\n5/31 holiday\n9/7 9am-9pm", 4),
+  )
+  week = full_time_week(notes, each("2027-01-04", "2026-11-02"))
+  week.asks(["okafor:{line}: {which_year}", "    {notes.lines()[line - 2]}"])
+}
+
+test "each family is asked for a year, even in a week that's far from the line" with scenarios {
+  notes = "1/4/2027 9am-5pm\n5/31 holiday\n9/7 9am-9pm\n9/8 9am-9pm"
+  week = Case { ..full_time_week(notes, each("2027-09-06", "2031-07-07")), levy: notes }
+  week.asks([
+    "okafor:4: {which_year}",
+    "    9/7 9am-9pm",
+    "levy:4: {which_year}",
+    "    9/7 9am-9pm",
+  ])
+}
+
+test "a vacation that's under six months ahead leaves this week's overtime alone" with scenarios {
+  week = full_time_week("1/4/2027 9am-5pm\n3/15 - 3/19 nanny vacation\n1/5 9am-9pm")
+  statement = """
+    Nanny's statement, Mon Jan 4 to Sun Jan 10, 2027
+
+    Day        Levy           Okafor         Shared  Levy solo  Okafor solo
+    Mon Jan 4  9:00am-5:00pm  9:00am-5:00pm  8h 00m     0h 00m       0h 00m
+    Tue Jan 5                 9:00am-9:00pm  0h 00m     0h 00m      12h 00m
+    Total                                    8h 00m     0h 00m      12h 00m
+    Worked 20h 00m, with 36h 00m guaranteed and overtime after 40h 00m.
+
+    Billed     Day off   Shared  Levy solo  Okafor solo
+    Mon Jan 4            8h 00m     0h 00m       0h 00m
+    Tue Jan 5            8h 00m     0h 00m       4h 00m
+    Wed Jan 6            8h 00m     0h 00m       0h 00m
+    Thu Jan 7            8h 00m     0h 00m       0h 00m
+    Fri Jan 8            8h 00m     0h 00m       0h 00m
+    Total               40h 00m     0h 00m       4h 00m
+    Paid days left in 2027: 2 sick, 10 vacation.
+
+    Pay          Paid by     Time    Rate     Amount
+    Shared       both     40h 00m  $32.50  $1,300.00
+    Overtime     Okafor    4h 00m  $48.75    $195.00
+    Nanny's pay                            $1,495.00
+
+    4h 00m of overtime came from Okafor's solo hours.
+
+    Shares                Levy   Okafor
+    Half of $1,300.00  $650.00  $650.00
+    Own hours            $0.00  $195.00
+    Owes               $650.00  $845.00
+    """
+  week.prints(statement)
+}
+
+test "a summer vacation leaves the overtime alone once the next date has its year" with scenarios {
+  week =
+    full_time_week("1/4/2027 9am-5pm\n7/1 - 7/9 nanny vacation\n1/5/2027 9am-9pm\n1/6 nanny sick")
+  statement = """
+    Nanny's statement, Mon Jan 4 to Sun Jan 10, 2027
+
+    Day        Levy           Okafor         Shared  Levy solo  Okafor solo
+    Mon Jan 4  9:00am-5:00pm  9:00am-5:00pm  8h 00m     0h 00m       0h 00m
+    Tue Jan 5                 9:00am-9:00pm  0h 00m     0h 00m      12h 00m
+    Total                                    8h 00m     0h 00m      12h 00m
+    Worked 20h 00m, with 36h 00m guaranteed and overtime after 40h 00m.
+
+    Billed     Day off   Shared  Levy solo  Okafor solo
+    Mon Jan 4            8h 00m     0h 00m       0h 00m
+    Tue Jan 5            8h 00m     0h 00m       4h 00m
+    Wed Jan 6  sick      8h 00m     0h 00m       0h 00m
+    Thu Jan 7            8h 00m     0h 00m       0h 00m
+    Fri Jan 8            8h 00m     0h 00m       0h 00m
+    Total               40h 00m     0h 00m       4h 00m
+    Paid days left in 2027: 1 sick, 10 vacation.
+
+    Pay          Paid by     Time    Rate     Amount
+    Shared       both     40h 00m  $32.50  $1,300.00
+    Overtime     Okafor    4h 00m  $48.75    $195.00
+    Nanny's pay                            $1,495.00
+
+    4h 00m of overtime came from Okafor's solo hours.
+
+    Shares                Levy   Okafor
+    Half of $1,300.00  $650.00  $650.00
+    Own hours            $0.00  $195.00
+    Owes               $650.00  $845.00
+    """
+  week.prints(statement)
+}
+
+test "holidays may be listed first, if the first date of care has its year" with scenarios {
+  week = full_time_week("{holidays}\n1/4/2027 9am-5pm\n1/19 9am-9pm", "2027-01-18")
+  statement = """
+    Nanny's statement, Mon Jan 18 to Sun Jan 24, 2027
+
+    Day         Levy  Okafor         Shared  Levy solo  Okafor solo
+    Tue Jan 19        9:00am-9:00pm  0h 00m     0h 00m      12h 00m
+    Total                            0h 00m     0h 00m      12h 00m
+    Worked 12h 00m, with 36h 00m guaranteed and overtime after 40h 00m.
+
+    Billed      Day off   Shared  Levy solo  Okafor solo
+    Mon Jan 18  holiday   8h 00m     0h 00m       0h 00m
+    Tue Jan 19            8h 00m     0h 00m       4h 00m
+    Wed Jan 20            8h 00m     0h 00m       0h 00m
+    Thu Jan 21            8h 00m     0h 00m       0h 00m
+    Fri Jan 22            8h 00m     0h 00m       0h 00m
+    Total                40h 00m     0h 00m       4h 00m
+    Paid days left in 2027: 2 sick, 10 vacation.
+
+    Pay          Paid by     Time    Rate     Amount
+    Shared       both     40h 00m  $32.50  $1,300.00
+    Overtime     Okafor    4h 00m  $48.75    $195.00
+    Nanny's pay                            $1,495.00
+
+    4h 00m of overtime came from Okafor's solo hours.
+
+    Shares                Levy   Okafor
+    Half of $1,300.00  $650.00  $650.00
+    Own hours            $0.00  $195.00
+    Owes               $650.00  $845.00
+
+    Levy's notes have no care in this week.
+    Not paid here: Levy's 1 stretch outside this week.
+    Not paid here: Okafor's 1 stretch outside this week.
+    """
+  week.prints(statement)
+}
