@@ -1,11 +1,14 @@
 # Notes
 
 ## Open questions about the spec
-- **Should a day off that's noted far ahead set the year of the dates below it?** We say yes, since
-  it's "dated like any note", and rule 8 needs that. But then "8/2/2027 nanny vacation", written
-  between "1/4/2027" and "1/5", puts 1/5 in 2028 unless its year is written. So rule 11 holds only
-  while the other notes keep their dates.
-- **Does "1/4 until 1/8" include the 8th?** The ticket names only a dash and "to", so it's queried.
+- **Is a day off that has its own date "under" the heading above it?** We say no, since a heading
+  holds until the next date. So "8/2/2027" alone, just above "8/2 - 8/13 nanny vacation", is a
+  heading with nothing under it. It puts a "1/5" below them in 2028 with no question, as it would if
+  the vacation weren't there.
+- **Should times with no date, just below a dated holiday, be queried?** We say no, since a date holds
+  until the next, and there may be care on a holiday. But then "7/5/2027 holiday", written between
+  the heading "1/5/2027" and its "9am-9pm", takes that care to July. So rule 11 holds only for a day
+  off that isn't written between a date and its times.
 
 ## Rules that must always hold
 1. The two shares add up to the nanny's pay, to the cent.
@@ -17,12 +20,15 @@
 6. A family doesn't pay for overtime that only the other family's billed hours caused.
 7. The nanny is paid for at least the guaranteed hours, less the time booked on unpaid days off.
 8. In a file that's kept in order, with a year in its first date and no gap over five months, each
-   minute of care is paid in exactly one week, however long the file runs.
+   minute of care is paid in exactly one week, however long the file runs. If the file relies on a
+   day off for that first year, or to bridge a gap in care, it may be asked for a year first.
 9. An overnight with AM, PM or "noon" at one end, and a time from 1:00 to 12:59 with none at the
    other, is never paid without a question.
 10. Whether a child comes during its booked hours changes neither the nanny's pay nor either bill.
 11. Noting a later day off never changes an earlier week's pay.
 12. No year pays more sick or vacation days than agreed.
+13. Noting a day off never moves another date to a different year without a question.
+14. A file with the year in every date is never asked for a year.
 
 ## Other rules
 - Each family answers for the overtime that its hours would have made alone, and the rest is halved.
