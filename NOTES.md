@@ -82,6 +82,10 @@
 - A booking for an unknown family is refused once both files of notes can be read and paired.
 - A line notes one day off, or one range of them, before or after its dates. Any other date, time or
   action there is queried. The last date of a range is the one that holds for the lines below.
+- The question about a year that a day off would move takes the place of its line's other question.
+  A "2/29" gets it too, if that's a real day only with the days off, or only without them.
+- A dated day off is a line of days off even with care under it. A heading with nothing under it
+  isn't one.
 - A day off with "from" needs a whole range, so "nanny vacation from 1/4" is queried.
 - With no booking, the words for a day off are queried like any other that isn't understood.
 - Days off that clash are queried once the notes have no other query. Each line that notes one is

@@ -5,7 +5,7 @@ import ./care { Action, Note }
 import ./dates { Dates }
 import ./hours { Minute }
 import ./queries { Doubt }
-import ./written { ClockStyle, Half }
+import ./written { ClockStyle, Day, Half }
 
 // What earlier lines have said that this one relies on.
 pub data Context { dates: Dates = Dates {}, clock: ClockStyle = :twelve_hour }
@@ -44,9 +44,16 @@ data Stamp { at: Minute, date: Date, time: TimeOfDay, half: Half?, link: Link? }
 
 type Item = action(Action) | stamp(Stamp)
 
-// Every word has to be understood, since one that isn't might be "no" or "canceled".
-pub fn read(line: Str, number: Int, week: Week, edit context: Context) -> List<Note> {
-  (items, is_overnight) = read_items(written.tidy(line), week, edit context)
+// Every word has to be understood, since one that isn't might be "no" or "canceled". The line's
+// dates are added to `days`, as written.
+pub fn read(
+  line: Str,
+  number: Int,
+  week: Week,
+  edit context: Context,
+  edit days: List<Day>,
+) -> List<Note> {
+  (items, is_overnight) = read_items(written.tidy(line), week, edit context, edit days)
   if splits_a_range(items) { fail Doubt.unmatched_time }
 
   var notes = List<Note>()
@@ -100,7 +107,12 @@ fn events(pair: [Item]) -> List<(Action, Stamp)> {
 const punctuation = ascii_set(" .:@*")
 
 // Also returns whether the line says "overnight".
-fn read_items(text: Str, week: Week, edit context: Context) -> (List<Item>, Bool) {
+fn read_items(
+  text: Str,
+  week: Week,
+  edit context: Context,
+  edit days: List<Day>,
+) -> (List<Item>, Bool) {
   var items = List<Item>(), is_overnight = false, link: Link? = none
   var has_date = false, has_time = false, is_date_unused = false
   var at = text.skip(0, punctuation)
@@ -129,6 +141,7 @@ fn read_items(text: Str, week: Week, edit context: Context) -> (List<Item>, Bool
       is_date_unused = false
       at += found.size + season_size
     } else if written.read_date(rest) is some(day) {
+      days.push(day)
       context.dates.advance(day, week.monday)
 
       // In "8am drop-off 1/5", the time would have taken the date of the line before.

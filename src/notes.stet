@@ -5,6 +5,7 @@ import ./care { Note, Stretch }
 import ./days_off { DayOff }
 import ./hours { Minute, Span }
 import ./lines { Line }
+import ./moved_dates { Entry }
 import ./note_line { Context }
 import ./off_line
 import ./queries { Doubt, Queried, Query }
@@ -26,6 +27,7 @@ type Reader {
   context: Context = Context {},
   notes: List<Note> = [],
   days_off: List<DayOff> = [],
+  entries: List<Entry> = [],
 }
 
 // Nothing is paired until every line can be read, since a pickup that looks missing may be on a
@@ -61,6 +63,14 @@ pub fn read(file: Str, week: Week, has_bookings: Bool = false) -> Family fails Q
     invariant if queries.is_empty() { note_line.read never failed and off_line.read never failed }
 
     reader.add(line, week) catch doubt { queries.push(Query { line: line.number, doubt }) }
+  }
+
+  // This takes the place of the line's other question, which may come from the wrong year.
+  if moved_dates.find_first(reader.entries, week.monday) is some(at) {
+    moved = Query { line: reader.entries[at].line, doubt: :moved_year }
+    queries = queries.filter(query => query.line < moved.line)
+      + [moved]
+      + queries.filter(query => query.line > moved.line)
   }
 
   if reader.name is none { queries.insert(0, Query { line: 1, doubt: :no_family }) }
@@ -133,8 +143,23 @@ fn Reader.add(edit self, line: Line, week: Week) fails Doubt {
       "24-hour" => :twenty_four_hour
       else => fail Doubt.unknown_clock
     }
-    _ if @has_bookings and off_line.mentions_one(line.text) =>
-      @days_off.append(off_line.read(line.text, line.number, week.monday, edit @context.dates))
-    else => @notes.append(note_line.read(line.text, line.number, week, edit @context))
+    else => @add_note(line, week)
+  }
+}
+
+fn Reader.add_note(edit self, line: Line, week: Week) fails Doubt {
+  claim if succeeds { note_line.read never failed and off_line.read never failed }
+
+  // A line that's queried has an entry too, since its dates still guide the next.
+  @entries.push(Entry { line: line.number, days: [], topic: :care })
+  edit entry = @entries[@entries.size - 1]
+  if @has_bookings and off_line.mentions_one(line.text) {
+    entry.topic = :days_off
+    found = off_line.read(line.text, line.number, week.monday, edit @context.dates, edit entry.days)
+    @days_off.append(found)
+  } else {
+    found = note_line.read(line.text, line.number, week, edit @context, edit entry.days)
+    if found.is_empty() { entry.topic = none }
+    @notes.append(found)
   }
 }

@@ -246,12 +246,59 @@ test "a drop-off after the week may be repeated" {
   expect outcome(["Family: A", "1/11 in 8am", "1/11 8am-5pm"]) == "A [540]"
 }
 
+// Returns the queries, if the agreement has bookings.
+fn booked_queries(file: [Str]) -> Text {
+  _ = read(file.join("\n"), week_of("2027-01-04"), has_bookings: true) catch e {
+    return e.queries.map(query => "{query.line} {query.doubt}").join(", ")
+  }
+
+  ""
+}
+
 test "the last date of a day off is the date before, for the lines below it" {
   file = "Family: A\n12/21/2025 - 1/1 holiday\n9am-10am\n1/2 9am-10am\n1/5\nnanny sick"
-  family = read(file, week_of("2027-01-04"), has_bookings: true)
+  expect booked_queries([file]) == "4 moved_year"
+
+  family = read(file.replace("1/2 ", "1/2/26 "), week_of("2027-01-04"), has_bookings: true)
   expect family.stretches.map(stretch => "{stretch.drop_off.date}") == ["2026-01-01", "2026-01-02"]
   expect family.days_off.last_items(2).map(day => "{day.line} {day.date} {day.reason}")
     == ["2 2026-01-01 holiday", "6 2026-01-05 sick"]
+}
+
+// These lines begin on line 3, below care on January 4, 2027.
+fn queries_below_care(lines: [Str]) -> Text {
+  booked_queries(["Family: A", "1/4/2027 9am-5pm", lines.join("\n")])
+}
+
+test "a heading is a line of days off only if that's all that it has under it" {
+  expect queries_below_care(["8/2/2027", "holiday", "nanny sick", "1/5 9am-9pm"]) == "6 moved_year"
+  expect queries_below_care(["5/31", "holiday", "9/6", "holiday"]) == "5 moved_year"
+
+  under = each("", "8/3/2027 holiday", "holiday\n9am-5pm", "9am-5pm\nholiday")
+  expect queries_below_care(["8/2/2027", under, "8/4 9am-9pm"]) == ""
+}
+
+test "care under a day off doesn't vouch for its year" {
+  expect queries_below_care(["8/2/2027 holiday", "9am-5pm", "1/5 9am-9pm"]) == "5 moved_year"
+}
+
+test "each date of a line goes by the one before it, with or without the days off" {
+  expect queries_below_care(["2/1 holiday", "7/1 - 8/9 nanny vacation"]) == ""
+  expect queries_below_care(["8/2/2027 holiday", "12/28/2027 - 1/2 holiday"]) == ""
+  expect queries_below_care(["8/2/2027 holiday", "1/5 - 1/8/2027 holiday"]) == "4 moved_year"
+}
+
+test "the year is asked for in place of its line's other question, and the rest are still asked" {
+  expect queries_below_care(["1/5 in 9:00", "8/2/2027 holiday", "Wed 1/6 9am-5pm", "1/7 in 9:00"])
+    == "3 no_am_or_pm, 5 moved_year, 6 no_am_or_pm"
+  expect queries_below_care(["Tue 8/2/2027 holiday", "1/5 9am-9pm"])
+    == "3 wrong_weekday(2027-08-02), 4 moved_year"
+}
+
+test "a leap day that's real only with the days off, or only without, is asked for its year" {
+  expect queries_below_care(["12/24/2027 holiday", "2/29 9am-5pm"]) == "4 moved_year"
+  expect queries_below_care(["1/4/2028", "9/4/2028 holiday", "2/29 9am-5pm"]) == "5 moved_year"
+  expect queries_below_care(["2/15 holiday", "2/{each(29, 30)} 9am-5pm"]) == "4 no_such_date"
 }
 
 test "a damaged day off is read or queried, and never panics" (at: u8, inserted: Text, cut: u8) {

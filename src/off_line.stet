@@ -3,7 +3,7 @@ import time { Date }
 import ./dates { Dates }
 import ./days_off { DayOff, Reason }
 import ./queries { Doubt }
-import ./written
+import ./written { Day }
 
 const longest_range = 60
 
@@ -24,9 +24,15 @@ const phrases: [(Str, Item?); 6] = [
   ("on", none),
 ]
 
-// `monday` begins the week that's being paid.
-pub fn read(line: Str, number: Int, monday: Date, edit dates: Dates) -> List<DayOff> fails Doubt {
-  (reason, first, last) = match read_items(written.tidy(line), monday, edit dates) {
+// `monday` begins the week that's being paid. The line's dates are added to `days`, as written.
+pub fn read(
+  line: Str,
+  number: Int,
+  monday: Date,
+  edit dates: Dates,
+  edit days: List<Day>,
+) -> List<DayOff> fails Doubt {
+  (reason, first, last) = match read_items(written.tidy(line), monday, edit dates, edit days) {
     [:off(reason)] => {
       heading = dates.last else fail Doubt.no_date
       (reason, heading, heading)
@@ -48,7 +54,8 @@ pub fn read(line: Str, number: Int, monday: Date, edit dates: Dates) -> List<Day
 // A dash is only punctuation, unless it's between two dates.
 const punctuation = ascii_set(" .:@*-")
 
-fn read_items(text: Str, monday: Date, edit dates: Dates) -> List<Item> fails Doubt {
+fn read_items(text: Str, monday: Date, edit dates: Dates, edit days: List<Day>) -> List<Item>
+    fails Doubt {
   var items = List<Item>(), end = 0, at = text.skip(0, punctuation)
   while at < text.size {
     rest = text[at..]
@@ -57,6 +64,7 @@ fn read_items(text: Str, monday: Date, edit dates: Dates) -> List<Item> fails Do
       if item is some(meant) { items.push(meant) }
       end = at + phrase.size
     } else if written.read_date(rest) is some(day) {
+      days.push(day)
       dates.advance(day, monday)
       if items.last() is some(:date(_)) and text[end..at].has('-') { items.push(:link) }
       items.push(:date(dates.last else panic("a date was just read")))

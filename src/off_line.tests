@@ -2,9 +2,9 @@ import ./helpers { date }
 
 // Reads the line as if it came under the heading "Jan 3, 2027".
 fn days(line: Str) -> List<DayOff> {
-  var dates = Dates { last: date("2027-01-03"), has_year: true }
+  var dates = Dates { last: date("2027-01-03"), has_year: true }, seen = List<Day>()
   expect mentions_one(line)
-  read(line, 1, date("2027-01-04"), edit dates)
+  read(line, 1, date("2027-01-04"), edit dates, edit seen)
 }
 
 fn shown(line: Str) -> Text { days(line).map(day => "{day.reason} {day.date}").join(", ") }
@@ -65,6 +65,6 @@ test "its dates are checked as any note's are" {
   expect days("2/27 - 2/29 holiday") fails :no_such_date
   expect days("Mon-Fri nanny vacation") fails :no_date
 
-  var dates = Dates {}
-  expect read("holiday", 1, date("2027-01-04"), edit dates) fails :no_date
+  var dates = Dates {}, seen = List<Day>()
+  expect read("holiday", 1, date("2027-01-04"), edit dates, edit seen) fails :no_date
 }
