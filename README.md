@@ -99,9 +99,18 @@ If the agreement has a booking, either family may note the nanny's days off, on 
 
 Given the parts of a date as they were read, and the date before it:
 - Once a year has been given, a date within 182 days of the one before is read as it was meant,
-  whatever week is being paid.
+  whatever week is being paid. A day off above it may still have it queried.
 - A date that's accepted has the month, the day and any year or weekday that were written. With no
   year, it's never over 183 days from the one before.
+- A date that has its year is never asked for one.
+
+Given each line's dates as they were written, and whether it notes care or days off:
+- The line that's picked to be asked for its year is the first with a date that would be read
+  differently without the other lines of days off. If none is picked, there's no such date. A
+  heading counts as a line of days off just when it has a day off under it, and no care.
+- No line is picked if all of its dates have years, or if the file has no day off.
+- No statement is printed if a line was picked. Collecting each line's dates and what it notes, and
+  the line number in the question, are only tested.
 
 Given the drop-offs and pickups that were read, each with its date and its minute:
 - Complete notes are paired, in any order. They're complete if none is repeated, and each has the
@@ -180,6 +189,9 @@ These checks see the line once it's in lower case, with "p.m." spelled "pm". Tha
 - **Years over a whole file.** Generated files of about five years, in order, with a year in the
   first date and gaps of up to five months, pay each week that's tried just its own care. Ties, and
   going by the week until a year is given, have examples.
+- **Years in a file with days off.** In generated files in any order, leaving out a day off moves no
+  other date unless there's a question, and the dates and the first question match a plain model's.
+  Long files in order are read as meant, and are asked for a year only where they rely on a day off.
 - **Reading the agreement,** with generated terms in any order.
 - **Reading bookings and days off,** with examples of each form, and of what's refused or queried.
 - **Midnights and clock changes,** against New York's rule for 2008 to 2067.

@@ -24,6 +24,11 @@ pub fn Dates.advance(edit self, day: Day, monday: Date) fails Doubt {
     @last is some(date) and is_within(183, last, date)
   }
 
+  // A date that has its year is never asked for one.
+  claim if day.year is not none and fails Doubt(doubt) {
+    doubt is :no_such_date | :wrong_weekday(_)
+  }
+
   by_file = @by_file(day)
   date = if by_file is some(known) and (@has_year or day.year is not none) {
     known

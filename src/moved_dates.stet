@@ -12,10 +12,31 @@ pub data Entry { line: Int, days: List<Day>, topic: Topic? }
 // Returns the first entry with a date that would be read differently, were the other lines of days
 // off left out. `monday` begins the week that's being paid.
 pub fn find_first(entries: [Entry], monday: Date) -> Size? {
+  // No date is moved without a question, and only the first line that has one is asked.
+  claim every at in 0..(result else entries.size) { not is_moved(entries, at, monday) }
+  claim if result is some(at) { at < entries.size and is_moved(entries, at, monday) }
+
+  // Nobody is asked for a year that they wrote, or about a day off that they didn't note.
+  claim if result is some(at) { entries[at].days.any(day => day.year is none) }
+  claim if result is not none { entries.any(entry => entry.topic is some(:days_off)) }
+
   var whole_file = Dates {}, without_days_off = Dates {}
   for at, entry in entries {
+    invariant whole_file == after(days_above(entries, at, true), monday)
+    invariant without_days_off == after(days_above(entries, at, false), monday)
+    invariant every above in 0..at { not is_moved(entries, above, monday) }
+    invariant whole_file == without_days_off or entries.any(other => other.topic is some(:days_off))
+
     var alone = without_days_off
-    for day in entry.days {
+    for index, day in entry.days {
+      invariant whole_file == after(days_above(entries, at, true) + entry.days[..index], monday)
+      invariant alone == after(days_above(entries, at, false) + entry.days[..index], monday)
+      invariant every before in 0..index {
+        date_at(entries, at, before, true, monday) == date_at(entries, at, before, false, monday)
+      }
+
+      invariant whole_file == alone or entries.any(other => other.topic is some(:days_off))
+
       if next_date(edit whole_file, day, monday) != next_date(edit alone, day, monday) { return at }
     }
 
@@ -36,6 +57,11 @@ fn next_date(edit dates: Dates, day: Day, monday: Date) -> Date? {
 
 // A heading counts if there are only days off under it. It holds until the next date.
 fn is_for_days_off(entries: [Entry], at: Size) -> Bool {
+  claim if entries[at].topic is some(topic) { result == (topic is :days_off) }
+  claim if entries[at].topic is none and not entries[at].days.is_empty() {
+    result == (has_under(entries, at, :days_off) and not has_under(entries, at, :care))
+  }
+
   if entries[at].topic is some(topic) { return topic is :days_off }
   if entries[at].days.is_empty() { return false }
 
@@ -43,4 +69,42 @@ fn is_for_days_off(entries: [Entry], at: Size) -> Bool {
   under = below[..below.find_where(entry => not entry.days.is_empty()) else below.size]
   under.any(entry => entry.topic is some(:days_off))
     and not under.any(entry => entry.topic is some(:care))
+}
+
+spec fn has_under(entries: [Entry], heading: Size, topic: Topic) -> Bool {
+  any at in heading + 1..entries.size {
+    entries[at].topic == topic
+      and every between in heading + 1..=at { entries[between].days.is_empty() }
+  }
+}
+
+spec fn is_moved(entries: [Entry], at: Int, monday: Date) -> Bool {
+  0 <= at < entries.size and any index in 0..entries[at].days.size {
+    date_at(entries, at, index, true, monday) != date_at(entries, at, index, false, monday)
+  }
+}
+
+// What one of an entry's dates is read as, with or without the other lines of days off.
+spec fn date_at(entries: [Entry], at: Int, index: Int, with_days_off: Bool, monday: Date) -> Date? {
+  days = (try entries.get(at)).days
+  day = try days.get(index)
+  var dates = after(days_above(entries, at, with_days_off) + days[..index], monday)
+  next_date(edit dates, day, monday)
+}
+
+spec fn days_above(entries: [Entry], at: Int, with_days_off: Bool) -> [Day] {
+  if at <= 0 or at > entries.size { return [] }
+  above = days_above(entries, at - 1, with_days_off)
+  if with_days_off or not is_for_days_off(entries, at - 1) {
+    above + entries[at - 1].days
+  } else {
+    above
+  }
+}
+
+spec fn after(days: [Day], monday: Date) -> Dates {
+  last = days.last() else return Dates {}
+  var dates = after(days[..days.size - 1], monday)
+  _ = next_date(edit dates, last, monday)
+  dates
 }

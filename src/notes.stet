@@ -39,6 +39,9 @@ pub fn read(file: Str, week: Week, has_bookings: Bool = false) -> Family fails Q
     any care.stretches(_, _) returned paired { result.stretches == paired }
   }
 
+  // Nor is a date whose year depends on a day off.
+  claim if succeeds { moved_dates.find_first returned none }
+
   // Nothing is refused without a question.
   claim if fails Queried { queries: asked } { not asked.is_empty() }
 
