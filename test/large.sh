@@ -85,6 +85,18 @@ grep -q '^Paid days left in 2028: 0 sick, 0 vacation' out
 test "$(grep -c 'vacation, unpaid' out)" = 4
 grep -q '^Worked 0h 00m, with 120h 00m guaranteed' out
 
+# The century of care again, with every day under a heading, and a holiday after each. Then a summer
+# vacation would move every date of a second century, and just the first of them is asked about.
+awk 'NR <= 2 { print; next } { print $1 "\n" $2 "\n" $1 "\nholiday" }' e > headed
+"$PROGRAM" generous headed d --week 2027-01-04 > out
+grep -q '^Worked 63h 00m' out
+{ cat headed; echo '8/2/2100 nanny vacation'; tail -n +3 headed; } > moved
+code=0
+"$PROGRAM" generous moved d --week 2027-01-04 2> err || code=$?
+test "$code" = 1
+test "$(grep -c '^moved:' err)" = 1
+grep -q '^moved:134404: Which year' err
+
 # Every one of those vacations clashes with the other family's care.
 sed 's/Family: C/Family: D/' e > present
 code=0
