@@ -5,10 +5,10 @@
   holds until the next date. So "8/2/2027" alone, just above "8/2 - 8/13 nanny vacation", is a
   heading with nothing under it. It puts a "1/5" below them in 2028 with no question, as it would if
   the vacation weren't there.
-- **Should times with no date, just below a dated holiday, be queried?** We say no, since a date holds
-  until the next, and there may be care on a holiday. But then "7/5/2027 holiday", written between
-  the heading "1/5/2027" and its "9am-9pm", takes that care to July. So rule 11 holds only for a day
-  off that isn't written between a date and its times.
+- **Should times with no date, just below a dated holiday, be queried?** We say no, since a date
+  holds until the next, and there may be care on a holiday. But then "7/5/2027 holiday", written
+  between the heading "1/5/2027" and its "9am-9pm", takes that care to July. So rule 11 holds only
+  for a day off that isn't written between a date and its times.
 
 ## Rules that must always hold
 1. The two shares add up to the nanny's pay, to the cent.
@@ -86,7 +86,8 @@
   A "2/29" gets it too, if that's a real day only with the days off, or only without them.
 - A dated day off is a line of days off even with care under it. A heading with nothing under it
   isn't one.
-- A day off with "from" needs a whole range, so "nanny vacation from 1/4" is queried.
+- A day off with "from" needs a whole range, so "nanny vacation from 1/4" is queried. So is
+  "1/4 until 1/8".
 - With no booking, the words for a day off are queried like any other that isn't understood.
 - Days off that clash are queried once the notes have no other query. Each line that notes one is
   asked once, about its first such date. A drop-off counts even if it's still open.

@@ -85,8 +85,8 @@ If the agreement has a booking, either family may note the nanny's days off, on 
   the care above it, and in the date after that.** A day off with no care above it needs its year
   too, and so does care after a gap of six months, even with days off in between.
 - That's because a date with no year is queried if it would get another were the file's other lines
-  of days off left out. A heading with only days off under it is such a line. Only the first in each
-  file is asked about, and it stops the statement, whatever the week.
+  of days off left out. A heading with only days off under it is such a line. Only a file's first
+  line with such a date gets that question, which stops the statement, whatever the week.
 - A date that either family calls a holiday is only a holiday. It's billed like any day, care
   included, and uses no allowance.
 - Any other date that's both sick and vacation, or is either and has a drop-off, is queried,
