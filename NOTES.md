@@ -1,14 +1,11 @@
 # Notes
 
 ## Open questions about the spec
-- **Is a day off that has its own date "under" the heading above it?** We say no, since a heading
-  holds until the next date. So "8/2/2027" alone, just above "8/2 - 8/13 nanny vacation", is a
-  heading with nothing under it. It puts a "1/5" below them in 2028 with no question, as it would if
-  the vacation weren't there.
-- **Should times with no date, just below a dated holiday, be queried?** We say no, since a date
-  holds until the next, and there may be care on a holiday. But then "7/5/2027 holiday", written
-  between the heading "1/5/2027" and its "9am-9pm", takes that care to July. So rule 11 holds only
-  for a day off that isn't written between a date and its times.
+- **Does the minimum apply to a short visit in, or next to, its family's booked hours?** Read alone,
+  the ticket says so, but rule 10 outranks it. With 9am-5pm booked, coming 4pm-5pm can't cost more
+  than staying home, and 5pm-6pm can't cost more than 9am-6pm. So a visit that's wholly booked adds
+  nothing, and any other takes in the booked time that it meets, even on a paid day off. With
+  9am-10am booked and a minimum of 3 hours, 10am-10:30am is billed until noon, and not 1pm.
 
 ## Rules that must always hold
 1. The two shares add up to the nanny's pay, to the cent.
@@ -25,10 +22,13 @@
 9. An overnight with AM, PM or "noon" at one end, and a time from 1:00 to 12:59 with none at the
    other, is never paid without a question.
 10. Whether a child comes during its booked hours changes neither the nanny's pay nor either bill.
-11. Noting a later day off never changes an earlier week's pay.
+11. Noting a later day off never changes an earlier week's pay, unless it's written between a date
+    and its times.
 12. No year pays more sick or vacation days than agreed.
 13. Noting a day off never moves another date to a different year without a question.
 14. A file with the year in every date is never asked for a year.
+15. The minimum visit never makes a family's billed time shorter.
+16. An agreement with no "Minimum visit" line has no added time, and no mention of it.
 
 ## Other rules
 - Each family answers for the overtime that its hours would have made alone, and the rest is halved.
@@ -45,6 +45,11 @@
   day off.
 - An overtime rate below the solo or the shared rate is refused. So is a rate over $1,000,000, or
   hours that are over 168 or aren't whole minutes.
+- Only the minimum visit may be written "1 hour". "2 hour" is refused.
+- Each short visit runs on from its own drop-off, so the added time of two may overlap, and then
+  counts once. Added time doesn't join two visits into one.
+- Added time that runs into a day off is billed, even if the day is unpaid, and isn't queried. A
+  booking that has lapsed is no part of a visit.
 - An unclear line or an unpaired note is queried whatever its week, apart from a drop-off after the
   week being paid. A family's unpaired notes are queried once all of its lines can be read.
 - Notes are paired in order of time, so an answer can go anywhere in the file. Any word that isn't
@@ -85,7 +90,7 @@
 - The question about a year that a day off would move takes the place of its line's other question.
   A "2/29" gets it too, if that's a real day only with the days off, or only without them.
 - A dated day off is a line of days off even with care under it. A heading with nothing under it
-  isn't one.
+  isn't one, and a day off with its own date isn't under the heading above it.
 - A day off with "from" needs a whole range, so "nanny vacation from 1/4" is queried. So is
   "1/4 until 1/8".
 - With no booking, the words for a day off are queried like any other that isn't understood.

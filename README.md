@@ -81,6 +81,8 @@ If the agreement has a booking, either family may note the nanny's days off, on 
 
 - A range has a dash or "to", includes both dates, and covers 60 days at most. A date counts once,
   however often it's noted. "sick" or "vacation" alone is queried, since it may mean the child.
+- **Don't note a day off between a date and its times.** Times with no date belong to the last date
+  above them, even a holiday's.
 - **Write the year in the first date of care, in any day off that's about six months or more from
   the care above it, and in the date after that.** A day off with no care above it needs its year
   too, and so does care after a gap of six months, even with days off in between.
