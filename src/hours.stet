@@ -55,6 +55,6 @@ pub fn count(first: [Span], second: [Span], period: Period) -> Hours {
   Hours { shared, first_solo, second_solo }
 }
 
-fn covers(care: [Span], minute: Minute) -> Bool {
+pub fn covers(care: [Span], minute: Minute) -> Bool {
   care.any(span => span.start <= minute < span.end)
 }
