@@ -2,6 +2,7 @@
 import ./bookings { Booking, DayCount, Schedule }
 import ./hours { Minutes }
 import ./lines
+import ./minimum
 import ./pay { Rate, Terms, Usd }
 
 pub table Term    | label: Str {
@@ -14,6 +15,7 @@ pub table Term    | label: Str {
   booked          | "booked"
   sick_days       | "sick days"
   vacation_days   | "vacation days"
+  minimum_visit   | "minimum visit"
 }
 
 // `schedule` is none if nothing is booked.
@@ -25,6 +27,7 @@ pub type Problem =
   | missing(Term)
   | bad_rate(line: Int)
   | bad_hours(line: Int)
+  | bad_minimum(line: Int)
   | cheap_overtime
   | bad_booking(line: Int)
   | backward_booking(line: Int)
@@ -39,6 +42,8 @@ pub fn Problem.message(self) -> Text {
     :missing(term) => "there's no line for \"{term.label}\""
     :bad_rate(line) => "line {line}: expected dollars an hour, such as $24.50, from 0 to a million"
     :bad_hours(line) => "line {line}: expected hours, such as 37.5, from 0 to 168 in whole minutes"
+    :bad_minimum(line) =>
+      "line {line}: expected hours, such as 2.5, above 0 and up to 12 in whole minutes"
     :cheap_overtime =>
       "the overtime rate is in dollars an hour, and can't be below the solo or the shared rate"
     :bad_booking(line) =>
@@ -70,6 +75,7 @@ pub fn read(file: Str) -> Agreement fails Problem {
     guaranteed_rate: entry(given, :guaranteed_rate).rate(),
     overtime_after: entry(given, :overtime_after).minutes(),
     guaranteed: entry(given, :guaranteed).minutes(),
+    minimum_visit: given.get(:minimum_visit).map(found => found.visit_length()),
   }
 
   // Someone who writes 1.5 means time and a half, and not $1.50.
@@ -126,6 +132,12 @@ fn Entry.minutes(self) -> Minutes {
   count = HourCount.read(@value.trim_suffix(" hours")) else fail Problem.bad_hours(@line)
   if not (0 <= count <= 168) or count.units * 60 % 100 != 0 { fail Problem.bad_hours(@line) }
   count.units * 60 / 100
+}
+
+fn Entry.visit_length(self) -> minimum.Length {
+  if @value == "1 hour" { return 60 }
+  minutes = @minutes() catch _ { fail Problem.bad_minimum(@line) }
+  minimum.Length.of(minutes) else fail Problem.bad_minimum(@line)
 }
 
 fn Entry.days(self) -> DayCount {

@@ -121,3 +121,23 @@ test "a booking's days and times run forward" {
   expect read_booked("noon", "12") fails :bad_booking(8)
   expect read_booked("Mon-Thu", each("Mon-Mon", "Mon-Sun")).schedule is not none
 }
+
+test "a minimum visit is optional, with or without bookings, and is given once" {
+  others = each(sample, "{sample}\n{booked}")
+  expect read(others).terms.minimum_visit is none
+  (written, minutes) =
+    each(("3 hours", 180), ("2.5", 150), ("1 hour", 60), ("0.05", 3), ("12", 720))
+  agreed = read("{others}\nMinimum visit: {written}")
+  expect agreed.terms == Terms { ..read(others).terms, minimum_visit: minutes }
+  expect agreed.schedule == read(others).schedule
+  expect read("Minimum visit: 3\nminimum visit: 3\n{others}") fails :repeated(2, :minimum_visit)
+}
+
+test "a minimum visit is whole minutes, above zero and up to 12 hours" {
+  written = each("", "0", "0 hours", "-1", "12.05", "12.5 hours", "169", "1.33", "2:30", "2 hour")
+  expect read("{sample}\nMinimum visit: {written}") fails :bad_minimum(7)
+}
+
+test "only the minimum may be written as \"1 hour\"" {
+  expect read(sample.replace("40 hours", "1 hour")) fails :bad_hours(4)
+}

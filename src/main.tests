@@ -152,6 +152,7 @@ test "each mistake in the agreement is explained" with scenarios {
     ("Solo rate", "Booked", "line 1: expected a booking, such as \"Mon-Thu 8:30am-5:30pm for "),
     ("Solo", "Booked: Mon 5pm-9am for Levy\nSolo", "line 1: a booking runs forward"),
     ("Solo", "Booked: Mon 9am-5pm for Levy\nSick days: 1.5\nSolo", "line 2: expected whole days"),
+    ("Solo", "Minimum visit: 12.5 hours\nSolo", "line 1: expected hours, such as 2.5, above 0 and"),
     ("Solo", "Sick days: 2\nSolo", "line 1: \"sick days\" needs a \"Booked:\" line"),
   )
   with_sample(() => {

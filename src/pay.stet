@@ -1,5 +1,6 @@
 // Prices a week's hours, and divides the pay between the two families.
 import ./hours { Hours, Minutes }
+import ./minimum
 import ./overtime
 
 pub type Usd = Decimal(2)
@@ -15,6 +16,7 @@ pub data Terms {
   guaranteed_rate: Rate,
   overtime_after: Minutes,
   guaranteed: Minutes,
+  minimum_visit: minimum.Length? = none,
 }
 
 // Overtime that both families caused is halved, which can leave half a minute.
