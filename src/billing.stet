@@ -6,10 +6,11 @@ import ./hours { Span }
 import ./notes { Family }
 
 // The time that each family is billed for, whether or not its child came. `lapsed` is how many
-// minutes either of them had booked on unpaid days.
+// minutes either of them had booked on the week's unpaid days.
 pub data Booked { first: List<Span> = [], second: List<Span> = [], lapsed: Size = 0 }
 
-// `marks` has an item for each day. The paid days are those left at the week's end.
+// `marks` has an item for each day. The paid days are those left at the week's end. The booked time
+// includes the Sunday before, since it decides whether a visit that night runs on into this week.
 pub data Plan { booked: Booked, marks: List<Mark?>, sick_left: Int, vacation_left: Int }
 
 pub fn plan(week: Week, schedule: Schedule, first: Family, second: Family) -> Plan {
@@ -18,11 +19,17 @@ pub fn plan(week: Week, schedule: Schedule, first: Family, second: Family) -> Pl
   first_bookings = schedule.bookings.filter(booking => booking.is_for(first.name))
   second_bookings = schedule.bookings.filter(booking => booking.is_for(second.name))
   days = List.filled_by(7, day => booked_on(week, day, marks[day], first_bookings, second_bookings))
+  eve = match week.previous() {
+    some(before) =>
+      booked_on(before, 6, noted.mark(before.day(6), schedule), first_bookings, second_bookings)
+    none => Booked {}
+  }
+
   sunday = week.day(6)
   Plan {
     booked: Booked {
-      first: days.flat_map(day => day.first),
-      second: days.flat_map(day => day.second),
+      first: eve.first + days.flat_map(day => day.first),
+      second: eve.second + days.flat_map(day => day.second),
       lapsed: days.sum(day => day.lapsed),
     },
     marks,

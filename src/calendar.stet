@@ -21,6 +21,9 @@ pub fn Week.containing(date: Date) -> Week? {
   Week { monday, zone: tzdata.load("America/New_York") else panic("New York has a time zone") }
 }
 
+// Returns none for the calendar's first week.
+pub fn Week.previous(self) -> Week? { Week { ..self, monday: try @monday.plus_days(-7) } }
+
 // Day 0 is the Monday, and day 7 is the Monday after.
 pub fn Week.day(self, index: Int) -> Date {
   require 0 <= index <= 7

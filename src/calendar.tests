@@ -15,6 +15,7 @@ test "each week ends where the next begins, and each day too" {
   for _ in 0..53 {
     next = Week.containing(week.day(7)) else panic("there's another week")
     expect week.period().end == next.period().start
+    expect next.previous()?.monday == week.monday
     for index in 0..6 {
       expect week.day_period(index).end == week.day_period(index + 1).start
     }

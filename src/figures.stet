@@ -4,6 +4,7 @@ part proofs/figures
 import ./billing { Booked }
 import ./calendar { Week }
 import ./hours { Hours, Minute, Minutes, Period, Span, minutes_when }
+import ./minimum
 import ./notes { Family }
 import ./overtime { Causes }
 import ./pay { Line, Payslip, Shares, Terms, Usd }
@@ -14,10 +15,14 @@ pub type Kind = shared | solo | overtime | unworked
 // One line of the pay, and who pays it.
 pub data Charge { kind: Kind, payer: Payer, line: Line }
 
+// The minutes of the week that each family is billed for only because of the minimum visit.
+pub data Added { first: List<Minute> = [], second: List<Minute> = [] }
+
 pub data Figures {
   days: List<Hours>,
   worked: Hours,
-  billed_days: List<Hours>,  // These two have the time that was booked or used.
+  added: Added,
+  billed_days: List<Hours>,  // These two have the time that was booked, used or added.
   billed: Hours,
   guaranteed: Minutes,    // This is less than was agreed if bookings have lapsed.
   charges: List<Charge>,  // Those with no time are left out.
@@ -35,11 +40,12 @@ pub fn of(week: Week, terms: Terms, first: Family, second: Family, booked: Booke
     is_counted(result.days[day], first, second, Booked {}, week.day_period(day))
   }
 
-  // The billed hours are the minutes that each family booked or used.
-  claim is_counted(result.billed, first, second, booked, week.period())
+  // The billed hours are the minutes that each family booked or used, and those that were added.
+  spec also_billed = with_added(booked, result.added)
+  claim is_counted(result.billed, first, second, also_billed, week.period())
   claim result.billed_days.size == 7
   claim every day in 0..7 {
-    is_counted(result.billed_days[day], first, second, booked, week.day_period(day))
+    is_counted(result.billed_days[day], first, second, also_billed, week.day_period(day))
   }
 
   // The days add up to the week.
@@ -89,16 +95,26 @@ pub fn of(week: Week, terms: Terms, first: Family, second: Family, booked: Booke
   worked = count(first, second, Booked {}, week.period())
   days = count_days(first, second, Booked {}, week)
 
-  // With nothing booked, the week needn't be counted again.
-  is_just_care = booked == Booked {}
-  billed = if is_just_care { worked } else { count(first, second, booked, week.period()) }
-  billed_days = if is_just_care { days } else { count_days(first, second, booked, week) }
+  added = match terms.minimum_visit {
+    some(length) => Added {
+      first: minimum.added(first.spans(), booked.first, length, week.period()),
+      second: minimum.added(second.spans(), booked.second, length, week.period()),
+    }
+    none => Added {}
+  }
+
+  // With nothing booked or added, the week needn't be counted again.
+  extra = with_added(booked, added)
+  is_just_care = extra == Booked {}
+  billed = if is_just_care { worked } else { count(first, second, extra, week.period()) }
+  billed_days = if is_just_care { days } else { count_days(first, second, extra, week) }
 
   guaranteed = max(terms.guaranteed - booked.lapsed, 0)
   slip = pay.payslip(billed, Terms { ..terms, guaranteed })
   Figures {
     days,
     worked,
+    added,
     billed_days,
     billed,
     guaranteed,
@@ -131,6 +147,15 @@ pub proof fn coming_when_booked_changes_nothing(
     these.total == those.total and these.shares == those.shares
   } by {
     billed_alike(one, other, booked, week.period())
+  }
+}
+
+// Added time is billed just as if it had been booked.
+fn with_added(booked: Booked, added: Added) -> Booked {
+  Booked {
+    ..booked,
+    first: booked.first + added.first.map(minute => Span { start: minute, end: minute + 1 }),
+    second: booked.second + added.second.map(minute => Span { start: minute, end: minute + 1 }),
   }
 }
 

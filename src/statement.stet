@@ -23,10 +23,11 @@ pub fn text(week: Week, agreed: Agreement, first: Family, second: Family) -> Tex
     second: printf.replace_control_chars(second.name),
   }
 
+  has_billed_table = plan is not none or agreed.terms.minimum_visit is not none
   sections = [
     "Nanny's statement, {day_name(week.monday)} to {day_name(week.day(6))}, {week.day(6).year}\n",
     days(shown, week, first, second, names) + hours_worked(shown, agreed.terms),
-    if plan is some(planned) { billed(shown, planned, week, names) } else { "" },
+    if has_billed_table { billed(shown, plan, week, names) } else { "" },
     earnings(shown, names),
     causes(shown.causes, names),
     shares(shown, names),
@@ -92,12 +93,12 @@ fn hours_worked(shown: Figures, terms: Terms) -> Text {
     + " and overtime after {duration(terms.overtime_after)}.\n"
 }
 
-fn billed(shown: Figures, plan: Plan, week: Week, names: Names) -> Text {
+fn billed(shown: Figures, plan: Plan?, week: Week, names: Names) -> Text {
   var rows: List<List<Text>> = [
     ["Billed", "Day off", "Shared", "{names.first} solo", "{names.second} solo"],
   ]
   for index, counted in shown.billed_days {
-    mark = plan.marks[index]
+    mark = if plan is some(planned) { planned.marks[index] } else { none }
     if counted.worked() > 0 or mark is not none {
       rows.push([day_name(week.day(index)), mark_cell(mark)] + hour_cells(counted))
     }
@@ -106,8 +107,17 @@ fn billed(shown: Figures, plan: Plan, week: Week, names: Names) -> Text {
   total: List<Text> = ["Total", ""]
   rows.push(total + hour_cells(shown.billed))
   unicode.format_table(rows, [:left, :left, :right, :right, :right])
-    + "Paid days left in {week.day(6).year}:"
-    + " {plan.sick_left} sick, {plan.vacation_left} vacation.\n"
+    + (plan.map(planned => days_left(planned, week)) else "")
+    + short_visits(names.first, shown.added.first.size)
+    + short_visits(names.second, shown.added.second.size)
+}
+
+fn days_left(plan: Plan, week: Week) -> Text {
+  "Paid days left in {week.day(6).year}: {plan.sick_left} sick, {plan.vacation_left} vacation.\n"
+}
+
+fn short_visits(name: Str, minutes: Int) -> Text {
+  if minutes > 0 { "{name}'s short visits add {duration(minutes)}.\n" } else { "" }
 }
 
 fn mark_cell(mark: Mark?) -> Text {

@@ -1,0 +1,323 @@
+// Whole weeks with a minimum visit, run through the real main.
+import server/scenarios { CommandResult, run_command, write_file }
+import ./main
+
+const rates = """
+  Solo rate: $24.00
+  Shared rate: $32.50
+  Overtime rate: $48.75
+  Overtime after: 40 hours
+  Guaranteed rate: $32.50
+  """
+
+data Case {
+  terms: Text = "Minimum visit: 3 hours",
+  guaranteed: Int = 0,
+  okafor: Text,
+  levy: Text = "",
+  week: Text = "2027-01-04",
+}
+
+// Returns the statement, which is the same for either order of the files.
+fn Case.statement(self) -> Text {
+  var printed = ""
+  scenarios.run(main.main, autostart: false, () => {
+    write_file("terms", "{rates}\nGuaranteed hours: {@guaranteed}\n{@terms}")
+    write_file("okafor", "Family: Okafor\n{@okafor}")
+    write_file("levy", "Family: Levy\n{@levy}")
+    run = run_command("terms okafor levy --week {@week}")
+    expect run == CommandResult { stdout: run.stdout }
+    expect run_command("terms levy okafor --week {@week}") == run
+    printed = run.stdout
+  })
+
+  printed
+}
+
+fn Case.prints(self, statement: Str) { expect @statement() == "{statement}\n" }
+
+const full_time = """
+  Booked: Mon-Fri 9am-5pm for Okafor
+  Booked: Mon-Fri 9am-5pm for Levy
+  Sick days: 2
+  Vacation days: 10
+  Minimum visit: 3 hours
+  """
+
+test "a short Saturday visit is billed for the minimum, as overtime" with scenarios {
+  week = Case {
+    terms: full_time,
+    guaranteed: 36,
+    okafor: """
+      Mon 1/4/2027 9am-5pm
+      Tue 1/5 9am-5pm
+      Wed 1/6 9am-5pm
+      Thu 1/7 9am-5pm
+      Fri 1/8 9am-5pm
+      Sat 1/9 7pm-8:30pm
+      """,
+    levy: """
+      Mon 1/4/2027 9am-5pm
+      Tue 1/5 9am-5pm
+      Wed 1/6 9am-5pm
+      Thu 1/7 9am-5pm
+      Fri 1/8 9am-5pm
+      """,
+  }
+
+  statement = """
+    Nanny's statement, Mon Jan 4 to Sun Jan 10, 2027
+
+    Day        Levy           Okafor          Shared  Levy solo  Okafor solo
+    Mon Jan 4  9:00am-5:00pm  9:00am-5:00pm   8h 00m     0h 00m       0h 00m
+    Tue Jan 5  9:00am-5:00pm  9:00am-5:00pm   8h 00m     0h 00m       0h 00m
+    Wed Jan 6  9:00am-5:00pm  9:00am-5:00pm   8h 00m     0h 00m       0h 00m
+    Thu Jan 7  9:00am-5:00pm  9:00am-5:00pm   8h 00m     0h 00m       0h 00m
+    Fri Jan 8  9:00am-5:00pm  9:00am-5:00pm   8h 00m     0h 00m       0h 00m
+    Sat Jan 9                 7:00pm-8:30pm   0h 00m     0h 00m       1h 30m
+    Total                                    40h 00m     0h 00m       1h 30m
+    Worked 41h 30m, with 36h 00m guaranteed and overtime after 40h 00m.
+
+    Billed     Day off   Shared  Levy solo  Okafor solo
+    Mon Jan 4            8h 00m     0h 00m       0h 00m
+    Tue Jan 5            8h 00m     0h 00m       0h 00m
+    Wed Jan 6            8h 00m     0h 00m       0h 00m
+    Thu Jan 7            8h 00m     0h 00m       0h 00m
+    Fri Jan 8            8h 00m     0h 00m       0h 00m
+    Sat Jan 9            0h 00m     0h 00m       3h 00m
+    Total               40h 00m     0h 00m       3h 00m
+    Paid days left in 2027: 2 sick, 10 vacation.
+    Okafor's short visits add 1h 30m.
+
+    Pay          Paid by     Time    Rate     Amount
+    Shared       both     40h 00m  $32.50  $1,300.00
+    Overtime     Okafor    3h 00m  $48.75    $146.25
+    Nanny's pay                            $1,446.25
+
+    3h 00m of overtime came from Okafor's solo hours.
+
+    Shares                Levy   Okafor
+    Half of $1,300.00  $650.00  $650.00
+    Own hours            $0.00  $146.25
+    Owes               $650.00  $796.25
+    """
+  week.prints(statement)
+}
+
+test "added time is shared where the other family is billed" with scenarios {
+  week = Case { okafor: "Sat 1/9/2027 8pm-9pm", levy: "Sat 1/9/2027 6pm-10pm" }
+
+  statement = """
+    Nanny's statement, Mon Jan 4 to Sun Jan 10, 2027
+
+    Day        Levy            Okafor         Shared  Levy solo  Okafor solo
+    Sat Jan 9  6:00pm-10:00pm  8:00pm-9:00pm  1h 00m     3h 00m       0h 00m
+    Total                                     1h 00m     3h 00m       0h 00m
+    Worked 4h 00m, with 0h 00m guaranteed and overtime after 40h 00m.
+
+    Billed     Day off  Shared  Levy solo  Okafor solo
+    Sat Jan 9           2h 00m     2h 00m       1h 00m
+    Total               2h 00m     2h 00m       1h 00m
+    Okafor's short visits add 2h 00m.
+
+    Pay          Paid by    Time    Rate   Amount
+    Shared       both     2h 00m  $32.50   $65.00
+    Solo         Levy     2h 00m  $24.00   $48.00
+    Solo         Okafor   1h 00m  $24.00   $24.00
+    Nanny's pay                           $137.00
+
+    Shares            Levy  Okafor
+    Half of $65.00  $32.50  $32.50
+    Own hours       $48.00  $24.00
+    Owes            $80.50  $56.50
+    """
+  week.prints(statement)
+}
+
+test "stretches that meet are one visit" with scenarios {
+  week = Case {
+    okafor: "Tue 1/5/2027 1pm-2:30pm\nTue 1/5 2:30pm-4pm",
+    levy: "Wed 1/6/2027 9am-12pm",
+  }
+
+  statement = """
+    Nanny's statement, Mon Jan 4 to Sun Jan 10, 2027
+
+    Day        Levy            Okafor         Shared  Levy solo  Okafor solo
+    Tue Jan 5                  1:00pm-2:30pm  0h 00m     0h 00m       3h 00m
+                               2:30pm-4:00pm
+    Wed Jan 6  9:00am-12:00pm                 0h 00m     3h 00m       0h 00m
+    Total                                     0h 00m     3h 00m       3h 00m
+    Worked 6h 00m, with 0h 00m guaranteed and overtime after 40h 00m.
+
+    Billed     Day off  Shared  Levy solo  Okafor solo
+    Tue Jan 5           0h 00m     0h 00m       3h 00m
+    Wed Jan 6           0h 00m     3h 00m       0h 00m
+    Total               0h 00m     3h 00m       3h 00m
+
+    Pay          Paid by    Time    Rate   Amount
+    Solo         Levy     3h 00m  $24.00   $72.00
+    Solo         Okafor   3h 00m  $24.00   $72.00
+    Nanny's pay                           $144.00
+
+    Shares           Levy  Okafor
+    Half of $0.00   $0.00   $0.00
+    Own hours      $72.00  $72.00
+    Owes           $72.00  $72.00
+    """
+  week.prints(statement)
+}
+
+test "each family's added time has a line, and stops at the week's end" with scenarios {
+  week = Case {
+    terms: "Minimum visit: 2.5",
+    okafor: "Sun 1/10/2027 10:30pm-11:15pm",
+    levy: "Tue 1/5/2027 9am-10am\nThu 1/7 9am-11am",
+  }
+
+  statement = """
+    Nanny's statement, Mon Jan 4 to Sun Jan 10, 2027
+
+    Day         Levy            Okafor           Shared  Levy solo  Okafor solo
+    Tue Jan 5   9:00am-10:00am                   0h 00m     1h 00m       0h 00m
+    Thu Jan 7   9:00am-11:00am                   0h 00m     2h 00m       0h 00m
+    Sun Jan 10                  10:30pm-11:15pm  0h 00m     0h 00m       0h 45m
+    Total                                        0h 00m     3h 00m       0h 45m
+    Worked 3h 45m, with 0h 00m guaranteed and overtime after 40h 00m.
+
+    Billed      Day off  Shared  Levy solo  Okafor solo
+    Tue Jan 5            0h 00m     2h 30m       0h 00m
+    Thu Jan 7            0h 00m     2h 30m       0h 00m
+    Sun Jan 10           0h 00m     0h 00m       1h 30m
+    Total                0h 00m     5h 00m       1h 30m
+    Levy's short visits add 2h 00m.
+    Okafor's short visits add 0h 45m.
+
+    Pay          Paid by    Time    Rate   Amount
+    Solo         Levy     5h 00m  $24.00  $120.00
+    Solo         Okafor   1h 30m  $24.00   $36.00
+    Nanny's pay                           $156.00
+
+    Shares            Levy  Okafor
+    Half of $0.00    $0.00   $0.00
+    Own hours      $120.00  $36.00
+    Owes           $120.00  $36.00
+    """
+  week.prints(statement)
+}
+
+test "added time runs on into the next week" with scenarios {
+  week = Case {
+    terms: "Minimum visit: 2.5",
+    okafor: "Sun 1/10/2027 10:30pm-11:15pm\nTue 1/12 9am-5pm",
+    levy: "Tue 1/12/2027 9am-5pm",
+    week: "2027-01-11",
+  }
+
+  statement = """
+    Nanny's statement, Mon Jan 11 to Sun Jan 17, 2027
+
+    Day         Levy           Okafor         Shared  Levy solo  Okafor solo
+    Tue Jan 12  9:00am-5:00pm  9:00am-5:00pm  8h 00m     0h 00m       0h 00m
+    Total                                     8h 00m     0h 00m       0h 00m
+    Worked 8h 00m, with 0h 00m guaranteed and overtime after 40h 00m.
+
+    Billed      Day off  Shared  Levy solo  Okafor solo
+    Mon Jan 11           0h 00m     0h 00m       1h 00m
+    Tue Jan 12           8h 00m     0h 00m       0h 00m
+    Total                8h 00m     0h 00m       1h 00m
+    Okafor's short visits add 1h 00m.
+
+    Pay          Paid by    Time    Rate   Amount
+    Shared       both     8h 00m  $32.50  $260.00
+    Solo         Okafor   1h 00m  $24.00   $24.00
+    Nanny's pay                           $284.00
+
+    Shares              Levy   Okafor
+    Half of $260.00  $130.00  $130.00
+    Own hours          $0.00   $24.00
+    Owes             $130.00  $154.00
+
+    Not paid here: Okafor's 1 stretch outside this week.
+    """
+  week.prints(statement)
+}
+
+test "added time counts toward the guarantee" with scenarios {
+  week = Case {
+    terms: "Minimum visit: 1 hour",
+    guaranteed: 36,
+    okafor: """
+      Mon 1/4/2027 9am-5pm
+      Tue 1/5 9am-5pm
+      Wed 1/6 9am-5pm
+      Thu 1/7 9am-5pm
+      """,
+    levy: """
+      Mon 1/4/2027 9am-5pm
+      Tue 1/5 9am-5pm
+      Wed 1/6 9am-5pm
+      Thu 1/7 9am-5pm
+      Fri 1/8 9am-9:20am
+      """,
+  }
+
+  statement = """
+    Nanny's statement, Mon Jan 4 to Sun Jan 10, 2027
+
+    Day        Levy           Okafor          Shared  Levy solo  Okafor solo
+    Mon Jan 4  9:00am-5:00pm  9:00am-5:00pm   8h 00m     0h 00m       0h 00m
+    Tue Jan 5  9:00am-5:00pm  9:00am-5:00pm   8h 00m     0h 00m       0h 00m
+    Wed Jan 6  9:00am-5:00pm  9:00am-5:00pm   8h 00m     0h 00m       0h 00m
+    Thu Jan 7  9:00am-5:00pm  9:00am-5:00pm   8h 00m     0h 00m       0h 00m
+    Fri Jan 8  9:00am-9:20am                  0h 00m     0h 20m       0h 00m
+    Total                                    32h 00m     0h 20m       0h 00m
+    Worked 32h 20m, with 36h 00m guaranteed and overtime after 40h 00m.
+
+    Billed     Day off   Shared  Levy solo  Okafor solo
+    Mon Jan 4            8h 00m     0h 00m       0h 00m
+    Tue Jan 5            8h 00m     0h 00m       0h 00m
+    Wed Jan 6            8h 00m     0h 00m       0h 00m
+    Thu Jan 7            8h 00m     0h 00m       0h 00m
+    Fri Jan 8            0h 00m     1h 00m       0h 00m
+    Total               32h 00m     1h 00m       0h 00m
+    Levy's short visits add 0h 40m.
+
+    Pay                     Paid by     Time    Rate     Amount
+    Shared                  both     32h 00m  $32.50  $1,040.00
+    Solo                    Levy      1h 00m  $24.00     $24.00
+    Guaranteed, not worked  both      3h 00m  $32.50     $97.50
+    Nanny's pay                                       $1,161.50
+
+    Shares                Levy   Okafor
+    Half of $1,137.50  $568.75  $568.75
+    Own hours           $24.00    $0.00
+    Owes               $592.75  $568.75
+    """
+  week.prints(statement)
+}
+
+test "with no minimum, a short visit is billed as it was" with scenarios {
+  week = Case { terms: "", okafor: "Sat 1/9/2027 7pm-8pm", levy: "Tue 1/5/2027 9am-5pm" }
+
+  statement = """
+    Nanny's statement, Mon Jan 4 to Sun Jan 10, 2027
+
+    Day        Levy           Okafor         Shared  Levy solo  Okafor solo
+    Tue Jan 5  9:00am-5:00pm                 0h 00m     8h 00m       0h 00m
+    Sat Jan 9                 7:00pm-8:00pm  0h 00m     0h 00m       1h 00m
+    Total                                    0h 00m     8h 00m       1h 00m
+    Worked 9h 00m, with 0h 00m guaranteed and overtime after 40h 00m.
+
+    Pay          Paid by    Time    Rate   Amount
+    Solo         Levy     8h 00m  $24.00  $192.00
+    Solo         Okafor   1h 00m  $24.00   $24.00
+    Nanny's pay                           $216.00
+
+    Shares            Levy  Okafor
+    Half of $0.00    $0.00   $0.00
+    Own hours      $192.00  $24.00
+    Owes           $192.00  $24.00
+    """
+  week.prints(statement)
+}
