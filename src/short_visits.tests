@@ -321,3 +321,79 @@ test "with no minimum, a short visit is billed as it was" with scenarios {
     """
   week.prints(statement)
 }
+
+// Returns the paragraph that begins with "Billed", less its heading, with single spaces between
+// words.
+fn Case.billed(self) -> List<Text> {
+  printed = @statement()
+  paragraph = printed.split_text("\n\n").first_where(part => part.starts_with("Billed"))
+    else panic("there's a table")
+  paragraph.lines()[1..].map(line => line.words().list().join(" "))
+}
+
+test "a week with no care has the table too" with scenarios {
+  expect Case { okafor: "" }.billed() == ["Total 0h 00m 0h 00m 0h 00m"]
+}
+
+test "the minimum is in real minutes when the clocks change" with scenarios {
+  (sunday, name) = each(("2027-03-14", "Sun Mar 14"), ("2027-11-07", "Sun Nov 7"))
+  week = Case { okafor: "{sunday} 12:15am-12:45am", week: sunday }
+  expect week.billed() == [
+    "{name} 0h 00m 0h 00m 3h 00m",
+    "Total 0h 00m 0h 00m 3h 00m",
+    "Okafor's short visits add 2h 30m.",
+  ]
+}
+
+test "one family's visit doesn't lengthen the other's that it meets" with scenarios {
+  week = Case { okafor: "1/9/2027 1pm-3pm", levy: "1/9/2027 3pm-5pm" }
+  expect week.billed() == [
+    "Sat Jan 9 1h 00m 2h 00m 2h 00m",
+    "Total 1h 00m 2h 00m 2h 00m",
+    "Levy's short visits add 1h 00m.",
+    "Okafor's short visits add 1h 00m.",
+  ]
+}
+
+test "added solo time can lower the pay of a week that's under the guarantee" with scenarios {
+  week = Case { guaranteed: 36, okafor: "1/9/2027 7pm-8pm" }
+  expect week.statement().contains("$1,144.50")
+  expect Case { ..week, terms: "" }.statement().contains("$1,161.50")
+}
+
+test "coming for the last of the booked hours costs no more than staying home" with scenarios {
+  home = Case { terms: full_time, okafor: "" }
+  expect Case { ..home, okafor: "1/4/2027 4pm-5pm" }.billed() == home.billed()
+}
+
+test "an hour after the booked hours costs the same, however early the child came" with scenarios {
+  all_day = Case { terms: full_time, okafor: "1/4/2027 9am-6pm" }
+  expect all_day.billed()[0] == "Mon Jan 4 8h 00m 0h 00m 1h 00m"
+  expect Case { ..all_day, okafor: "1/4/2027 {each("4pm", "5pm")}-6pm" }.billed()
+    == all_day.billed()
+}
+
+fn booked_for_okafor(when: Str) -> Text {
+  "Booked: {when} for Okafor\nSick days: 0\nVacation days: 0\nMinimum visit: 3 hours"
+}
+
+test "a visit in last Sunday's booked hours adds nothing to this week" with scenarios {
+  home = Case { terms: booked_for_okafor("Sun 8pm-11pm"), okafor: "" }
+  late = Case { ..home, okafor: "1/3/2027 10pm-{each("11pm", "11:30pm")}" }
+  expect late.billed() == home.billed()
+}
+
+test "added time is billed on an unpaid day, whose bookings have lapsed" with scenarios {
+  week = Case {
+    terms: booked_for_okafor("Tue 12am-5pm"),
+    okafor: "1/4/2027 11pm - 1/5 12am overnight\n1/5 nanny sick",
+  }
+
+  expect week.billed() == [
+    "Mon Jan 4 0h 00m 0h 00m 1h 00m",
+    "Tue Jan 5 sick, unpaid 0h 00m 0h 00m 2h 00m",
+    "Total 0h 00m 0h 00m 3h 00m",
+    "Paid days left in 2027: 0 sick, 0 vacation.",
+    "Okafor's short visits add 2h 00m.",
+  ]
+}
