@@ -329,27 +329,86 @@ fn ledger(deal: Deal, monday: Date, a: Family, b: Family) -> Ledger {
   Ledger { marks, left }
 }
 
+fn is_booked(family: Family, minute: Int) -> Bool {
+  shown = shown_at(minute)
+  family.slots.any(
+    slot => slot.first_day <= shown.date.weekday() <= slot.last_day
+      and slot.start <= 60 * shown.hour + shown.minute < slot.end
+  )
+}
+
 // Returns the minutes that the family booked on the week's unpaid days, or else on its others.
 fn booked(family: Family, monday: Date, days: Ledger, on_unpaid: Bool) -> List<(Int, Int)> {
   var minutes = List<(Int, Int)>()
   if family.slots.is_empty() { return minutes }
 
   for minute in midnight(monday)..midnight(after(monday, 7)) {
-    shown = shown_at(minute)
-    is_unpaid = days.marks.get(shown.date) is some(mark) and mark.ends_with("unpaid")
-    is_booked = family.slots.any(
-      slot => slot.first_day <= shown.date.weekday() <= slot.last_day
-        and slot.start <= 60 * shown.hour + shown.minute < slot.end
-    )
-    if is_booked and is_unpaid == on_unpaid { minutes.push((minute, minute + 1)) }
+    is_unpaid = days.marks.get(shown_at(minute).date) is some(mark) and mark.ends_with("unpaid")
+    if is_booked(family, minute) and is_unpaid == on_unpaid { minutes.push((minute, minute + 1)) }
   }
 
   minutes
 }
 
+// Returns the time that the family booked in this week and the one before, unless it lapsed.
+fn two_weeks_booked(
+  family: Family,
+  deal: Deal,
+  monday: Date,
+  a: Family,
+  b: Family,
+) -> List<(Int, Int)> {
+  [after(monday, -7), monday].flat_map(
+    first => booked(family, first, ledger(deal, first, a, b), on_unpaid: false)
+  )
+}
+
+// Returns each short visit as if it had lasted the minimum. Care and booked time that meet are one
+// visit, which is a call-out only if some of it wasn't booked.
+fn lengthened(care: [(Int, Int)], booked_time: [(Int, Int)], minimum: Int) -> List<(Int, Int)> {
+  var visits = List<(Int, Int)>()
+  for (start, end) in (care + booked_time).sorted() {
+    if visits.last() is some(last) and start <= last.1 {
+      visits[visits.size - 1] = (last.0, max(last.1, end))
+    } else {
+      visits.push((start, end))
+    }
+  }
+
+  visits
+    .filter(((start, end)) => end - start < minimum)
+    .filter(
+      ((start, end)) => booked_time.count(((minute, _)) => start <= minute < end) < end - start
+    )
+    .map(((start, _)) => (start, start + minimum))
+}
+
+// Returns the family with its billed time in place of its care, and the line on what was added.
+fn as_billed(
+  family: Family,
+  booked_time: [(Int, Int)],
+  minimum: Int?,
+  monday: Date,
+) -> (Family, Text) {
+  (from, to) = (midnight(monday), midnight(after(monday, 7)))
+  plain = Family { ..family, care: family.care + booked_time }
+  least = minimum else return (plain, "")
+  billed = Family { ..family, care: plain.care + lengthened(family.care, booked_time, least) }
+  added = minutes_of(billed, from, to).size - minutes_of(plain, from, to).size
+  (billed, if added == 0 { "" } else { "{family.name}'s short visits add {length(60 * added)}.\n" })
+}
+
 // These families have their billed time in place of their care.
-fn modeled_billing(monday: Date, a: Family, b: Family, week: Counts, days: Ledger) -> Text {
-  if (a.slots + b.slots).is_empty() { return "" }
+fn modeled_billing(
+  monday: Date,
+  a: Family,
+  b: Family,
+  week: Counts,
+  days: Ledger,
+  minimum: Int?,
+) -> Text {
+  has_bookings = not (a.slots + b.slots).is_empty()
+  if not has_bookings and minimum is none { return "" }
 
   var rows: List<List<Text>> = [["Billed", "Day off", "Shared", "{a.name} solo", "{b.name} solo"]]
   for day in monday.through(after(monday, 6)) {
@@ -360,18 +419,20 @@ fn modeled_billing(monday: Date, a: Family, b: Family, week: Counts, days: Ledge
 
   total: List<Text> = ["Total", ""]
   rows.push(total + week.cells())
+  if not has_bookings { return columns(rows, 2) }
+
   left = days.left.map((kind, count) => "{count} {kind}").join(", ")
   columns(rows, 2) + "Paid days left in {after(monday, 6).year}: {left}.\n"
 }
 
-// a is the family whose name sorts first.
-fn modeled_statement(deal: Deal, monday: Date, a: Family, b: Family) -> Text {
+// a is the family whose name sorts first. `minimum` is in minutes.
+fn modeled_statement(deal: Deal, monday: Date, a: Family, b: Family, minimum: Int? = none) -> Text {
   sunday = after(monday, 6)
   from = midnight(monday)
   to = midnight(after(monday, 7))
   days = ledger(deal, monday, a, b)
-  a_billed = Family { ..a, care: a.care + booked(a, monday, days, on_unpaid: false) }
-  b_billed = Family { ..b, care: b.care + booked(b, monday, days, on_unpaid: false) }
+  (a_billed, a_added) = as_billed(a, two_weeks_booked(a, deal, monday, a, b), minimum, monday)
+  (b_billed, b_added) = as_billed(b, two_weeks_booked(b, deal, monday, a, b), minimum, monday)
   lapsed =
     Set.of(booked(a, monday, days, on_unpaid: true) + booked(b, monday, days, on_unpaid: true))
   guaranteed = max(60 * deal.guaranteed_hours - lapsed.size, 0)
@@ -380,7 +441,7 @@ fn modeled_statement(deal: Deal, monday: Date, a: Family, b: Family) -> Text {
   sections = [
     "Nanny's statement, {day_name(monday)} to {day_name(sunday)}, {sunday.year}\n",
     modeled_days(deal, monday, a, b, counts(a, b, from, to), guaranteed),
-    modeled_billing(monday, a_billed, b_billed, week, days),
+    modeled_billing(monday, a_billed, b_billed, week, days, minimum) + a_added + b_added,
     modeled_pay(items),
     modeled_causes(deal, a.name, b.name, week),
     modeled_shares(items, a.name, b.name),
@@ -571,11 +632,24 @@ fn leave_lines(family: Family, edit rng: Rng) -> List<Text> {
   lines
 }
 
-fn run_booked(deal: Deal, monday: Date, a: Family, b: Family, edit rng: Rng) -> CommandResult {
+fn run_booked(
+  deal: Deal,
+  monday: Date,
+  a: Family,
+  b: Family,
+  edit rng: Rng,
+  more_terms: Str = "",
+) -> CommandResult {
   write_notes("a", a.name, styled_notes(a, edit rng) + leave_lines(a, edit rng))
   write_notes("b", b.name, styled_notes(b, edit rng) + leave_lines(b, edit rng))
   allowances = "\nSick days: {deal.sick_days}\nVacation days: {deal.vacation_days}"
-  run_week(deal, monday, edit rng, booking_lines(a) + booking_lines(b) + allowances)
+  bookings = booking_lines(a) + booking_lines(b)
+  run_week(
+    deal,
+    monday,
+    edit rng,
+    (if bookings == "" { "" } else { bookings + allowances }) + more_terms,
+  )
 }
 
 // Leaves out the family's drop-offs on sick or vacation days, and its sick days in a vacation.
@@ -625,5 +699,100 @@ test "a week with bookings and days off matches the model's" (deal: Deal, seed: 
       expect run_booked(deal, monday, first, second, edit rng)
         == CommandResult { stdout: modeled_statement(deal, monday, first, second) }
     }
+  })
+}
+
+// The times are on the hour or the half hour, so visits often meet each other and the bookings.
+// They run from the Sunday morning before the week to the Monday after it.
+fn family_with_short_visits(name: Str, monday: Date, slot_count: Int, edit rng: Rng) -> Family {
+  var care = List<(Int, Int)>(), now = midnight(monday) - 900
+  while now < midnight(after(monday, 7)) {
+    start = now + 30 * rng.below([1, 4, 60][rng.below(3)])
+    now = start + 30 * (1 + rng.below([3, 20][rng.below(2)]))
+    care.push((start, now))
+  }
+
+  slots = List.filled_by(slot_count, _ => {
+    half_hour = rng.below(47)
+    Slot {
+      first_day: 1 + rng.below(7),
+      last_day: 7,
+      start: 30 * half_hour,
+      end: 30 * min(half_hour + 1 + rng.below(10), 47),
+    }
+  })
+
+  Family { name, care, slots }
+}
+
+type Minimum = Int where 1 <= it <= 12 * 20  // in twentieths of an hour, so three minutes each
+
+fn minimum_line(twentieths: Minimum) -> Text {
+  "\nMinimum visit: {twentieths / 20}.{(twentieths % 20 * 5).zero_pad(2)} hours"
+}
+
+test "a week with a minimum visit matches the model's" (deal: Deal, minimum: Minimum, seed: u64)
+    with scenarios {
+  set_time_limit(120s)
+  var rng = random.new(seed)
+  monday = any_monday(edit rng)
+  slot_count = rng.below(4)
+  var a_noted = family_with_short_visits("de Souza", monday, slot_count, edit rng)
+  b_noted = family_with_short_visits("Núñez", monday, rng.below(slot_count + 1), edit rng)
+  if slot_count > 0 {
+    a_noted.leave = List.filled_by(rng.below(3), _ => any_leave(monday, edit rng))
+  }
+
+  a = without_clashes(a_noted, a_noted, b_noted)
+  b = without_clashes(b_noted, a_noted, b_noted)
+  scenarios.run(main.main, autostart: false, () => {
+    for (first, second) in [(a, b), (Family { ..b, name: a.name }, Family { ..a, name: b.name })] {
+      expect run_booked(deal, monday, first, second, edit rng, minimum_line(minimum))
+        == CommandResult { stdout: modeled_statement(deal, monday, first, second, 3 * minimum) }
+    }
+  })
+}
+
+// Leaves out all of the care that's in the family's booked hours.
+fn home_when_booked(family: Family) -> Family {
+  var care = List<(Int, Int)>()
+  for (start, end) in family.care {
+    for minute in start..end {
+      if is_booked(family, minute) { continue }
+
+      if minute > start and care.last()?.1 == minute {
+        care[care.size - 1].1 = minute + 1
+      } else {
+        care.push((minute, minute + 1))
+      }
+    }
+  }
+
+  Family { ..family, care }
+}
+
+// Returns the statement's paragraphs from the "Billed" table to the shares.
+fn bills(run: CommandResult) -> List<Text> {
+  expect run.exit_code == 0
+  var parts: List<Text> = run.stdout.split_text("\n\n").map(part => part.trim())
+  while not parts[parts.size - 1].starts_with("Shares") { _ = parts.pop() }
+  parts[2..]
+}
+
+test "with a minimum too, coming in booked hours changes no bill" (
+  deal: Deal,
+  minimum: Minimum,
+  seed: u64,
+) with scenarios {
+  set_time_limit(120s)
+  var rng = random.new(seed)
+  monday = any_monday(edit rng)
+  a = family_with_short_visits("A", monday, 3, edit rng)
+  b = family_with_short_visits("B", monday, 2, edit rng)
+  line = minimum_line(minimum)
+  scenarios.run(main.main, autostart: false, () => {
+    came = run_booked(deal, monday, a, b, edit rng, line)
+    stayed_home = run_booked(deal, monday, home_when_booked(a), home_when_booked(b), edit rng, line)
+    expect bills(came) == bills(stayed_home)
   })
 }
