@@ -40,12 +40,28 @@ pub fn of(week: Week, terms: Terms, first: Family, second: Family, booked: Booke
     is_counted(result.days[day], first, second, Booked {}, week.day_period(day))
   }
 
+  // The added minutes are those of each family's own short visits.
+  claim result.added.first == added_minutes(first, booked.first, terms, week.period())
+  claim result.added.second == added_minutes(second, booked.second, terms, week.period())
+
   // The billed hours are the minutes that each family booked or used, and those that were added.
   spec also_billed = with_added(booked, result.added)
   claim is_counted(result.billed, first, second, also_billed, week.period())
   claim result.billed_days.size == 7
   claim every day in 0..7 {
     is_counted(result.billed_days[day], first, second, also_billed, week.day_period(day))
+  }
+
+  // So the minimum never shortens a family's billed time, and lengthens it by just what's shown.
+  spec plain = noted(first, second, booked, week.period().start, week.period().end)
+  claim result.billed.shared + result.billed.first_solo
+    == plain.shared + plain.first_solo + result.added.first.size
+  claim result.billed.shared + result.billed.second_solo
+    == plain.shared + plain.second_solo + result.added.second.size
+
+  // With no minimum, a family is billed for just what it booked or used.
+  claim if terms.minimum_visit is none {
+    result.added == Added {} and is_counted(result.billed, first, second, booked, week.period())
   }
 
   // The days add up to the week.
@@ -108,6 +124,7 @@ pub fn of(week: Week, terms: Terms, first: Family, second: Family, booked: Booke
   is_just_care = extra == Booked {}
   billed = if is_just_care { worked } else { count(first, second, extra, week.period()) }
   billed_days = if is_just_care { days } else { count_days(first, second, extra, week) }
+  proof added_time_is_extra(first, second, booked, extra, added, terms, week.period())
 
   guaranteed = max(terms.guaranteed - booked.lapsed, 0)
   slip = pay.payslip(billed, Terms { ..terms, guaranteed })
@@ -146,12 +163,26 @@ pub proof fn coming_when_booked_changes_nothing(
       and of(week, terms, other.0, other.1, booked) returns those {
     these.total == those.total and these.shares == those.shares
   } by {
-    billed_alike(one, other, booked, week.period())
+    added_alike(one.0, other.0, booked.first, terms, week.period())
+    added_alike(one.1, other.1, booked.second, terms, week.period())
+    spec these = of(week, terms, one.0, one.1, booked)
+    spec those = of(week, terms, other.0, other.1, booked)
+    prove these.added == those.added
+    billed_alike(one, other, with_added(booked, these.added), week.period())
   }
 }
 
 // Added time is billed just as if it had been booked.
 fn with_added(booked: Booked, added: Added) -> Booked {
+  claim every m: Minute {
+    hours.is_in_care(result.first, m) == (hours.is_in_care(booked.first, m) or added.first.has(m))
+  }
+
+  claim every m: Minute {
+    hours.is_in_care(result.second, m)
+      == (hours.is_in_care(booked.second, m) or added.second.has(m))
+  }
+
   Booked {
     ..booked,
     first: booked.first + added.first.map(minute => Span { start: minute, end: minute + 1 }),
@@ -255,6 +286,12 @@ spec fn has_child_in(family: Family, minute: Minute) -> Bool {
 
 spec fn is_billed(family: Family, booked: [Span], minute: Minute) -> Bool {
   has_child_in(family, minute) or hours.is_in_care(booked, minute)
+}
+
+spec fn added_minutes(family: Family, booked: [Span], terms: Terms, period: Span) -> [Minute] {
+  length = terms.minimum_visit else return []
+  range_list(period.start, period.end)
+    .filter(m => minimum.is_added(family.spans(), booked, length, m))
 }
 
 spec data Tally { shared: Int, first_solo: Int, second_solo: Int }
