@@ -90,8 +90,6 @@ pub proof fn a_call_out_has_its_minimum(
   require is_in_care(care, drop_off), not is_in_care(booked, drop_off)
   require not is_taken(care, booked, drop_off - 1), drop_off <= minute < drop_off + length
   claim is_taken(care, booked, minute) or is_added(care, booked, length, minute)
-
-  prove if minute > drop_off { is_call_out(care, booked, drop_off, minute) }
 }
 
 // Whether a child comes during its booked hours doesn't change what's added.
