@@ -103,3 +103,22 @@ code=0
 "$PROGRAM" generous away present --week 2028-12-31 2> err || code=$?
 test "$code" = 1
 test "$(grep -c '^away:.* day off' err)" = 30000
+
+# The longest minimum. Visits in every other minute have all the gaps added, and so do those in every
+# fourth minute, each of which joins two bookings.
+with_minimum() { cat "$1"; echo 'Minimum visit: 12 hours'; }
+with_minimum agreement > least
+with_minimum generous > least_booked
+awk 'NR <= 2 || NR % 2 == 1' a > gaps_a
+awk 'NR <= 2 || NR % 2 == 1' b > gaps_b
+"$PROGRAM" least gaps_a gaps_b --week 2027-01-04 > out
+test "$(grep -c "^[AB]'s short visits add 84h 00m" out)" = 2
+grep -q "^Nanny's pay  *[$]168,000,000.00$" out
+awk 'NR == 1 { print "Family: C" } NR == 2 || NR % 4 == 0' a > gaps_c
+"$PROGRAM" least_booked gaps_c d --week 2027-01-04 > out
+grep -q '^Total  *84h 00m  *84h 00m  *0h 00m$' out
+grep -q "^C's short visits add 42h 00m" out
+
+# The century of care, whose nine-hour days each gain three.
+"$PROGRAM" least e d --week 2027-01-04 > out
+grep -q "^C's short visits add 21h 00m" out
