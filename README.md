@@ -48,6 +48,28 @@ family's notes, in any capitals. Bookings may overlap, and a family may have non
 care in every rule above. So a minute that one family used and the other booked is shared. The
 statement still shows the real care, and then a "Billed" table with the paid days that are left.
 
+### A minimum for short visits
+
+The agreement may add this line, with or without bookings. It's written like the other hours, or as
+"1 hour", and has to be above zero and no more than 12 hours.
+
+    Minimum visit: 3 hours
+
+**A shorter visit is billed as if it had lasted the minimum,** in real minutes from the drop-off.
+Stretches of one family that meet are one visit, and the other family's visits play no part.
+
+- The added time is billed like the family's other time. It's shared where the other family is
+  billed too, counts toward overtime and the guarantee, and may run past midnight or into next week.
+- **Like real solo hours, it can lower the pay of a week that's under the guarantee.** On the terms
+  above, a week with one solo hour pays $1,161.50, and with this minimum it pays $1,144.50.
+- **Coming during booked hours never costs more.** So a visit that's wholly booked has no minimum,
+  and any other takes in the family's booked time that it meets. With 9am-5pm booked, 5pm-6pm adds
+  nothing. With 9am-10am booked, 10am-10:30am is billed until noon.
+- The first table, the "Worked" line and the closing remarks show real care alone. The statement
+  always has the "Billed" table, which includes the added time. A line such as
+  `Okafor's short visits add 1h 30m.` counts the week's minutes that the family wouldn't otherwise
+  be billed for. "Paid days left" still needs a booking.
+
 ## The notes
 
 Each family keeps a file, which may run on for many weeks.
@@ -140,12 +162,19 @@ Given the bookings, and the days off and the dates of drop-offs that were read:
 - Days off on later dates never change whether a day is off, or is paid.
 - In each day, a family's bookings cover just the minutes when the clock shows their times. On an
   unpaid day they cover none, and each minute that either family had booked lapses once. Picking
-  out a family's bookings by its name, and joining the days into a week, are only tested.
+  out a family's bookings by its name, and joining the days into a week with the Sunday before it,
+  are only tested.
 
 Given the stretches of care, the booked and the lapsed time, the agreed terms and the minute at
 which each day begins:
-- A family is billed for just the minutes that it booked or used. Whether a child comes during its
-  booked time changes neither the nanny's pay nor either bill.
+- A family is billed for just the minutes that it booked or used, and those that a minimum adds.
+  Whether a child comes during its booked time changes neither the nanny's pay nor either bill, with
+  or without a minimum.
+- The added minutes are just those, neither booked nor used, that are within the minimum of the
+  start of one of the family's visits. A visit is an unbroken run of its booked or used time, with
+  some that wasn't booked. So nothing is added for booked care, or for a visit that's long enough.
+- The minimum never makes a family's billed time shorter, and makes it longer by just the number of
+  minutes that's shown as added. With no minimum, nothing is added.
 - The two shares add up to the nanny's pay to the cent, and neither is negative.
 - Each billed minute of the week is on exactly one line of the pay, at that line's agreed rate.
   Each line is rounded to the nearest cent.
@@ -196,8 +225,9 @@ These checks see the line once it's in lower case, with "p.m." spelled "pm". Tha
   Long files in order are read as meant, and are asked for a year only where they rely on a day off.
 - **Reading the agreement,** with generated terms in any order.
 - **Reading bookings and days off,** with examples of each form, and of what's refused or queried.
+- **Reading the minimum visit,** with examples of each form, and of what's refused.
 - **Midnights and clock changes,** against New York's rule for 2008 to 2067.
 - **Printing.** The whole statement is compared with a plain model's, for generated weeks in mixed
   styles, on both clocks, with the names and the files swapped. They include weeks with a clock
-  change, a new year and a leap day, and weeks with generated bookings and days off. The wording of
-  questions and the exit codes have examples.
+  change, a new year and a leap day, and weeks with generated bookings, days off and minimums. The
+  wording of questions and the exit codes have examples.
