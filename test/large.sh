@@ -104,8 +104,8 @@ code=0
 test "$code" = 1
 test "$(grep -c '^away:.* day off' err)" = 30000
 
-# The longest minimum. Visits in every other minute have all the gaps added, and so do those in every
-# fourth minute, each of which joins two bookings.
+# The longest minimum. Visits in every other minute have all the gaps added, and so do those in
+# every fourth minute, each of which joins two bookings.
 with_minimum() { cat "$1"; echo 'Minimum visit: 12 hours'; }
 with_minimum agreement > least
 with_minimum generous > least_booked
