@@ -121,84 +121,94 @@ If the agreement has a booking, either family may note the nanny's days off, on 
 
 ## What's proved
 
-Given the parts of a date as they were read, and the date before it:
-- Once a year has been given, a date within 182 days of the one before is read as it was meant,
-  whatever week is being paid. A day off above it may still have it queried.
-- A date that's accepted has the month, the day and any year or weekday that were written. With no
-  year, it's never over 183 days from the one before.
-- A date that has its year is never asked for one.
+Each proof covers one step, and takes what that step is given as right. **Reading the files, handing
+each step's answer to the next, and printing are only tested,** except as said under "The command"
+and "What's checked on every run". So no proof says that every note in a file reaches the pay. Nor
+does a proof cover a run that crashes.
 
-Given each line's dates as they were written, and whether it notes care or days off:
-- The line that's picked to be asked for its year is the first with a date that would be read
-  differently without the other lines of days off. If none is picked, there's no such date. A
-  heading counts as a line of days off just when it has a day off under it, and no care.
-- No line is picked if all of its dates have years, or if the file has no day off.
-- No statement is printed if a line was picked. Collecting each line's dates and what it notes, and
-  the line number in the question, are only tested.
+### The pay
 
-Given the drop-offs and pickups that were read, each with its date and its minute:
-- Complete notes are paired, in any order. They're complete if none is repeated, and each has the
-  other end of its visit, with no note in between. A drop-off after the week may stay open.
-- Otherwise, a note with no other end is queried by its line, and a repeated note stops the pay.
-  That doesn't apply to a drop-off after the week. If pairing fails, any overnight that mixes the
-  clocks is asked about and set aside, and the rest are paired again. That step is only tested.
-- A missing pickup or drop-off is asked for only on the line of a note that has no other end, so
-  long as copies of a note agree on "overnight". Which line a repeat names is only tested.
-- Every stretch runs from a noted drop-off to a later noted pickup, with no note in between. It
-  ends on the same date, or on the very next one if either note says "overnight".
-- A family's stretches are in order and don't overlap. Each note is in exactly one, apart from a
-  drop-off after the week, which is in one at most.
-- A visit within one date is never paid from the morning if its pickup's PM could go with both
-  times, as in "in 5:30, out 6:30pm". That clearer visits are still accepted is only tested.
+These take as given the stretches of care, the booked and the lapsed time, the agreed terms, and
+the minute at which each day begins.
+- The two shares add up to the nanny's pay to the cent, and neither is negative.
+- A family is billed for just the minutes that it booked or used, and those that a minimum adds.
+- Each billed minute of the week is paid once, at its agreed rate. Each line of pay is rounded to
+  the nearest cent.
+- Swapping the families' billed time leaves the pay alone, and swaps their bills to within a cent.
+- Whether a child comes during its booked time changes neither the pay nor either bill, with or
+  without a minimum.
+- The nanny is paid for the billed hours or the guaranteed hours, whichever is more. Bookings that
+  lapse on an unpaid day come off the guarantee, but not below zero. In dollars, the guarantee is
+  worth at least its hours at the lowest of the four rates, less 3.5 cents of rounding.
+- A family pays alone for no more overtime than would vanish without its solo hours. A family with
+  no solo hours is never billed more because the other had more of them.
+- The minimum fills out each short visit from its start, and adds nothing else. Here a visit is an
+  unbroken run of one family's booked or used time. One that's wholly booked has no minimum.
+- The minimum never shortens a family's billed time, and lengthens it by just the time that's
+  counted as added. With no minimum, nothing is added.
+- The statement's numbers agree. Each day has its own shared and solo minutes, and the days add up
+  to the week. The lines of pay have the billed hours under the right payer, and add up to the pay
+  and to the bills. The causes of overtime account for all of it.
+
+### Drop-offs and pickups
+
+These take as given one family's notes as they were read, and the minute at which the week ends. A
+drop-off after the week is an exception throughout: it needs no pickup yet, and may be repeated.
+- A pickup is never guessed. Every stretch of care runs from a noted drop-off to a later noted
+  pickup, with no note in between. It ends on the same date, or on the next if either note says
+  "overnight".
+- Each note is in exactly one stretch, and a family's stretches don't overlap.
+- The notes are paired, in any order, if each has its other end and none is repeated. Otherwise the
+  pay is stopped.
+- A note with no other end is queried at its line. Nobody is asked for a pickup or a drop-off that's
+  there, unless two copies of a note disagree about "overnight". Which line a repeat names is only
+  tested, and so are the questions when an overnight also has an unclear time.
+- A visit is never paid from the morning if its pickup's PM could go with both times, as in
+  "in 5:30, out 6:30pm".
 - An overnight is never paid with AM or PM at one end, and a time from 1:00 to 12:59 with neither at
-  the other. That "noon" counts as PM, and which line is asked about, are only tested.
+  the other.
 
-Given the bookings, and the days off and the dates of drop-offs that were read:
-- A sick or vacation day that clashes with the other kind, or with a drop-off, is queried at its
-  line unless it's a holiday. No line is queried for a clash that it doesn't have.
+For those last two, it's only tested that clearer visits are accepted, that "noon" counts as PM, and
+that the right line is asked about.
+
+### Bookings and days off
+
+These take as given the bookings, what the clock shows at each minute, and **the dates as they were
+read, which may be in the wrong year** (see "Dates" below).
+- A family's bookings cover just the minutes of each day when the clock shows their times. On an
+  unpaid day they cover none, and each minute that either family had booked lapses once. Matching
+  bookings to families by name, and putting the days together into a week, are only tested.
 - No year has more booked sick or vacation days marked as paid than were agreed. A holiday, or a day
-  with no booking, is never unpaid. That the rest of the allowance is paid, and the count of days
+  with no booking, is never marked unpaid. That the whole allowance gets paid, and the count of days
   left, are only tested.
 - Days off on later dates never change whether a day is off, or is paid.
-- In each day, a family's bookings cover just the minutes when the clock shows their times. On an
-  unpaid day they cover none, and each minute that either family had booked lapses once. Picking
-  out a family's bookings by its name, and joining the days into a week with the Sunday before it,
-  are only tested.
+- A date that's both sick and vacation, or is either and has a drop-off, is queried at its line
+  unless it's a holiday. No line is queried for a clash that it doesn't have.
 
-Given the stretches of care, the booked and the lapsed time, the agreed terms and the minute at
-which each day begins:
-- A family is billed for just the minutes that it booked or used, and those that a minimum adds.
-  Whether a child comes during its booked time changes neither the nanny's pay nor either bill, with
-  or without a minimum.
-- The added minutes are just those, neither booked nor used, that are within the minimum of the
-  start of one of the family's visits. A visit is an unbroken run of its booked or used time, with
-  some that wasn't booked. So nothing is added for booked care, or for a visit that's long enough.
-- The minimum never makes a family's billed time shorter, and makes it longer by just the number of
-  minutes that's shown as added. With no minimum, nothing is added.
-- The two shares add up to the nanny's pay to the cent, and neither is negative.
-- Each billed minute of the week is on exactly one line of the pay, at that line's agreed rate.
-  Each line is rounded to the nearest cent.
-- Swapping the families' billed time leaves the pay alone, and swaps their bills to within a cent.
-- The guarantee falls by the lapsed time, but not below zero. The time paid is the time billed or
-  that guarantee, whichever is more. So the pay is at least those hours at the lowest of the four
-  rates, less 3.5 cents of rounding.
-- A family is charged for no more overtime of its own than would vanish without its solo hours.
-  One with no solo hours is never billed more because the other had more of them.
-- The statement's numbers agree. Each day has the shared and solo minutes of that day's care and of
-  its billed time, and the days add up to the week. The lines of pay have the billed hours under the
-  right payer, and add up to the pay. Each payer's lines add up to its part of the bills, and the
-  causes of overtime account for each line of overtime. These proofs stop at the numbers, which
-  belong to "the first family" or "the second". Putting them into words and columns, under the
-  names, is only tested.
+### Dates
 
-Of the command:
-- No statement is printed if either family's notes were queried, or if reading a line's drop-offs,
-  pickups or days off failed. That each note in a file gets read and handed on is only tested.
-- Nor is one made while a day off clashes, or unless each booking is for just one of the families.
-- The family whose name sorts first goes to the statement as the first, which pays any odd cent.
-- A date's week starts on the Monday on or before it. That `--week` is that date is only tested.
+These take as given each date as it was written, and whether its line notes care or days off.
+- A date that's accepted has the month, the day and any year or weekday that were written.
+- A date that has its year is never asked for one.
+- Once a file has given a year, a date within 182 days of the one before gets the year that was
+  meant, whatever week is being paid. A day off above it may still have it queried.
+- A date with no year is never put over 183 days from the one before. **So one that's meant to be
+  further off gets the wrong year, and there may be no question.** Below care on 1/4/2027,
+  "7/13 nanny vacation" is taken for July 2026. It uses that year's allowance, which can leave an
+  earlier week unpaid. Write the year.
+- Each date is read twice, with and without the file's other lines of days off. If the two readings
+  ever differ, there's no statement, and the first such line is the one picked for a question. A
+  heading with only days off under it counts as a line of days off. That this check reads dates just
+  as the pay does, and the line number in the question, are only tested.
+- That check never picks a line whose dates all have years, or any line of a file with no day off.
 
-A proof says nothing about a run that panics.
+### The command
+
+- No statement is printed if either family's notes were queried, or if a line of care or of days off
+  couldn't be read.
+- Nor is there one while a day off clashes, or unless each booking is for just one of the families.
+- The family whose name sorts first is the statement's first family, which pays any odd cent.
+- A date's week starts on the Monday on or before it.
 
 ## What's checked on every run
 
@@ -208,7 +218,8 @@ proved that whatever `strptime` answers, none of these is accepted as a time:
 - a PM that gave an hour before noon, or an AM that didn't
 - an hour from 1 to 12 with neither, unless it's "noon" or is below `Clock: 24-hour`
 
-These checks see the line once it's in lower case, with "p.m." spelled "pm". That step is only tested.
+These checks see the line once it's in lower case, with "p.m." spelled "pm". That step is only
+tested, and so is telling which lines are below `Clock: 24-hour`.
 
 ## What's only tested
 
