@@ -86,3 +86,70 @@ of 2027-01-04 unless another is named.
   $1,161.50, and that hour with a minimum of 3 hours $1,144.50.
 - **Overtime isn't checked against wage law.** An overtime rate of $32.50, the same as the shared
   rate, is accepted.
+
+## 2027-01-07, second review, of d77ab69
+
+One new bug, with ranges of dates. The code hasn't changed since the review above, so its findings
+still stand. The agreement, the files and the week are as they are there, unless a case says
+otherwise.
+
+**Tried, on the built program:**
+- Notes that run over two lines, lines with only a date, and doing what each of several questions
+  suggests.
+- 20,000 files of damaged notes and random words, with control characters, and in weeks from the
+  years 1 to 9999. None panicked or printed a raw escape, and none got both a question and a
+  statement.
+- Starting a new file of notes, and changing the bookings, partway through a year.
+- Slips in bookings, rates and `--week`, other time zones and locales, running through a link, and
+  five years of notes on one line.
+
+### Bug
+
+**1. A range of dates that runs onto a second line is taken for one day, with no question.**
+
+    Mon 1/4/2027 nanny sick
+      until Fri 1/8
+
+- Right: a question, as there is when those words are on one line, or else $520.00, as for
+  `Mon 1/4/2027 to Fri 1/8 nanny sick`. The note plainly says five days, and three are unpaid. A
+  range needn't be accepted in this form, but NOTES.md says that "until" in a range, and any word
+  that isn't understood, is queried.
+- Seen: $1,300.00 and exit 0, with only Monday marked sick, and "1 sick" left.
+- It's the same with `to Fri 1/8`, and with `Mon 1/4/2027 to` above `Fri 1/8 nanny sick`, which
+  marks only Friday.
+- Care is lost too. `Mon 1/4/2027 9am-7pm` above `until Fri 1/8` pays $1,397.50, where the five
+  days earn $1,787.50. On one line, it's queried.
+- It can also bring back the fault of the ticket in bf138ee, against rules 11 and 13. These notes
+  pay $1,300.00 with no question, and $1,495.00 without the vacation. With the range on one line,
+  the family is asked for the year of 1/5.
+
+      1/4/2027 9am-5pm
+      7/12/2027 nanny vacation
+      to 7/23/2027
+      1/5 9am-9pm
+
+### For the owner to decide
+
+Each of these follows the written rules, and prints a statement with no question.
+
+- **A new file of notes refills the allowances.** `1/20/2027 nanny sick`, `1/21 nanny sick`,
+  `3/1 9am-5pm`, `3/3 nanny sick` pays $1,040.00 in the week of 2027-03-01. A file begun on
+  3/1/2027 pays $1,300.00, with "1 sick" left. README.md says that a file "may" run on, and never
+  that it has to keep the whole year's days off.
+- **Changing a booking recounts the days already paid.** Fridays 1/8/2027 and 1/15 use both sick
+  days. If both bookings then become Mon-Thu, `3/3 nanny sick` is paid as well, with "1 sick" left.
+- **A far-off date with nothing under it still moves the care below.** Between `1/4/2027 9am-5pm`
+  and `1/5 9am-9pm`, the line `7/12/2027 # we're away` takes the pay from $1,495.00 to $1,300.00.
+  So does a list, `7/12/2027`, `7/13`, `nanny vacation`. Only the closing remarks show it. With no
+  bookings, the question about `7/12/2027 nanny vacation` suggests that very #.
+- **Putting # where a question suggests can drop care** (no bookings). `1/5/2027 9am-noon and
+  1pm-5pm` is asked about "and", and with # before that word, it's 3 hours. A Markdown heading,
+  `## Tue 1/5`, is a remark too, so its times go to the date above it.
+- **A first date with no year is paid again, even if the next has one** (no bookings).
+  `1/5 9am-5pm` above `2026-01-06 9am-5pm` is paid in the week of 2027-01-04.
+- **12am and 12pm are taken at their word** (no bookings). `1/5/2027 12am-5pm` and
+  `1/8/2027 7pm - 1/9 12pm overnight` are each paid as 17 hours, where 5 were likely meant.
+- **A shared rate below the solo rate is accepted** (no bookings). With `Shared rate: $16.25`, one
+  family's half, 40 hours pay $650.00 for two children and $960.00 for one.
+- **A week of unpaid days can still pay.** With both families booked Mon-Wed and no vacation days,
+  `1/4/2027 - 1/8 nanny vacation` pays $390.00, for the 12 guaranteed hours that weren't booked.
