@@ -512,3 +512,74 @@ test "holidays may be listed first, if the first date of care has its year" with
     """
   week.prints(statement)
 }
+
+const year_or_weekday = "Which year is this day off in? Write the year or the weekday in this date."
+
+const christmas = """
+  9/8/2026 9am-5pm
+  12/14 9am-5pm
+  Mon 12/21 - 12/25 nanny vacation
+  1/4 9am-5pm
+  7/12 - 7/23 nanny vacation
+  1/5 9am-5pm
+  """
+
+test "next summer's vacation is asked for its year, whatever the week" with scenarios {
+  week = Case { booked: full_time, okafor: christmas, week: each("2026-12-21", "2027-07-12") }
+  week.asks(["okafor:6: {year_or_weekday}", "    7/12 - 7/23 nanny vacation"])
+}
+
+test "a second vacation isn't paid because the first was put in another year" with scenarios {
+  notes = """
+    1/4/2027 9am-5pm
+    7/12 - 7/23 nanny vacation
+    1/5 9am-5pm
+    6/1 9am-5pm
+    10/4 - 10/15 nanny vacation
+    """
+  full_time_week(notes, "2027-10-04").asks([
+    "okafor:3: {year_or_weekday}",
+    "    7/12 - 7/23 nanny vacation",
+    "okafor:6: {year_or_weekday}",
+    "    10/4 - 10/15 nanny vacation",
+  ])
+}
+
+test "with its year, next summer's vacation leaves the Christmas pay alone" with scenarios {
+  week = Case {
+    booked: full_time,
+    okafor: christmas.replace("7/12", "7/12/2027").replace("1/5 ", "1/5/2027 "),
+    week: "2026-12-21",
+  }
+
+  statement = """
+    Nanny's statement, Mon Dec 21 to Sun Dec 27, 2026
+
+    Day    Levy  Okafor  Shared  Levy solo  Okafor solo
+    Total                0h 00m     0h 00m       0h 00m
+    Worked 0h 00m, with 36h 00m guaranteed and overtime after 40h 00m.
+
+    Billed      Day off    Shared  Levy solo  Okafor solo
+    Mon Dec 21  vacation   8h 00m     0h 00m       0h 00m
+    Tue Dec 22  vacation   8h 00m     0h 00m       0h 00m
+    Wed Dec 23  vacation   8h 00m     0h 00m       0h 00m
+    Thu Dec 24  vacation   8h 00m     0h 00m       0h 00m
+    Fri Dec 25  vacation   8h 00m     0h 00m       0h 00m
+    Total                 40h 00m     0h 00m       0h 00m
+    Paid days left in 2026: 2 sick, 5 vacation.
+
+    Pay          Paid by     Time    Rate     Amount
+    Shared       both     40h 00m  $32.50  $1,300.00
+    Nanny's pay                            $1,300.00
+
+    Shares                Levy   Okafor
+    Half of $1,300.00  $650.00  $650.00
+    Own hours            $0.00    $0.00
+    Owes               $650.00  $650.00
+
+    Levy's notes have no care in this week.
+    Okafor's notes have no care in this week.
+    Not paid here: Okafor's 4 stretches outside this week.
+    """
+  week.prints(statement)
+}
