@@ -3,21 +3,25 @@ import random { Rng }
 import time { Date }
 import ./helpers { date, week_of }
 import ./notes
+import ./writing { weekdays }
 
 // A "headed" note has its date on a line above it, and a `heading` has nothing under it.
 type Shape = care | headed_care | headed_both | heading | day_off | range | headed_day_off
 
-// The date that a family meant, and whether it wrote the year.
-data Written { meant: Date, has_year: Bool }
+// The date that a family meant, and whether it wrote the year and the weekday.
+data Written { meant: Date, has_year: Bool, has_weekday: Bool = false }
 
 fn Written.text(self) -> Text {
-  if @has_year { "{@meant}" } else { "{@meant.month}/{@meant.day}" }
+  weekday = if @has_weekday { weekdays[@meant.weekday() - 1] } else { "" }
+  if @has_year { "{weekday} {@meant}" } else { "{weekday} {@meant.month}/{@meant.day}" }
 }
 
 // A range has two dates, and the other shapes have one.
 data Jotting { shape: Shape, dates: List<Written> }
 
 fn Jotting.is_off(self) -> Bool { @shape is :day_off | :range | :headed_day_off }
+
+fn Jotting.has_day_off(self) -> Bool { @is_off() or @shape is :headed_both }
 
 // Each jotting takes three lines, so that leaving one out doesn't renumber the others.
 fn line_of(index: Int) -> Int { 2 + 3 * index }
@@ -117,6 +121,23 @@ test "noting a day off never moves another date without a question" (seed: u64) 
       if unnoted.queries.is_empty() {
         expect unnoted.dates == noted.dates.filter(((at, _)) => at != index)
       }
+    }
+  }
+}
+
+test "a day off that's accepted is on the date that was meant" (seed: u64) {
+  var rng = random.new(seed)
+  for _ in 0..files_for_a_seed {
+    monday = any_monday(edit rng)
+    var file = any_file(monday, 40, edit rng)
+    for edit jotting in file {
+      for edit written in jotting.dates { written.has_weekday = rng.below(2) == 0 }
+    }
+
+    reading = read(file, monday)
+    if reading.queries.is_empty() {
+      expect reading.dates.filter(((at, _)) => file[at].has_day_off())
+        == as_meant(file).dates.filter(((at, _)) => file[at].has_day_off())
     }
   }
 }
