@@ -177,22 +177,22 @@ test "with no booking, a day off is queried" with scenarios {
 test "a sick day with a drop-off is queried" with scenarios {
   week = Case {
     booked: own_hours,
-    okafor: "1/4/2027 8:30am-5:30pm\n1/5 nanny sick",
+    okafor: "1/4/2027 8:30am-5:30pm\nTue 1/5 nanny sick",
     levy: "1/4/2027 9am-5pm\n1/5 9am-5pm",
   }
 
   week.asks([
     "okafor:3: Was 2027-01-05 a day off? A drop-off is noted on that date.",
-    "    1/5 nanny sick",
+    "    Tue 1/5 nanny sick",
   ])
 }
 
 test "families that disagree about a day off are both asked" with scenarios {
-  week = Case { booked: own_hours, okafor: "3/5 nanny sick", levy: "3/5\nnanny vacation" }
+  week = Case { booked: own_hours, okafor: "Fri 3/5 nanny sick", levy: "Fri 3/5\nnanny vacation" }
   question = "Which day off was 2027-03-05? It's noted as both sick and vacation."
   week.asks([
     "okafor:2: {question}",
-    "    3/5 nanny sick",
+    "    Fri 3/5 nanny sick",
     "levy:3: {question}",
     "    nanny vacation",
   ])
@@ -263,16 +263,19 @@ test "a sick day past the allowance is unpaid, apart from care that runs on into
     booked: same_hours,
     okafor: """
       12/29/2026 nanny sick
-      1/5 nanny sick
-      1/8 nanny sick
+      Tue 1/5 nanny sick
+      Fri 1/8
+        # she texted at 7
+        nanny sick
+      # Sat 1/9
       1/12 8am-5pm
       1/12 7pm - 1/13 1am overnight
       1/14 8am-5pm
-      1/19 nanny vacation
+      1/19 - Wed 1/20 nanny vacation
       """,
     levy: """
       1/13/2027 nanny sick
-      1/11 nanny sick
+      Mon 1/11 nanny sick
       1/12 8am-5pm
       1/14 8am-5pm
       """,
@@ -317,8 +320,8 @@ test "vacation runs out, and each year has its own allowance" with scenarios {
     okafor: "12/21/2026 - 1/5 nanny vacation",
     levy: """
       12/25/2026 holiday
-      12/28 to 12/29 nanny vacation
-      1/1 holiday
+      Mon 12/28 to 12/29 nanny vacation
+      Fri 1/1 holiday
       """,
     week: "2026-12-28",
   }
@@ -383,18 +386,18 @@ const which_year = "Which year is this in? Write the year, since a day off above
 
 test "a date that a day off would move to another year is asked for its year" with scenarios {
   (notes, line) = each(
-    ("1/4/2027 9am-5pm\n7/1 - 7/9 nanny vacation\n1/5 9am-9pm", 4),
+    ("1/4/2027 9am-5pm\n7/1/2027 - 7/9 nanny vacation\n1/5 9am-9pm", 4),
     ("{holidays}\n1/4 9am-5pm\n1/5 9am-9pm", 9),
-    ("1/4/2027 9am-5pm\n8/2/2027 - 8/13 nanny vacation\n1/6 nanny sick", 4),
+    ("1/4/2027 9am-5pm\n8/2/2027 - 8/13 nanny vacation\nWed 1/6 nanny sick", 4),
     ("1/4/2027 9am-5pm\n8/2/2027\n  nanny vacation\n1/5 9am-9pm", 5),
-    ("1/4/2027 9am-5pm\n5/31 holiday\n9/7 9am-9pm", 4),
+    ("1/4/2027 9am-5pm\nMon 5/31 holiday\n9/7 9am-9pm", 4),
   )
   week = full_time_week(notes, each("2027-01-04", "2026-11-02"))
   week.asks(["okafor:{line}: {which_year}", "    {notes.lines()[line - 2]}"])
 }
 
 test "each family is asked for a year, even in a week that's far from the line" with scenarios {
-  notes = "1/4/2027 9am-5pm\n5/31 holiday\n9/7 9am-9pm\n9/8 9am-9pm"
+  notes = "1/4/2027 9am-5pm\nMon 5/31 holiday\n9/7 9am-9pm\n9/8 9am-9pm"
   week = Case { ..full_time_week(notes, each("2027-09-06", "2031-07-07")), levy: notes }
   week.asks([
     "okafor:4: {which_year}",
@@ -405,7 +408,7 @@ test "each family is asked for a year, even in a week that's far from the line" 
 }
 
 test "a vacation that's under six months ahead leaves this week's overtime alone" with scenarios {
-  week = full_time_week("1/4/2027 9am-5pm\n3/15 - 3/19 nanny vacation\n1/5 9am-9pm")
+  week = full_time_week("1/4/2027 9am-5pm\nMon 3/15 - 3/19 nanny vacation\n1/5 9am-9pm")
   statement = """
     Nanny's statement, Mon Jan 4 to Sun Jan 10, 2027
 
@@ -440,8 +443,9 @@ test "a vacation that's under six months ahead leaves this week's overtime alone
 }
 
 test "a summer vacation leaves the overtime alone once the next date has its year" with scenarios {
-  week =
-    full_time_week("1/4/2027 9am-5pm\n7/1 - 7/9 nanny vacation\n1/5/2027 9am-9pm\n1/6 nanny sick")
+  week = full_time_week(
+    "1/4/2027 9am-5pm\n7/1/2027 - 7/9 nanny vacation\n1/5/2027 9am-9pm\nWed 1/6 nanny sick"
+  )
   statement = """
     Nanny's statement, Mon Jan 4 to Sun Jan 10, 2027
 

@@ -20,20 +20,22 @@ test "a drop-off on a sick or vacation day is queried, in either file and in any
 }
 
 test "a drop-off that's still open counts too" {
-  expect asked(["1/12 in 8am"], ["1/12 nanny sick"]) == ("", "2 care_on_day_off(2027-01-12)")
+  expect asked(["1/12 in 8am"], ["Tue 1/12 nanny sick"]) == ("", "2 care_on_day_off(2027-01-12)")
 }
 
 test "care may run on into a day off, but not begin in one" {
   night = "1/4 7pm - 1/5 9am overnight"
-  expect asked([night], ["1/5 nanny sick"]) == ("", "")
-  expect asked([night], ["1/4 nanny sick"]) == ("", "2 care_on_day_off(2027-01-04)")
+  expect asked([night], ["Tue 1/5 nanny sick"]) == ("", "")
+  expect asked([night], ["Mon 1/4 nanny sick"]) == ("", "2 care_on_day_off(2027-01-04)")
 }
 
 test "a date that's both sick and vacation is queried once at each line" {
-  expect asked(["1/4 - 1/8 nanny vacation", "1/11 nanny sick"], ["1/6 - 1/11 nanny sick"])
-    == ("2 sick_and_vacation(2027-01-06)", "2 sick_and_vacation(2027-01-06)")
+  expect asked(
+    ["Mon 1/4 - 1/8 nanny vacation", "Mon 1/11 nanny sick"],
+    ["Wed 1/6 - 1/11 nanny sick"],
+  ) == ("2 sick_and_vacation(2027-01-06)", "2 sick_and_vacation(2027-01-06)")
 }
 
 test "a holiday clashes with nothing" {
-  expect asked(["1/5 nanny sick", "nanny vacation", "8am-5pm"], ["1/5 holiday"]) == ("", "")
+  expect asked(["Tue 1/5 nanny sick", "nanny vacation", "8am-5pm"], ["Tue 1/5 holiday"]) == ("", "")
 }

@@ -256,7 +256,7 @@ fn booked_queries(file: [Str]) -> Text {
 }
 
 test "the last date of a day off is the date before, for the lines below it" {
-  file = "Family: A\n12/21/2025 - 1/1 holiday\n9am-10am\n1/2 9am-10am\n1/5\nnanny sick"
+  file = "Family: A\n12/21/2025 - 1/1 holiday\n9am-10am\n1/2 9am-10am\nMon 1/5\nnanny sick"
   expect booked_queries([file]) == "4 moved_year"
 
   family = read(file.replace("1/2 ", "1/2/26 "), week_of("2027-01-04"), has_bookings: true)
@@ -272,7 +272,7 @@ fn queries_below_care(lines: [Str]) -> Text {
 
 test "a heading is a line of days off only if that's all that it has under it" {
   expect queries_below_care(["8/2/2027", "holiday", "nanny sick", "1/5 9am-9pm"]) == "6 moved_year"
-  expect queries_below_care(["5/31", "holiday", "9/6", "holiday"]) == "5 moved_year"
+  expect queries_below_care(["Mon 5/31", "holiday", "Mon 9/6", "holiday"]) == "5 moved_year"
 
   under = each("", "8/3/2027 holiday", "holiday\n9am-5pm", "9am-5pm\nholiday")
   expect queries_below_care(["8/2/2027", under, "8/4 9am-9pm"]) == ""
@@ -283,7 +283,7 @@ test "care under a day off doesn't vouch for its year" {
 }
 
 test "each date of a line goes by the one before it, with or without the days off" {
-  expect queries_below_care(["2/1 holiday", "7/1 - 8/9 nanny vacation"]) == ""
+  expect queries_below_care(["Mon 2/1 holiday", "Thu 7/1 - 8/9 nanny vacation"]) == ""
   expect queries_below_care(["8/2/2027 holiday", "12/28/2027 - 1/2 holiday"]) == ""
   expect queries_below_care(["8/2/2027 holiday", "1/5 - 1/8/2027 holiday"]) == "4 moved_year"
 }
@@ -298,7 +298,7 @@ test "the year is asked for in place of its line's other question, and the rest 
 test "a leap day that's real only with the days off, or only without, is asked for its year" {
   expect queries_below_care(["12/24/2027 holiday", "2/29 9am-5pm"]) == "4 moved_year"
   expect queries_below_care(["1/4/2028", "9/4/2028 holiday", "2/29 9am-5pm"]) == "5 moved_year"
-  expect queries_below_care(["2/15 holiday", "2/{each(29, 30)} 9am-5pm"]) == "4 no_such_date"
+  expect queries_below_care(["Mon 2/15 holiday", "2/{each(29, 30)} 9am-5pm"]) == "4 no_such_date"
 }
 
 test "a damaged day off is read or queried, and never panics" (at: u8, inserted: Text, cut: u8) {

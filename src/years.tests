@@ -23,6 +23,11 @@ fn Jotting.is_off(self) -> Bool { @shape is :day_off | :range | :headed_day_off 
 
 fn Jotting.has_day_off(self) -> Bool { @is_off() or @shape is :headed_both }
 
+// Whether it has a day off with neither a year nor a weekday.
+fn Jotting.is_vague(self) -> Bool {
+  @has_day_off() and not @dates.any(written => written.has_year or written.has_weekday)
+}
+
 // Each jotting takes three lines, so that leaving one out doesn't renumber the others.
 fn line_of(index: Int) -> Int { 2 + 3 * index }
 
@@ -95,7 +100,9 @@ fn any_jotting(first: Date, percent_with_year: Int, edit rng: Rng) -> Jotting {
     })
   }
 
-  Jotting { shape, dates }
+  var jotting = Jotting { shape, dates }
+  if jotting.is_vague() { jotting.dates[rng.below(dates.size)].has_weekday = true }
+  jotting
 }
 
 // These are in no order, and up to a year either side of the week.
@@ -106,16 +113,23 @@ fn any_file(monday: Date, percent_with_year: Int, edit rng: Rng) -> List<Jotting
   })
 }
 
+// Few files raise no question at all, so this leaves out each jotting that raises one.
+fn without_questions(take jottings: List<Jotting>, monday: Date) -> List<Jotting> {
+  var file = jottings
+  while read(file, monday).queries.first() is some((line, _)) { _ = file.remove((line - 2) / 3) }
+  file
+}
+
 const files_for_a_seed = 10
 
 test "noting a day off never moves another date without a question" (seed: u64) {
   var rng = random.new(seed)
   for _ in 0..files_for_a_seed {
     monday = any_monday(edit rng)
-    file = any_file(monday, 40, edit rng)
+    file = without_questions(any_file(monday, 40, edit rng), monday)
     noted = read(file, monday)
     for index, jotting in file {
-      if not jotting.is_off() or not noted.queries.is_empty() { continue }
+      if not jotting.is_off() { continue }
 
       unnoted = read(file, monday, left_out: index)
       if unnoted.queries.is_empty() {
@@ -134,11 +148,9 @@ test "a day off that's accepted is on the date that was meant" (seed: u64) {
       for edit written in jotting.dates { written.has_weekday = rng.below(2) == 0 }
     }
 
-    reading = read(file, monday)
-    if reading.queries.is_empty() {
-      expect reading.dates.filter(((at, _)) => file[at].has_day_off())
-        == as_meant(file).dates.filter(((at, _)) => file[at].has_day_off())
-    }
+    file = without_questions(file, monday)
+    expect read(file, monday).dates.filter(((at, _)) => file[at].has_day_off())
+      == as_meant(file).dates.filter(((at, _)) => file[at].has_day_off())
   }
 }
 
@@ -214,11 +226,15 @@ fn modeled_doubt(file: [Jotting], monday: Date) -> Text? {
   dates = modeled_dates(file, monday)
   own = dates.last_items(last.dates.size)
   alone = file[..file.size - 1].filter(jotting => not jotting.is_off()) + [last]
-  for at, written in all_dates(file) {
+  own_alone = modeled_dates(alone, monday).last_items(own.size)
+  for index, written in last.dates {
+    at = dates.size - own.size + index
     if at > 0 and dates[at] != nearest(written, dates[at - 1]) { return "unclear_year" }
+    if own[index] != own_alone[index] { return "moved_year" }
+    if written.has_weekday and own[index].weekday() != written.meant.weekday() {
+      return "wrong_weekday_or_year"
+    }
   }
-
-  if own != modeled_dates(alone, monday).last_items(own.size) { return "moved_year" }
 
   (first, end) = (own[0], own[own.size - 1])
   if end < first { return "backward_days_off" }
