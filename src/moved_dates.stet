@@ -2,12 +2,8 @@
 // as soon as they're known, so the notes can't say whether the next date follows on from one.
 import time { Date }
 import ./dates { Dates }
+import ./outline { Entry, has_under }
 import ./written { Day }
-
-pub type Topic = care | days_off
-
-// A line of notes, with its dates as they were written. A heading has no topic.
-pub data Entry { line: Int, days: List<Day>, topic: Topic? }
 
 // Returns the first entry with a date that would be read differently, were the other lines of days
 // off left out. `monday` begins the week that's being paid.
@@ -55,7 +51,7 @@ fn next_date(edit dates: Dates, day: Day, monday: Date) -> Date? {
   dates.last
 }
 
-// A heading counts if there are only days off under it. It holds until the next date.
+// A heading counts if there are only days off under it.
 fn is_for_days_off(entries: [Entry], at: Size) -> Bool {
   claim if entries[at].topic is some(topic) { result == (topic is :days_off) }
   claim if entries[at].topic is none and not entries[at].days.is_empty() {
@@ -65,17 +61,9 @@ fn is_for_days_off(entries: [Entry], at: Size) -> Bool {
   if entries[at].topic is some(topic) { return topic is :days_off }
   if entries[at].days.is_empty() { return false }
 
-  below = entries[at + 1..]
-  under = below[..below.find_where(entry => not entry.days.is_empty()) else below.size]
+  under = outline.under(entries, at)
   under.any(entry => entry.topic is some(:days_off))
     and not under.any(entry => entry.topic is some(:care))
-}
-
-spec fn has_under(entries: [Entry], heading: Size, topic: Topic) -> Bool {
-  any at in heading + 1..entries.size {
-    entries[at].topic == topic
-      and every between in heading + 1..=at { entries[between].days.is_empty() }
-  }
 }
 
 spec fn is_moved(entries: [Entry], at: Int, monday: Date) -> Bool {

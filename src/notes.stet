@@ -5,9 +5,10 @@ import ./care { Note, Stretch }
 import ./days_off { DayOff }
 import ./hours { Minute, Span }
 import ./lines { Line }
-import ./moved_dates { Entry }
+import ./moved_dates
 import ./note_line { Context }
 import ./off_line
+import ./outline { Entry }
 import ./queries { Doubt, Queried, Query }
 import ./written
 
