@@ -18,7 +18,8 @@
 7. The nanny is paid for at least the guaranteed hours, less the time booked on unpaid days off.
 8. In a file that's kept in order, with a year in its first date and no gap over five months, each
    minute of care is paid in exactly one week, however long the file runs. If the file relies on a
-   day off for that first year, or to bridge a gap in care, it may be asked for a year first.
+   day off for that first year, or to bridge a gap in care, it may be asked for a year first. So
+   may a day off that has neither a year nor a weekday.
 9. An overnight with AM, PM or "noon" at one end, and a time from 1:00 to 12:59 with none at the
    other, is never paid without a question.
 10. Whether a child comes during its booked hours changes neither the nanny's pay nor either bill.
@@ -29,6 +30,7 @@
 14. A file with the year in every date is never asked for a year.
 15. The minimum visit never makes a family's billed time shorter.
 16. An agreement with no "Minimum visit" line has no added time, and no mention of it.
+17. A day off with neither a year nor a weekday never reaches a statement.
 
 ## Other rules
 - Each family answers for the overtime that its hours would have made alone, and the rest is halved.
@@ -87,6 +89,11 @@
 - A booking for an unknown family is refused once both files of notes can be read and paired.
 - A line notes one day off, or one range of them, before or after its dates. Any other date, time or
   action there is queried. The last date of a range is the one that holds for the lines below.
+- A day off with no date of its own needs the year or the weekday in the last date above it, even
+  if that's an overnight's pickup. Below a range of days off, either end will do. The date's line is
+  asked once, however many days off are under it, and not while that line has another question.
+- A year or a weekday at the end of a range doesn't choose the year of its start. If the start's is
+  guessed wrongly, the range is queried.
 - The question about a year that a day off would move takes the place of its line's other question.
   A "2/29" gets it too, if that's a real day only with the days off, or only without them.
 - A dated day off is a line of days off even with care under it. A heading with nothing under it

@@ -98,9 +98,12 @@ If the agreement has a booking, either family may note the nanny's days off, on 
 **Days off are whole days.** There's no way to note half of one.
 
     Mon 1/18 holiday
-    1/20 nanny sick
-    2/15 - 2/19 nanny vacation
+    1/20/2027 nanny sick
+    Mon 2/15 - 2/19 nanny vacation
 
+- **Every day off needs a year or a weekday in its date,** whether that's on its own line or above
+  it. In a range, one end is enough. One that has neither is queried at its date's line, whatever
+  the week. A weekday has to agree with its date.
 - A range has a dash or "to", includes both dates, and covers 60 days at most. A date counts once,
   however often it's noted. "sick" or "vacation" alone is queried, since it may mean the child.
 - **Don't note a day off between a date and its times.** Times with no date belong to the last date
@@ -193,9 +196,8 @@ These take as given each date as it was written, and whether its line notes care
 - Once a file has given a year, a date within 182 days of the one before gets the year that was
   meant, whatever week is being paid. A day off above it may still have it queried.
 - A date with no year is never put over 183 days from the one before. **So one that's meant to be
-  further off gets the wrong year, and there may be no question.** Below care on 1/4/2027,
-  "7/13 nanny vacation" is taken for July 2026. It uses that year's allowance, which can leave an
-  earlier week unpaid. Write the year.
+  further off gets the wrong year, and if it has no weekday there may be no question.** Below care
+  on 1/4/2027, "7/13 9am-5pm" is taken for July 2026. Write the year.
 - Each date is read twice, with and without the file's other lines of days off. If the two readings
   ever differ, there's no statement, and the first such line is the one picked for a question. A
   heading with only days off under it counts as a line of days off. That this check reads dates just

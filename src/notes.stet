@@ -5,6 +5,7 @@ import ./care { Note, Stretch }
 import ./days_off { DayOff }
 import ./hours { Minute, Span }
 import ./lines { Line }
+import ./loose_dates
 import ./moved_dates
 import ./note_line { Context }
 import ./off_line
@@ -68,6 +69,8 @@ pub fn read(file: Str, week: Week, has_bookings: Bool = false) -> Family fails Q
 
     reader.add(line, week) catch doubt { queries.push(Query { line: line.number, doubt }) }
   }
+
+  queries = (queries + loose_dates.find(reader.entries)).sorted_by(query => query.line)
 
   // This takes the place of the line's other question, which may come from the wrong year.
   if moved_dates.find_first(reader.entries, week.monday) is some(at) {
@@ -166,4 +169,6 @@ fn Reader.add_note(edit self, line: Line, week: Week) fails Doubt {
     if found.is_empty() { entry.topic = none }
     @notes.append(found)
   }
+
+  entry.is_read = true
 }

@@ -301,6 +301,36 @@ test "a leap day that's real only with the days off, or only without, is asked f
   expect queries_below_care(["Mon 2/15 holiday", "2/{each(29, 30)} 9am-5pm"]) == "4 no_such_date"
 }
 
+test "a day off needs a year or a weekday, and is asked for one at its date's line" {
+  off = each("holiday", "nanny sick", "nanny vacation")
+  note = each(
+    "<date> {off}",
+    "{off} on <date>",
+    "<date> - 1/8 {off}",
+    "{off} 1/4 to <date>",
+    "<date>\n# she texted\n----\n{off}\n{off}",
+    "<date> 9am-5pm\n{off}",
+    "<date> - 1/8 holiday\n{off}",
+    "Mon 1/4/2027 7pm - <date> 1am overnight\n{off}",
+  )
+  expect queries_below_care([note.replace("<date>", "1/5")]) == "3 no_year_or_weekday"
+  expect queries_below_care([note.replace("<date>", each("Tue 1/5", "1/5/27"))]) == ""
+  expect queries_below_care([note.replace("<date>", "Wed 1/5")])
+    == "3 wrong_weekday_or_year(2027-01-05)"
+}
+
+test "each such day off is asked about, in order with the other questions" {
+  expect queries_below_care(["1/5 holiday", "1/6 in 9:00", "1/7", "holiday", "1/8 in 9:00"])
+    == "3 no_year_or_weekday, 4 no_am_or_pm, 5 no_year_or_weekday, 7 no_am_or_pm"
+  expect queries_below_care(["7/1 - 7/9 nanny vacation", "1/5 9am-9pm"])
+    == "3 no_year_or_weekday, 4 moved_year"
+}
+
+test "a date of care needs neither, even above what may not be a day off" {
+  expect queries_below_care(["1/5 9am-5pm", "Wed 1/6 holiday", "1/7 9am-5pm"]) == ""
+  expect queries_below_care(["1/5 9am-5pm", "sick"]) == `4 whose_day_off("sick")`
+}
+
 test "a damaged day off is read or queried, and never panics" (at: u8, inserted: Text, cut: u8) {
   line = each("Fri 12/31/9999 to 1/2 nanny vacation", "Holiday from Jan. 4th - 2027-01-08")
   start = Int(at) % line.size

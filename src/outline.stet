@@ -3,8 +3,11 @@ import ./written { Day }
 
 pub type Topic = care | days_off
 
-// A line of notes, with its dates as they were written. A heading has no topic.
-pub data Entry { line: Int, days: List<Day>, topic: Topic? }
+// A line of notes, with its dates as they were written. A heading has no topic. A line that
+// couldn't be read has the topic that it seems to have, and the dates before its fault.
+pub data Entry { line: Int, days: List<Day>, topic: Topic?, is_read: Bool = false }
+
+pub fn Entry.notes_days_off(self) -> Bool { @is_read and @topic is some(:days_off) }
 
 // The entries that take their date from this one, which holds until the next date.
 pub fn under(entries: [Entry], at: Size) -> [Entry] {

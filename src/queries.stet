@@ -13,6 +13,7 @@ pub type Doubt =
   | no_such_date
   | unclear_year
   | moved_year
+  | no_year_or_weekday
   | wrong_weekday(Date)
   | wrong_weekday_or_year(Date)
   | no_pickup
@@ -47,6 +48,8 @@ pub fn Doubt.question(self) -> Text {
     :no_such_date => "Which date is meant? There's no such day."
     :unclear_year => "Which year is this in? Write the year in the file's first date."
     :moved_year => "Which year is this in? Write the year, since a day off above leaves it unclear."
+    :no_year_or_weekday =>
+      "Which year is this day off in? Write the year or the weekday in this date."
     :wrong_weekday(date) => which_day(date)
     :wrong_weekday_or_year(date) => "{which_day(date)} If it's in another year, write the year."
     :no_pickup => "When was the pickup? If it was the next day, add the word \"overnight\"."

@@ -105,6 +105,17 @@ fn any_jotting(first: Date, percent_with_year: Int, edit rng: Rng) -> Jotting {
   jotting
 }
 
+// Takes the weekdays off about one jotting in four.
+fn with_lapses(take jottings: List<Jotting>, edit rng: Rng) -> List<Jotting> {
+  var file = jottings
+  for edit jotting in file {
+    if rng.below(4) > 0 { continue }
+    for edit written in jotting.dates { written.has_weekday = false }
+  }
+
+  file
+}
+
 // These are in no order, and up to a year either side of the week.
 fn any_file(monday: Date, percent_with_year: Int, edit rng: Rng) -> List<Jotting> {
   reach = [100, 200, 365][rng.below(3)]
@@ -190,13 +201,18 @@ fn relies_on_a_day_off(file: [Jotting], index: Int) -> Bool {
   time.days_between(others[others.size - 1].meant, first.meant) > five_months
 }
 
-test "a long file is read as meant, once it has a year where it relies on a day off" (seed: u64) {
-  var rng = random.new(seed), file = long_file(edit rng)
+test "a long file is read as meant, once its questions about days off are answered" (seed: u64) {
+  var rng = random.new(seed), file = with_lapses(long_file(edit rng), edit rng)
   monday = after(file[0].dates[0].meant, rng.below(2000)).monday()
-  while read(file, monday).queries is [(line, "moved_year")] {
+  while read(file, monday).queries is [(line, doubt), ..] {
     index = (line - 2) / 3
-    expect relies_on_a_day_off(file, index)
-    file[index].dates[0].has_year = true
+    if doubt == "moved_year" {
+      expect relies_on_a_day_off(file, index)
+      file[index].dates[0].has_year = true
+    } else {
+      expect doubt == "no_year_or_weekday" and file[index].is_vague()
+      file[index].dates[0].has_weekday = true
+    }
   }
 
   expect read(file, monday) == as_meant(file)
@@ -238,14 +254,15 @@ fn modeled_doubt(file: [Jotting], monday: Date) -> Text? {
 
   (first, end) = (own[0], own[own.size - 1])
   if end < first { return "backward_days_off" }
-  if time.days_between(first, end) >= 60 { "long_days_off" } else { none }
+  if time.days_between(first, end) >= 60 { return "long_days_off" }
+  if last.is_vague() { "no_year_or_weekday" } else { none }
 }
 
 test "just the first line that a day off would move is asked for its year" (seed: u64) {
   var rng = random.new(seed)
   for _ in 0..files_for_a_seed {
     monday = any_monday(edit rng)
-    file = any_file(monday, 40, edit rng)
+    file = with_lapses(any_file(monday, 40, edit rng), edit rng)
     doubts = List.filled_by(file.size, index => modeled_doubt(file[..index + 1], monday))
     reading = read(file, monday)
     if doubts.find_where(doubt => doubt is not none) is some(index) {
