@@ -587,3 +587,40 @@ test "with its year, next summer's vacation leaves the Christmas pay alone" with
     """
   week.prints(statement)
 }
+
+const split_range =
+  "Does this go on from the line above? Write a range of days off on one line, and each day of care"
+    + " with its own times."
+
+const unused_date = "What happened on this date? Note its care or its day off. If nothing happened, put # at the start"
+  + " of the line."
+
+test "a range that runs onto a second line is queried there" with scenarios {
+  (first, second) = each(
+    ("Mon 1/4/2027 nanny sick", "  until Fri 1/8"),
+    ("Mon 1/4/2027 9am-7pm", "until Fri 1/8"),
+    ("Mon 1/4/2027 9am-7pm", "to Fri 1/8 9am-7pm"),
+  )
+  week = Case { booked: full_time, okafor: "{first}\n{second}" }
+  week.asks(["okafor:3: {split_range}", "    {second.trim()}"])
+}
+
+test "dates that are listed above a day off are queried, whatever the week" with scenarios {
+  week = Case {
+    booked: full_time,
+    okafor: "Mon 2/15/2027\nTue 2/16\nWed 2/17\nnanny vacation",
+    week: each("2027-02-15", "2027-01-04"),
+  }
+
+  week.asks([
+    "okafor:2: {unused_date}",
+    "    Mon 2/15/2027",
+    "okafor:3: {unused_date}",
+    "    Tue 2/16",
+  ])
+}
+
+test "a date with only a remark is queried, even with no booking" with scenarios {
+  week = Case { booked: "", okafor: "1/4/2027 9am-5pm\n7/12/2027 # we're away\n1/5 9am-9pm" }
+  week.asks(["okafor:3: {unused_date}", "    7/12/2027"])
+}
