@@ -31,6 +31,7 @@
 15. The minimum visit never makes a family's billed time shorter.
 16. An agreement with no "Minimum visit" line has no added time, and no mention of it.
 17. A day off with neither a year nor a weekday never reaches a statement.
+18. Every date in the notes has care or a day off, or is queried.
 
 ## Other rules
 - Each family answers for the overtime that its hours would have made alone, and the rest is halved.
@@ -71,6 +72,10 @@
 - A date or a time on the "Family:" line is queried. Anything else there is part of the name.
 - A remark ends with its line, and any of Unicode's line breaks ends a line.
 - A line that has a date has to give one before its first time, even below a heading.
+- A date isn't asked what happened while it has another question, or while a line under it can't be
+  read. A drop-off counts as care, even if it's still open.
+- A line begins with "to" or "until" even after a bullet or a dash. Its date still ends the heading
+  above it, and is the date before for the next.
 - Care past Sunday midnight is divided between the two weeks. The statement counts the stretches
   that are wholly in other weeks, and says if a family has none in this one.
 - A weekday needs a date, and has to agree with it. If that date has no year, the question suggests
@@ -96,8 +101,8 @@
   guessed wrongly, the range is queried.
 - The question about a year that a day off would move takes the place of its line's other question.
   A "2/29" gets it too, if that's a real day only with the days off, or only without them.
-- A dated day off is a line of days off even with care under it. A heading with nothing under it
-  isn't one, and a day off with its own date isn't under the heading above it.
+- A dated day off is a line of days off even with care under it. A day off with its own date isn't
+  under the heading above it.
 - A day off with "from" needs a whole range, so "nanny vacation from 1/4" is queried. So is
   "1/4 until 1/8".
 - With no booking, the words for a day off are queried like any other that isn't understood.

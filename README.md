@@ -83,6 +83,11 @@ Each family keeps a file, which may run on for many weeks.
     Fri 1/8 7pm - Sat 1/9 1am overnight
 
 - A date comes before its times, and holds until the next date. In 1/4, the month is first.
+- **Every date needs care or a day off,** on its line or under it before the next date. Any other is
+  queried, whatever the week, even if it has a remark. If nothing happened that day, put # at the
+  start of the line.
+- A range can't run onto a second line. A line that begins with "to" or "until" and then a date is
+  queried, whatever follows.
 - Notes may be out of order, but **write the year in a file's first date, and after any jump of six
   months or more, either way.** Once a file has given a year, a date with none takes the year that
   puts it closest to the date written just before it.

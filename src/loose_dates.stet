@@ -1,15 +1,20 @@
-// Finds the dates that can be read, but that the notes don't tie down.
+// Finds the dates that can be read, but that the notes don't tie down: one with nothing noted for
+// it, and a day off's whose year would be a guess.
 import ./outline { Entry }
 import ./queries { Doubt, Query }
 import ./written { Day }
 
-// Asks once about each line that has such a date, unless the line is queried already.
+// Asks once about each line that has such a date, unless the line is queried already. A line that
+// couldn't be read may be the care or the day off of the date above it.
 pub fn find(entries: [Entry]) -> List<Query> {
   var queries = List<Query>()
   for at, entry in entries {
     if not entry.is_read or entry.days.is_empty() { continue }
 
-    if is_vague_day_off(entry, outline.under(entries, at)) {
+    under = outline.under(entries, at)
+    if entry.topic is none and under.all(line => line.topic is none) {
+      queries.push(Query { line: entry.line, doubt: :unused_date })
+    } else if is_vague_day_off(entry, under) {
       queries.push(Query { line: entry.line, doubt: :no_year_or_weekday })
     }
   }

@@ -57,6 +57,26 @@ test "every date in a file that's accepted has care or a day off" {
   }
 }
 
+test "just the dates with nothing noted before the next are asked about" {
+  for kinds in short_files() {
+    var unused = List<Query>(), is_noted = false
+    for index, kind in reverse kinds {
+      if kind.is_note { is_noted = true }
+      if not kind.has_date() { continue }
+
+      if not is_noted {
+        unused.insert(0, Query { line: index + 2, doubt: :unused_date })
+      }
+
+      is_noted = false
+    }
+
+    var asked = List<Query>()
+    _ = noted_dates(file_of(kinds)) catch e { asked = e.queries }
+    expect (kinds, asked) == (kinds, unused)
+  }
+}
+
 test "a range that's broken across two lines keeps all of its days, or is queried" {
   range = each("Mon 1/4/2027 <to> Fri 1/8", "from Jan 4, 2027 <to> Jan 8")
   line = each(

@@ -162,6 +162,16 @@ fn read_items(
   (items, is_overnight)
 }
 
+const punctuation_or_dash = ascii_set(" .:@*-")
+
+// Returns the date of a line that begins like "until Fri 1/8", whatever follows it.
+pub fn range_end(line: Str) -> Day? {
+  text = written.tidy(line)
+  start = text.skip(0, punctuation_or_dash)
+  some((:link(:until), size)) = read_phrase(text[start..]) else return none
+  written.read_date(text[text.skip(start + size, punctuation_or_dash)..]) catch _ { none }
+}
+
 fn read_phrase(text: Str) -> (Meaning, Size)? {
   if text.starts_with("-") { return (:link(:dash), 1) }
   for (phrase, meaning) in phrases {

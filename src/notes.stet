@@ -160,8 +160,13 @@ fn Reader.add_note(edit self, line: Line, week: Week) fails Doubt {
   // A line that's queried has an entry too, since its dates still guide the next.
   @entries.push(Entry { line: line.number, days: [], topic: :care })
   edit entry = @entries[@entries.size - 1]
-  if @has_bookings and off_line.mentions_one(line.text) {
-    entry.topic = :days_off
+  if @has_bookings and off_line.mentions_one(line.text) { entry.topic = :days_off }
+
+  if note_line.range_end(line.text) is some(day) {
+    entry.days.push(day)
+    @context.dates.advance(day, week.monday)
+    fail Doubt.split_range
+  } else if entry.topic is some(:days_off) {
     found = off_line.read(line.text, line.number, week.monday, edit @context.dates, edit entry.days)
     @days_off.append(found)
   } else {

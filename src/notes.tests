@@ -140,7 +140,7 @@ test "a year is carried from date to date, and not from a remark" {
 }
 
 test "the date before may be a heading, or on the same line" {
-  expect days_of_care(["1/4/2027", "3/1/24{each("\n", " 8am-5pm, ")}3/2"])
+  expect days_of_care(["1/4/2027", "3/1/24{each("\n8am-5pm\n", " 8am-5pm, ")}3/2"])
     .ends_with("2024-03-02 2027-01-04")
 }
 
@@ -274,8 +274,13 @@ test "a heading is a line of days off only if that's all that it has under it" {
   expect queries_below_care(["8/2/2027", "holiday", "nanny sick", "1/5 9am-9pm"]) == "6 moved_year"
   expect queries_below_care(["Mon 5/31", "holiday", "Mon 9/6", "holiday"]) == "5 moved_year"
 
-  under = each("", "8/3/2027 holiday", "holiday\n9am-5pm", "9am-5pm\nholiday")
-  expect queries_below_care(["8/2/2027", under, "8/4 9am-9pm"]) == ""
+  (under, asked) = each(
+    ("", "3 unused_date"),
+    ("8/3/2027 holiday", "3 unused_date"),
+    ("holiday\n9am-5pm", ""),
+    ("9am-5pm\nholiday", ""),
+  )
+  expect queries_below_care(["8/2/2027", under, "8/4 9am-9pm"]) == asked
 }
 
 test "care under a day off doesn't vouch for its year" {
@@ -297,7 +302,8 @@ test "the year is asked for in place of its line's other question, and the rest 
 
 test "a leap day that's real only with the days off, or only without, is asked for its year" {
   expect queries_below_care(["12/24/2027 holiday", "2/29 9am-5pm"]) == "4 moved_year"
-  expect queries_below_care(["1/4/2028", "9/4/2028 holiday", "2/29 9am-5pm"]) == "5 moved_year"
+  expect queries_below_care(["1/4/2028 9am-5pm", "9/4/2028 holiday", "2/29 9am-5pm"])
+    == "5 moved_year"
   expect queries_below_care(["Mon 2/15 holiday", "2/{each(29, 30)} 9am-5pm"]) == "4 no_such_date"
 }
 
@@ -329,6 +335,27 @@ test "each such day off is asked about, in order with the other questions" {
 test "a date of care needs neither, even above what may not be a day off" {
   expect queries_below_care(["1/5 9am-5pm", "Wed 1/6 holiday", "1/7 9am-5pm"]) == ""
   expect queries_below_care(["1/5 9am-5pm", "sick"]) == `4 whose_day_off("sick")`
+}
+
+test "a line that begins with \"to\" or \"until\" and a date is queried, whatever follows" {
+  start = each("to ", "Until ", "- until: ", "• TO–")
+  rest = each("", " 9am-7pm", " out 1am overnight", " nanny sick", " - 1/12 holiday", " or so")
+  expect queries_below_care(["{start}{each("Fri 1/8", "Jan 8th")}{rest}"]) == "3 split_range"
+}
+
+test "the date of such a line ends the heading above it, and guides the next" {
+  expect queries_below_care(["Tue 1/5", "until Fri 1/8 nanny sick"])
+    == "3 unused_date, 4 split_range"
+  expect queries_below_care(["to 1/7/2028", "Mon 1/10 9am-5pm"]) == "3 split_range"
+}
+
+test "a line may still begin with \"to\" or \"until\" and a time" {
+  expect outcome(["Family: A", "1/4 in 8am", "{each("to", "until")} 5pm out"]) == "A [540]"
+}
+
+test "a heading isn't asked what happened while a line under it can't be read" {
+  expect outcome(["Family: A", "1/4", "8am-5:30", "1/5", "1/6 8am-5:30"])
+    == "3 no_am_or_pm, 4 unused_date, 5 no_am_or_pm"
 }
 
 test "a damaged day off is read or queried, and never panics" (at: u8, inserted: Text, cut: u8) {

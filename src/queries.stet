@@ -24,6 +24,8 @@ pub type Doubt =
   | unmatched_time
   | backward_range
   | misplaced_date
+  | unused_date
+  | split_range
   | no_family
   | second_family
   | note_in_name
@@ -63,6 +65,12 @@ pub fn Doubt.question(self) -> Text {
     :backward_range =>
       "When did this end? If it was the next day, write that date and \"overnight\"."
     :misplaced_date => "Which time does that date go with? Write each date before its time."
+    :unused_date =>
+      "What happened on this date? Note its care or its day off. If nothing happened, put # at the"
+        + " start of the line."
+    :split_range =>
+      "Does this go on from the line above? Write a range of days off on one line, and each day of"
+        + " care with its own times."
     :no_family => "Whose notes are these? Begin with a line such as \"Family: Okafor\"."
     :second_family => "Whose notes are these? The family has already been named."
     :note_in_name => "Is that date or time part of the name? Put it on a line of its own."

@@ -70,7 +70,7 @@ fn reading_with(file: [Jotting], dates: [Date]) -> Reading {
   var noted = Set<(Int, Date)>(), at = 0
   for index, jotting in file {
     days = dates[at].through(dates[at + jotting.dates.size - 1])
-    if jotting.shape is not :heading { noted.extend(days.map(day => (index, day))) }
+    noted.extend(days.map(day => (index, day)))
     at += jotting.dates.size
   }
 
@@ -131,6 +131,13 @@ fn without_questions(take jottings: List<Jotting>, monday: Date) -> List<Jotting
   file
 }
 
+// Expects the question to be about a heading with nothing under it, and puts care there.
+fn answer_heading(edit file: List<Jotting>, line: Int, doubt: Str) {
+  edit jotting = file[(line - 2) / 3]
+  expect doubt == "unused_date" and jotting.shape is :heading
+  jotting.shape = :headed_care
+}
+
 const files_for_a_seed = 10
 
 test "noting a day off never moves another date without a question" (seed: u64) {
@@ -168,8 +175,10 @@ test "a day off that's accepted is on the date that was meant" (seed: u64) {
 test "a file with the year in every date is read as it was meant" (seed: u64) {
   var rng = random.new(seed)
   for _ in 0..files_for_a_seed {
-    file = any_file(any_monday(edit rng), 100, edit rng)
-    expect read(file, any_monday(edit rng)) == as_meant(file)
+    var file = any_file(any_monday(edit rng), 100, edit rng)
+    monday = any_monday(edit rng)
+    for (line, doubt) in read(file, monday).queries { answer_heading(edit file, line, doubt) }
+    expect read(file, monday) == as_meant(file)
   }
 }
 
@@ -201,7 +210,7 @@ fn relies_on_a_day_off(file: [Jotting], index: Int) -> Bool {
   time.days_between(others[others.size - 1].meant, first.meant) > five_months
 }
 
-test "a long file is read as meant, once its questions about days off are answered" (seed: u64) {
+test "a long file is read as meant, once its questions about dates are answered" (seed: u64) {
   var rng = random.new(seed), file = with_lapses(long_file(edit rng), edit rng)
   monday = after(file[0].dates[0].meant, rng.below(2000)).monday()
   while read(file, monday).queries is [(line, doubt), ..] {
@@ -209,9 +218,11 @@ test "a long file is read as meant, once its questions about days off are answer
     if doubt == "moved_year" {
       expect relies_on_a_day_off(file, index)
       file[index].dates[0].has_year = true
-    } else {
-      expect doubt == "no_year_or_weekday" and file[index].is_vague()
+    } else if doubt == "no_year_or_weekday" {
+      expect file[index].is_vague()
       file[index].dates[0].has_weekday = true
+    } else {
+      answer_heading(edit file, line, doubt)
     }
   }
 
@@ -255,6 +266,7 @@ fn modeled_doubt(file: [Jotting], monday: Date) -> Text? {
   (first, end) = (own[0], own[own.size - 1])
   if end < first { return "backward_days_off" }
   if time.days_between(first, end) >= 60 { return "long_days_off" }
+  if last.shape is :heading { return "unused_date" }
   if last.is_vague() { "no_year_or_weekday" } else { none }
 }
 

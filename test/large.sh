@@ -40,9 +40,9 @@ grep -q "C's 33,593 stretches outside this week" out
 
 # The same century, with a year in only its first date.
 awk 'BEGIN {
-  print "Family: C\n1/1/2000"
+  print "Family: C"
   for (y = 2000; y < 2100; y++) for (m = 1; m <= 12; m++) for (d = 1; d <= 28; d++)
-    printf "%d/%d 8am-5pm\n", m, d
+    printf "%d/%d%s 8am-5pm\n", m, d, (count++ ? "" : "/2000")
 }' > e
 "$PROGRAM" agreement e d --week 2027-01-04 > same
 cmp out same
@@ -88,25 +88,25 @@ grep -q '^Worked 0h 00m, with 120h 00m guaranteed' out
 # The century of care again, with every day under a heading, and a holiday after each. Then a summer
 # vacation would move every date of a second century, and just the first of them is asked about.
 headed_century() {
-  awk -v first="$1" 'BEGIN {
+  awk -v first="$1" -v year="$2" 'BEGIN {
     split("Sun Mon Tue Wed Thu Fri Sat", days)
     split("0 3 2 5 0 3 5 1 4 6 2 4", shifts)
     for (y = first; y < first + 100; y++) for (m = 1; m <= 12; m++) for (d = 1; d <= 28; d++) {
       n = y - (m < 3)
       weekday = days[(n + int(n / 4) - int(n / 100) + int(n / 400) + shifts[m] + d) % 7 + 1]
-      printf "%d/%d\n8am-5pm\n%s %d/%d\nholiday\n", m, d, weekday, m, d
+      printf "%d/%d%s\n8am-5pm\n%s %d/%d\nholiday\n", m, d, (count++ ? "" : year), weekday, m, d
     }
   }'
 }
-{ head -n 2 e; headed_century 2000; } > headed
+{ echo 'Family: C'; headed_century 2000 /2000; } > headed
 "$PROGRAM" generous headed d --week 2027-01-04 > out
 grep -q '^Worked 63h 00m' out
-{ cat headed; echo '8/2/2100 nanny vacation'; headed_century 2101; } > moved
+{ cat headed; echo '8/2/2100 nanny vacation'; headed_century 2101 ''; } > moved
 code=0
 "$PROGRAM" generous moved d --week 2027-01-04 2> err || code=$?
 test "$code" = 1
 test "$(grep -c '^moved:' err)" = 1
-grep -q '^moved:134404: Which year' err
+grep -q '^moved:134403: Which year' err
 
 # Every one of those vacations clashes with the other family's care.
 sed 's/Family: C/Family: D/' e > present
