@@ -162,3 +162,12 @@ test "each mistake in the agreement is explained" with scenarios {
     expect run.stderr.starts_with("nanny-pay: terms: {message}")
   })
 }
+
+test "one family's half isn't taken for the shared rate" with scenarios {
+  with_sample(() => {
+    write_file("terms", agreed.replace("Shared rate: $32.50", "Shared rate: $16.25"))
+    expect run_command("terms okafor levy --week 2027-01-04") == refusal(
+      "terms: the shared rate is for both families together, and can't be below the solo rate"
+    )
+  })
+}
