@@ -58,6 +58,9 @@ pub fn Problem.message(self) -> Text {
 
 // No term has a default, since that would be a term that nobody agreed to.
 pub fn read(file: Str) -> Agreement fails Problem {
+  // An hour with both children never has a lower rate than an hour with one.
+  claim if succeeds { result.terms.solo_rate <= result.terms.shared_rate }
+
   var given = Map<Term, Entry>(), booked = List<Booking>()
   for line in lines.of(file) {
     (label, value) = line.labeled() else fail Problem.unknown_term(line.number)

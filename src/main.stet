@@ -83,6 +83,9 @@ fn run(options: Options) {
     }
   }
 
+  // Nor on terms where a second child would be a pay cut.
+  claim before statement.text(_, given, _, _) { given.terms.solo_rate <= given.terms.shared_rate }
+
   // What's printed is the statement, and the family whose name sorts first is its first.
   claim before io.write_stdout(printed) {
     last statement.text returned text and printed == text.bytes

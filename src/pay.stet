@@ -160,6 +160,29 @@ pub proof fn one_family_pays_for_its_own_overtime(week: Hours, longer: Hours, te
   }
 }
 
+// If the other child comes too, for some of the solo hours, the nanny isn't paid less. Each of the
+// seven lines may be rounded the other way.
+pub proof fn a_second_child_is_no_pay_cut(week: Hours, fuller: Hours, terms: Terms) {
+  require terms.solo_rate <= terms.shared_rate
+  require fuller.worked() == week.worked(), fuller.shared >= week.shared
+
+  spec slip = payslip(week, terms)
+  spec with_both = payslip(fuller, terms)
+  claim with_both.total().units > slip.total().units - 7
+
+  // The overtime is the same, so some time has only moved from the solo rate to the shared one.
+  spec moved = with_both.shared.time - slip.shared.time
+  prove moved >= 0
+  prove moved * terms.shared_rate.units >= moved * terms.solo_rate.units
+  prove with_both.unworked.time == slip.unworked.time
+  prove with_both.first.solo.time + with_both.second.solo.time
+    == slip.first.solo.time + slip.second.solo.time - moved
+  prove with_both.shared_overtime.time
+      + with_both.first.overtime.time
+      + with_both.second.overtime.time
+    == slip.shared_overtime.time + slip.first.overtime.time + slip.second.overtime.time
+}
+
 // The guarantee is in hours, so in dollars it's worth at least the lowest rate. Each of the seven
 // lines may be rounded down by less than half a cent.
 pub proof fn the_guarantee_is_paid(week: Hours, terms: Terms, lowest: Rate) {
