@@ -32,6 +32,8 @@
 16. An agreement with no "Minimum visit" line has no added time, and no mention of it.
 17. A day off with neither a year nor a weekday never reaches a statement.
 18. Every date in the notes has care or a day off, or is queried.
+19. An hour with both children never has a lower rate than an hour with one, unless only the hour
+    with one is overtime.
 
 ## Other rules
 - Each family answers for the overtime that its hours would have made alone, and the rest is halved.

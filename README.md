@@ -13,7 +13,8 @@ and lost output with 3.
 
 ## The agreement
 
-These six lines are required. Rates are in dollars an hour.
+These six lines are required. Rates are in dollars an hour. **The shared rate is for both families
+together,** so one that's below the solo rate is refused.
 
     Solo rate: $24.00
     Shared rate: $32.50      # for both families together

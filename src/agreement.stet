@@ -29,6 +29,7 @@ pub type Problem =
   | bad_hours(line: Int)
   | bad_minimum(line: Int)
   | cheap_overtime
+  | cheap_sharing
   | bad_booking(line: Int)
   | backward_booking(line: Int)
   | bad_days(line: Int)
@@ -46,6 +47,8 @@ pub fn Problem.message(self) -> Text {
       "line {line}: expected hours, such as 2.5, above 0 and up to 12 in whole minutes"
     :cheap_overtime =>
       "the overtime rate is in dollars an hour, and can't be below the solo or the shared rate"
+    :cheap_sharing =>
+      "the shared rate is for both families together, and can't be below the solo rate"
     :bad_booking(line) =>
       "line {line}: expected a booking, such as \"Mon-Thu 8:30am-5:30pm for Okafor\""
     :backward_booking(line) =>
@@ -83,6 +86,9 @@ pub fn read(file: Str) -> Agreement fails Problem {
 
   // Someone who writes 1.5 means time and a half, and not $1.50.
   if terms.overtime_rate < max(terms.solo_rate, terms.shared_rate) { fail Problem.cheap_overtime }
+
+  // Shares often quote a rate for each family, which is half of this one.
+  if terms.shared_rate < terms.solo_rate { fail Problem.cheap_sharing }
 
   Agreement { terms, schedule: schedule(booked, given) }
 }

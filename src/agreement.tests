@@ -43,6 +43,11 @@ test "overtime can't be a pay cut" {
   expect read(sample.replace("$48", "32")).terms.overtime_rate == 32
 }
 
+test "the shared rate may equal the solo rate, but not be below it" {
+  expect read(sample.replace("32", each("0", "16", "24.49"))) fails :cheap_sharing
+  expect read(sample.replace("32", "24.50")).terms.shared_rate == 24.50
+}
+
 type Cents = Int where 0 <= it <= 100_000_000
 type Twentieths = Int where 0 <= it <= 168 * 20  // of an hour, so three minutes each
 
@@ -66,6 +71,8 @@ test "any terms are read back, in any order" (
   rng.shuffle(edit written)
   if overtime < solo or overtime < shared {
     expect read(written.join("\n")) fails :cheap_overtime
+  } else if shared < solo {
+    expect read(written.join("\n")) fails :cheap_sharing
   } else {
     expect read(written.join("\n")).terms == Terms {
       solo_rate: Usd.units(solo),

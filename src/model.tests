@@ -19,7 +19,7 @@ data Visit { gap: Gap, length: Length }
 
 data Deal {
   solo: Cents,
-  shared: Cents,
+  second_child: Cents,  // This is what the shared rate adds to the solo rate.
   premium: Cents,
   guaranteed: Cents,
   overtime_after: HourCount,
@@ -28,14 +28,16 @@ data Deal {
   vacation_days: Allowance = 0,
 }
 
-fn Deal.overtime(self) -> Int { max(@solo, @shared) + @premium }
+fn Deal.shared(self) -> Int { @solo + @second_child }
+
+fn Deal.overtime(self) -> Int { @shared() + @premium }
 
 fn money(cents: Int) -> Text { "${(cents / 100).with_commas()}.{(cents % 100).zero_pad(2)}" }
 
 fn Deal.file(self) -> Text {
   """
     Solo rate: {money(@solo)}
-    Shared rate: {money(@shared)}
+    Shared rate: {money(@shared())}
     Overtime rate: {money(@overtime())}
     Guaranteed rate: {money(@guaranteed)}
     Overtime after: {@overtime_after}
@@ -239,7 +241,7 @@ fn pay_items(deal: Deal, a: Str, b: Str, week: Counts, guaranteed: Int) -> List<
   b_over = own_overtime(deal, week, week.b, week.a)
   unworked = 60 * max(guaranteed - week.either, 0)
   [
-    item("Shared", "both", 60 * week.both - over(week.both, deal), deal.shared),
+    item("Shared", "both", 60 * week.both - over(week.both, deal), deal.shared()),
     item("Solo", a, 60 * (week.a - week.both) - a_over, deal.solo),
     item("Solo", b, 60 * (week.b - week.both) - b_over, deal.solo),
     item("Overtime", "both", over(week.both, deal), deal.overtime()),
@@ -492,7 +494,7 @@ test "a full week's statement matches the model's" with scenarios {
   longest = each(300, 900)
   deal = Deal {
     solo: 2401,
-    shared: 3253,
+    second_child: 852,
     premium: 1627,
     guaranteed: 3007,
     overtime_after,
