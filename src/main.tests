@@ -171,3 +171,11 @@ test "one family's half isn't taken for the shared rate" with scenarios {
     )
   })
 }
+
+test "a word with care after it is to be taken out, and not put behind a #" with scenarios {
+  expect_question(
+    ["1/5/2027 9am-noon and 1pm-5pm"],
+    2,
+    "What does \"and\" mean? Take it out, and write just the dates and times that count.",
+  )
+}
