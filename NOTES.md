@@ -59,6 +59,10 @@
   week being paid. A family's unpaired notes are queried once all of its lines can be read.
 - Notes are paired in order of time, so an answer can go anywhere in the file. Any word that isn't
   understood is queried.
+- A word that isn't understood is to be taken out if a date or a time is after it or joined to it,
+  as in "(1pm-5pm)". That goes for the questions about days off too, where "until" between dates
+  isn't understood. "noon" counts as a time, but a weekday alone isn't a date. Any other question
+  about a word suggests a #, and so does a day off with times and no unknown word.
 - A note repeats an earlier one if it has the same action and minute, however it's spelled. A line
   with repeats is queried once, naming the line that its first repeat came from. Only the first copy
   is paired, so that's the one that needs any "overnight". A drop-off after the week may be repeated.

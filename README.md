@@ -89,6 +89,8 @@ Each family keeps a file, which may run on for many weeks.
   start of the line.
 - A range can't run onto a second line. A line that begins with "to" or "until" and then a date is
   queried, whatever follows.
+- A word that isn't understood is queried. A # hides the rest of its line, so if a date or a time
+  follows the word, take the word out.
 - Notes may be out of order, but **write the year in a file's first date, and after any jump of six
   months or more, either way.** Once a file has given a year, a date with none takes the year that
   puts it closest to the date written just before it.

@@ -45,3 +45,15 @@ test "a # is suggested just where it would hide no date or time" {
     expect (line, question.contains("Take it out")) == (line, has_date_or_time(after))
   }
 }
+
+test "a date or a time counts even with a mark beside it, or with no AM or PM" {
+  rest = each("and 1pm!", "(1pm-5pm)", "&noon?", "then “1/6”", "and 1:00", "lunch:1pm", "or 2/30")
+  :asked(question) = read("1/5 9am-11am {rest}") else panic("a stray word is queried")
+  expect question.contains("Take it out") and not question.has('#')
+}
+
+test "a number, a weekday or \"afternoon\" isn't a date or a time" {
+  rest = each("ate 2 eggs", "late again Tue", "slept all afternoon")
+  :asked(question) = read("1/5 9am-11am {rest}") else panic("a stray word is queried")
+  expect question.ends_with("put # before it.")
+}

@@ -149,6 +149,14 @@ test "an unclear day off is queried" with scenarios {
       "1/5 sick",
       "Does \"sick\" mean the nanny? Write \"nanny sick\", or for the child put # before it.",
     ),
+    (
+      "sick Tue 1/5",
+      "Does \"sick\" mean the nanny? Write \"nanny sick\". Is it the child? Take it out, and write just the dates and times that count.",
+    ),
+    (
+      "Tue 1/5 nanny sick until Fri 1/8",
+      "Is this a day off? Write only a date or a range, and \"holiday\", \"nanny sick\" or \"nanny vacation\". Is a word only a remark? Take it out, and write just the dates and times that count.",
+    ),
     ("1/8 - 1/5 holiday", "Which days are meant? 2027-01-08 to 2027-01-05 runs backward."),
     (
       "1/5 to 3/6 nanny vacation",

@@ -150,7 +150,7 @@ fn read_items(
       is_date_unused = true
       at += day.size
     } else {
-      fail Doubt.unknown_word(rest.cut(' ').0)
+      fail Doubt.unknown_word(rest.cut(' ').0, written.remedy(rest))
     }
 
     at = text.skip(at, punctuation)
@@ -170,6 +170,16 @@ pub fn range_end(line: Str) -> Day? {
   start = text.skip(0, punctuation_or_dash)
   some((:link(:until), size)) = read_phrase(text[start..]) else return none
   written.read_date(text[text.skip(start + size, punctuation_or_dash)..]) catch _ { none }
+}
+
+// Returns the size of the phrase, the time or the date that tidy text starts with.
+pub fn understood_size(text: Str) -> Size? {
+  if read_phrase(text) is some((_, size)) { return size }
+
+  time = written.read_time(text, :twenty_four_hour) catch _ { none }
+  if time is some(found) { return found.size + read_season(text[found.size..]).1 }
+
+  (written.read_date(text) catch _ { none })?.size
 }
 
 fn read_phrase(text: Str) -> (Meaning, Size)? {

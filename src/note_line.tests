@@ -39,9 +39,9 @@ test "a line may have several stretches or dates" {
 }
 
 test "a word that isn't understood is queried" {
-  expect notes("1/4 8am-5pm canceled") fails :unknown_word("canceled")
-  expect notes("1/4 no pickup 5pm") fails :unknown_word("no")
-  expect notes("1/4 17:30 pickup PM") fails :unknown_word("pm")
+  expect notes("1/4 8am-5pm canceled") fails :unknown_word("canceled", :hash)
+  expect notes("1/4 no pickup 5pm") fails :unknown_word("no", :take_out)
+  expect notes("1/4 17:30 pickup PM") fails :unknown_word("pm", :hash)
 }
 
 test "a time and its action have to come together" {

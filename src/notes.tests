@@ -334,7 +334,7 @@ test "each such day off is asked about, in order with the other questions" {
 
 test "a date of care needs neither, even above what may not be a day off" {
   expect queries_below_care(["1/5 9am-5pm", "Wed 1/6 holiday", "1/7 9am-5pm"]) == ""
-  expect queries_below_care(["1/5 9am-5pm", "sick"]) == `4 whose_day_off("sick")`
+  expect queries_below_care(["1/5 9am-5pm", "sick"]) == `4 whose_day_off("sick", hash)`
 }
 
 test "a line that begins with \"to\" or \"until\" and a date is queried, whatever follows" {

@@ -2,7 +2,8 @@
 import time { Date }
 import ./dates { Dates }
 import ./days_off { DayOff, Reason }
-import ./queries { Doubt }
+import ./note_line
+import ./queries { Doubt, Remedy }
 import ./written { Day }
 
 const longest_range = 60
@@ -42,7 +43,7 @@ pub fn read(
       | [:starting, :date(first), :link, :date(last), :off(reason)]
       | [:off(reason), :date(first), :link, :date(last)]
       | [:off(reason), :starting, :date(first), :link, :date(last)] => (reason, first, last)
-    else => fail Doubt.unclear_day_off
+    else => fail Doubt.unclear_day_off(:hash)
   }
 
   if last < first { fail Doubt.backward_days_off(first, last) }
@@ -59,10 +60,9 @@ fn read_items(text: Str, monday: Date, edit dates: Dates, edit days: List<Day>) 
   var items = List<Item>(), end = 0, at = text.skip(0, punctuation)
   while at < text.size {
     rest = text[at..]
-    if phrases.first_where(((phrase, _)) => written.starts_with_word(rest, phrase))
-        is some((phrase, item)) {
+    if read_phrase(rest) is some((item, size)) {
       if item is some(meant) { items.push(meant) }
-      end = at + phrase.size
+      end = at + size
     } else if written.read_date(rest) is some(day) {
       days.push(day)
       dates.advance(day, monday)
@@ -71,14 +71,35 @@ fn read_items(text: Str, monday: Date, edit dates: Dates, edit days: List<Day>) 
       end = at + day.size
     } else {
       for word in ["sick", "vacation"] {
-        if written.starts_with_word(rest, word) { fail Doubt.whose_day_off(word) }
+        if written.starts_with_word(rest, word) { fail Doubt.whose_day_off(word, remedy(rest)) }
       }
 
-      fail Doubt.unclear_day_off
+      fail Doubt.unclear_day_off(remedy(rest))
     }
 
     at = text.skip(end, punctuation)
   }
 
   items
+}
+
+fn read_phrase(text: Str) -> (Item?, Size)? {
+  for (phrase, item) in phrases {
+    if written.starts_with_word(text, phrase) { return (item, phrase.size) }
+  }
+
+  none
+}
+
+// The line may be a note of care, as in "in 9am, out 1pm, sick", so this passes over those words to
+// find the one that isn't understood. But "until" isn't understood straight after a day off's date.
+fn remedy(rest: Str) -> Remedy {
+  if written.starts_with_word(rest, "until") { return written.remedy(rest) }
+
+  var at = 0
+  while (read_phrase(rest[at..])?.1 else note_line.understood_size(rest[at..])) is some(size) {
+    at = rest.skip(at + size, punctuation)
+  }
+
+  written.remedy(rest[at..])
 }

@@ -37,8 +37,11 @@ test "a range covers from one to sixty days" {
 }
 
 test "sick and vacation alone may mean the child" {
-  expect days(each("1/5 sick", "Sick", "1/5 nanny vacation, sick")) fails :whose_day_off("sick")
-  expect days("1/5 - 1/8 on vacation") fails :whose_day_off("vacation")
+  expect days(each("1/5 sick", "Sick", "1/5 nanny vacation, sick")) fails :whose_day_off(
+    "sick",
+    :hash,
+  )
+  expect days("1/5 - 1/8 on vacation") fails :whose_day_off("vacation", :hash)
 }
 
 test "nothing else may be on the line" {
@@ -57,7 +60,7 @@ test "nothing else may be on the line" {
     "nanny vacation from 1/5",
     "1/5 to nanny vacation",
   )
-  expect days(line) fails :unclear_day_off
+  expect days(line) fails :unclear_day_off(_)
 }
 
 test "its dates are checked as any note's are" {

@@ -2,6 +2,9 @@
 import time { Date, TimeOfDay }
 import zone
 
+// How to be rid of a word that isn't understood.
+pub type Remedy = hash | take_out
+
 pub type Doubt =
   | unread_am_or_pm
   | no_am_or_pm
@@ -20,7 +23,7 @@ pub type Doubt =
   | no_drop_off
   | not_overnight
   | repeats(line: Int)
-  | unknown_word(Text)
+  | unknown_word(Text, Remedy)
   | unmatched_time
   | backward_range
   | misplaced_date
@@ -30,8 +33,8 @@ pub type Doubt =
   | second_family
   | note_in_name
   | unknown_clock
-  | unclear_day_off
-  | whose_day_off(word: Text)
+  | unclear_day_off(Remedy)
+  | whose_day_off(word: Text, Remedy)
   | backward_days_off(first: Date, last: Date)
   | long_days_off(first: Date, last: Date)
   | sick_and_vacation(Date)
@@ -59,7 +62,8 @@ pub fn Doubt.question(self) -> Text {
     :not_overnight =>
       "When was the other end of this overnight? The pickup has to be on the next date."
     :repeats(line) => "Was this noted twice? It repeats line {line}."
-    :unknown_word(word) => "What does \"{word}\" mean? If it's a remark, put # before it."
+    :unknown_word(word, :hash) => "What does \"{word}\" mean? If it's a remark, put # before it."
+    :unknown_word(word, :take_out) => "What does \"{word}\" mean? {take_it_out}"
     :unmatched_time =>
       "Which time goes with what? Write \"drop-off 8am\", \"5pm pickup\" or \"8am-5pm\"."
     :backward_range =>
@@ -75,17 +79,24 @@ pub fn Doubt.question(self) -> Text {
     :second_family => "Whose notes are these? The family has already been named."
     :note_in_name => "Is that date or time part of the name? Put it on a line of its own."
     :unknown_clock => "Which clock is meant? Write \"12-hour\" or \"24-hour\"."
-    :unclear_day_off =>
-      "Is this a day off? Write only a date or a range, and \"holiday\", \"nanny sick\" or"
-        + " \"nanny vacation\". If it's a remark, put # before it."
-    :whose_day_off(word) =>
+    :unclear_day_off(:hash) => "{which_day_off} If it's a remark, put # before it."
+    :unclear_day_off(:take_out) => "{which_day_off} Is a word only a remark? {take_it_out}"
+    :whose_day_off(word, :hash) =>
       "Does \"{word}\" mean the nanny? Write \"nanny {word}\", or for the child put # before it."
+    :whose_day_off(word, :take_out) =>
+      "Does \"{word}\" mean the nanny? Write \"nanny {word}\". Is it the child? {take_it_out}"
     :backward_days_off(first, last) => "Which days are meant? {first} to {last} runs backward."
     :long_days_off(first, last) => "Which days are meant? {first} to {last} is over 60 days."
     :sick_and_vacation(date) => "Which day off was {date}? It's noted as both sick and vacation."
     :care_on_day_off(date) => "Was {date} a day off? A drop-off is noted on that date."
   }
 }
+
+const take_it_out = "Take it out, and write just the dates and times that count."
+
+const which_day_off =
+  "Is this a day off? Write only a date or a range, and \"holiday\", \"nanny sick\" or"
+    + " \"nanny vacation\"."
 
 fn which_day(date: Date) -> Text {
   "Which day is meant? {date} is a {zone.format("%A", date.start_of_day())}."

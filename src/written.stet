@@ -2,7 +2,7 @@
 // reads the start of it, and says how much it read.
 import time { TimeOfDay }
 import unicode
-import ./queries { Doubt }
+import ./queries { Doubt, Remedy }
 import ./strptime { Parsed, Strptime }
 
 // Returns the line in lower case, with single spaces, and with spellings that strptime knows.
@@ -210,6 +210,18 @@ pub fn has_date_or_time(name: Str) -> Bool {
   }
 
   false
+}
+
+// What to do about the word that `rest` starts with. A # would hide all that follows it, and a time
+// there may have any mark beside it, as in "&1pm!".
+pub fn remedy(rest: Str) -> Remedy {
+  var plain = ""
+  for c in rest.chars {
+    plain.push_char(if c is 'a'..='z' | '0'..='9' | ':' | '/' | '.' | '-' { c } else { ' ' })
+  }
+
+  has_noon = plain.split_in(ascii_set(" :/.-")).has("noon")
+  if has_noon or has_date_or_time(plain) { :take_out } else { :hash }
 }
 
 fn starts_with_date_or_time(text: Str) -> Bool {
