@@ -151,6 +151,8 @@ the minute at which each day begins.
 - The nanny is paid for the billed hours or the guaranteed hours, whichever is more. Bookings that
   lapse on an unpaid day come off the guarantee, but not below zero. In dollars, the guarantee is
   worth at least its hours at the lowest of the four rates, less 3.5 cents of rounding.
+- If the other child comes too for some solo hours, the pay doesn't fall, apart from 6 cents of
+  rounding. That needs a shared rate of at least the solo rate (see "The command").
 - A family pays alone for no more overtime than would vanish without its solo hours. A family with
   no solo hours is never billed more because the other had more of them.
 - The minimum fills out each short visit from its start, and adds nothing else. Here a visit is an
@@ -211,12 +213,18 @@ These take as given each date as it was written, and whether its line notes care
   heading with only days off under it counts as a line of days off. That this check reads dates just
   as the pay does, and the line number in the question, are only tested.
 - That check never picks a line whose dates all have years, or any line of a file with no day off.
+- A date with no care or day off, on its line or under it before the next date, stops the statement.
+  So does a day off whose date has neither a year nor a weekday, at either end if it's a range. The
+  date's line is picked for a question, unless it couldn't be read, and no other line is picked.
+  That each date on a line of care has a time is only tested, and so is the question that's printed.
 
 ### The command
 
 - No statement is printed if either family's notes were queried, or if a line of care or of days off
   couldn't be read.
 - Nor is there one while a day off clashes, or unless each booking is for just one of the families.
+- Nor if the shared rate, as it was read, is below the solo rate. That an equal or a higher one is
+  accepted is only tested.
 - The family whose name sorts first is the statement's first family, which pays any odd cent.
 - A date's week starts on the Monday on or before it.
 
@@ -243,7 +251,12 @@ tested, and so is telling which lines are below `Clock: 24-hour`.
   going by the week until a year is given, have examples.
 - **Years in a file with days off.** In generated files in any order, leaving out a day off moves no
   other date unless there's a question, and the dates and the first question match a plain model's.
-  Long files in order are read as meant, and are asked for a year only where they rely on a day off.
+  A day off that's accepted is on the date that was meant. Long files in order are read as meant,
+  and are asked only about a date that relies on a day off, a day off with neither a year nor a
+  weekday, or a date with nothing noted.
+- **Ranges on two lines.** A range that's broken at any space keeps its days, or is queried. Lines
+  that begin with "to" or "until" and a date have examples.
+- **The advice about an unknown word,** with a stray word in each gap of ten lines.
 - **Reading the agreement,** with generated terms in any order.
 - **Reading bookings and days off,** with examples of each form, and of what's refused or queried.
 - **Reading the minimum visit,** with examples of each form, and of what's refused.

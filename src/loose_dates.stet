@@ -1,12 +1,30 @@
 // Finds the dates that can be read, but that the notes don't tie down: one with nothing noted for
 // it, and a day off's whose year would be a guess.
-import ./outline { Entry }
+import ./outline { Entry, has_under }
 import ./queries { Doubt, Query }
 import ./written { Day }
 
 // Asks once about each line that has such a date, unless the line is queried already. A line that
 // couldn't be read may be the care or the day off of the date above it.
 pub fn find(entries: [Entry]) -> List<Query> {
+  // Every such date is asked about at its line, and no other line is.
+  claim every at in 0..entries.size {
+    if entries[at].is_read and (is_unused(entries, at) or dates_a_vague_day_off(entries, at)) {
+      any query in result { query.line == entries[at].line }
+    }
+  }
+
+  claim every query in result {
+    any at in 0..entries.size {
+      entries[at].line == query.line
+        and if query.doubt is :unused_date {
+          is_unused(entries, at)
+        } else {
+          dates_a_vague_day_off(entries, at)
+        }
+    }
+  }
+
   var queries = List<Query>()
   for at, entry in entries {
     if not entry.is_read or entry.days.is_empty() { continue }
@@ -34,3 +52,29 @@ fn is_vague_day_off(entry: Entry, under: [Entry]) -> Bool {
 
 // A weekday doesn't give the year, but it's queried if the guess is a year out.
 fn settles_its_year(day: Day) -> Bool { day.year is not none or day.weekday is not none }
+
+pub spec fn is_unused(entries: [Entry], at: Size) -> Bool {
+  at < entries.size
+    and not entries[at].days.is_empty()
+    and entries[at].topic is none
+    and not has_under(entries, at, :care)
+    and not has_under(entries, at, :days_off)
+}
+
+// Whether a day off, on this line or under it, takes a date from here with no year and no weekday.
+pub spec fn dates_a_vague_day_off(entries: [Entry], at: Size) -> Bool {
+  any off in at..entries.size {
+    entries[off].is_read
+      and entries[off].topic is some(:days_off)
+      and (every between in at + 1..=off { entries[between].days.is_empty() })
+      and is_vague(entries[at])
+  }
+}
+
+// Either end of a range of days off will do, but only the last date of care holds for a day off.
+spec fn is_vague(entry: Entry) -> Bool {
+  if entry.days.is_empty() { return false }
+
+  first = if entry.topic is some(:days_off) { 0 } else { entry.days.size - 1 }
+  every day in entry.days[first..] { day.year is none and day.weekday is none }
+}

@@ -44,6 +44,17 @@ pub fn read(file: Str, week: Week, has_bookings: Bool = false) -> Family fails Q
   // Nor is a date whose year depends on a day off.
   claim if succeeds { moved_dates.find_first returned none }
 
+  // Nor a date with nothing noted for it, or a day off with neither a year nor a weekday.
+  claim if succeeds {
+    any loose_dates.find(entries) returned _ {
+      every at in 0..entries.size {
+        entries[at].is_read
+          and not loose_dates.is_unused(entries, at)
+          and not loose_dates.dates_a_vague_day_off(entries, at)
+      }
+    }
+  }
+
   // Nothing is refused without a question.
   claim if fails Queried { queries: asked } { not asked.is_empty() }
 
@@ -66,6 +77,9 @@ pub fn read(file: Str, week: Week, has_bookings: Bool = false) -> Family fails Q
   var reader = Reader { has_bookings }, queries = List<Query>()
   for line in lines.of(file) {
     invariant if queries.is_empty() { note_line.read never failed and off_line.read never failed }
+    invariant if queries.is_empty() {
+      every entry in reader.entries { entry.is_read }
+    }
 
     reader.add(line, week) catch doubt { queries.push(Query { line: line.number, doubt }) }
   }
