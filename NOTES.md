@@ -1,11 +1,7 @@
 # Notes
 
 ## Open questions about the spec
-- **Does the minimum apply to a short visit in, or next to, its family's booked hours?** Read alone,
-  the ticket says so, but rule 10 outranks it. With 9am-5pm booked, coming 4pm-5pm can't cost more
-  than staying home, and 5pm-6pm can't cost more than 9am-6pm. So a visit that's wholly booked adds
-  nothing, and any other takes in the booked time that it meets, even on a paid day off. With
-  9am-10am booked and a minimum of 3 hours, 10am-10:30am is billed until noon, and not 1pm.
+None.
 
 ## Rules that must always hold
 1. The two shares add up to the nanny's pay, to the cent.
@@ -25,7 +21,8 @@
 10. Whether a child comes during its booked hours changes neither the nanny's pay nor either bill.
 11. Noting a later day off never changes an earlier week's pay, unless it's written between a date
     and its times.
-12. No year pays more sick or vacation days than agreed.
+12. No year pays more sick or vacation days than agreed, counting the days off in the notes that are
+    given against today's bookings.
 13. Noting a day off never moves another date to a different year without a question.
 14. A file with the year in every date is never asked for a year.
 15. The minimum visit never makes a family's billed time shorter.
@@ -53,6 +50,7 @@
 - Only the minimum visit may be written "1 hour". "2 hour" is refused.
 - Each short visit runs on from its own drop-off, so the added time of two may overlap, and then
   counts once. Added time doesn't join two visits into one.
+- A short visit takes in the booked time that it meets, even on a paid day off.
 - Added time that runs into a day off is billed, even if the day is unpaid, and isn't queried. A
   booking that has lapsed is no part of a visit.
 - An unclear line or an unpaired note is queried whatever its week, apart from a drop-off after the

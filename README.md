@@ -73,7 +73,8 @@ Stretches of one family that meet are one visit, and the other family's visits p
 
 ## The notes
 
-Each family keeps a file, which may run on for many weeks.
+Each family keeps a file, which may run on for many weeks. With bookings, it has to keep all of the
+year's days off (see "Days off").
 
     Family: Okafor
     Mon 1/4 drop-off 8:30am, pickup 7:15 PM   # remarks go after a hash
@@ -129,6 +130,11 @@ If the agreement has a booking, either family may note the nanny's days off, on 
 - Sick and vacation days use their own allowances, in order of date, on days that have a booking.
   Such a day with no allowance left is unpaid. Its bookings lapse, and the week's guaranteed hours
   fall by the time that either family had booked in it, but not below zero.
+- **The notes must keep all of the year's days off.** The program knows only the files that it's
+  given, so a new file refills the allowances unless the year's days off are copied into it,
+  holidays included.
+- **Those days are counted against today's bookings.** So changing a booking recounts past days too.
+  If Friday is no longer booked, a Friday sick day that was already paid returns to the allowance.
 
 ## What's proved
 
