@@ -108,6 +108,22 @@ test "$code" = 1
 test "$(grep -c '^moved:' err)" = 1
 grep -q '^moved:134403: Which year' err
 
+# A century of dates with nothing under them, and one of holidays with no year or weekday.
+awk 'NR == 1 { print; next } { print $1 }' e > bare
+sed 's/8am-5pm/holiday/' e > vague
+code=0
+"$PROGRAM" generous bare vague --week 2027-01-04 2> err || code=$?
+test "$code" = 1
+test "$(grep -c '^bare:.* What happened' err)" = 33600
+test "$(grep -c '^vague:.* Which year' err)" = 33599
+
+# An unknown word, with a long way to go to the next time.
+awk 'BEGIN { print "Family: C"; for (n = 0; n < 20000; n++) printf "and "; print "5pm" }' > wordy
+code=0
+"$PROGRAM" agreement wordy d --week 2027-01-04 2> err || code=$?
+test "$code" = 1
+grep -q '^wordy:2: .* Take it out' err
+
 # Every one of those vacations clashes with the other family's care.
 sed 's/Family: C/Family: D/' e > present
 code=0
