@@ -1,7 +1,9 @@
 # Notes
 
 ## Open questions about the spec
-None.
+- **Does "an hour with both children never has a lower rate than an hour with one" cover overtime?**
+  Rule 19 takes it to compare like hours. A solo hour of overtime still pays more than an ordinary
+  shared hour, since the overtime rate can't be below the shared rate.
 
 ## Rules that must always hold
 1. The two shares add up to the nanny's pay, to the cent.
@@ -105,8 +107,8 @@ None.
   guessed wrongly, the range is queried.
 - The question about a year that a day off would move takes the place of its line's other question.
   A "2/29" gets it too, if that's a real day only with the days off, or only without them.
-- A dated day off is a line of days off even with care under it. A day off with its own date isn't
-  under the heading above it.
+- A dated day off is a line of days off even with care under it. A heading with nothing under it
+  isn't one, and a day off with its own date isn't under the heading above it.
 - A day off with "from" needs a whole range, so "nanny vacation from 1/4" is queried. So is
   "1/4 until 1/8".
 - With no booking, the words for a day off are queried like any other that isn't understood.

@@ -87,9 +87,9 @@ year's days off (see "Days off").
 - A date comes before its times, and holds until the next date. In 1/4, the month is first.
 - **Every date needs care or a day off,** on its line or under it before the next date. Any other is
   queried, whatever the week, even if it has a remark. If nothing happened that day, put # at the
-  start of the line.
-- A range can't run onto a second line. A line that begins with "to" or "until" and then a date is
-  queried, whatever follows.
+  start of the line, and write any year that it had in the next date.
+- A range of dates can't run onto a second line. A line that begins with "to" or "until" and then a
+  date is queried, whatever follows.
 - A word that isn't understood is queried. A # hides the rest of its line, so if a date or a time
   follows the word, take the word out.
 - Notes may be out of order, but **write the year in a file's first date, and after any jump of six
