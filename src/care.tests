@@ -1,4 +1,4 @@
-import ./helpers { date }
+import ./helpers { date, listed }
 
 const week_end = 7 * 24 * 60
 
@@ -16,10 +16,7 @@ fn note(action: Action, hour: Int, is_overnight: Bool = false) -> Note {
 }
 
 fn outcome(notes: [Note]) -> Text {
-  paired = stretches(notes, week_end) catch e {
-    return e.queries.map(query => "{query.line} {query.doubt}").join(", ")
-  }
-
+  paired = stretches(notes, week_end) catch e { return listed(e.queries) }
   paired.map(stretch => "{stretch.drop_off.line}-{stretch.pickup.line}").join(", ")
 }
 

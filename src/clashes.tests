@@ -1,15 +1,11 @@
-import ./helpers { week_of }
+import ./helpers { listed, week_of }
 
 // Returns the queries of the first file, and then of the second. Notes begin on line 2.
 fn asked(first: [Str], second: [Str]) -> (Text, Text) {
   week = week_of("2027-01-04")
   one = notes.read("Family: A\n{first.join("\n")}", week, has_bookings: true)
   other = notes.read("Family: B\n{second.join("\n")}", week, has_bookings: true)
-  (shown(find(one, other)), shown(find(other, one)))
-}
-
-fn shown(queries: [Query]) -> Text {
-  queries.map(query => "{query.line} {query.doubt}").join(", ")
+  (listed(find(one, other)), listed(find(other, one)))
 }
 
 test "a drop-off on a sick or vacation day is queried, in either file and in any week" {

@@ -1,6 +1,6 @@
-const day = Span { start: 0, end: 1440 }
+import ./helpers { span }
 
-fn span(start: Int, end: Int) -> Span { Span { start, end } }
+const day = Span { start: 0, end: 1440 }
 
 test "time together is shared, and the rest is solo" {
   expect count([span(480, 1020)], [span(540, 1110)], day)

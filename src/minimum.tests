@@ -1,6 +1,6 @@
-const day = Span { start: 0, end: 1440 }
+import ./helpers { span }
 
-fn span(start: Int, end: Int) -> Span { Span { start, end } }
+const day = Span { start: 0, end: 1440 }
 
 fn minutes(start: Int, end: Int) -> List<Minute> { List.filled_by(end - start, at => start + at) }
 

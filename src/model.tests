@@ -3,7 +3,7 @@
 import random { Rng }
 import time { Date }
 import server/scenarios { CommandResult, run_command, write_file }
-import ./helpers { date }
+import ./helpers { after, date, five_months }
 import ./main
 import ./new_york { midnight, shown_at }
 import ./writing { Part, Style, months, weekdays }
@@ -53,8 +53,6 @@ fn any_monday(edit rng: Rng) -> Date {
   if rng.below(2) == 0 { return date(awkward_mondays[rng.below(4)]) }
   after(date("2008-01-07"), 7 * rng.below(60 * 52))
 }
-
-fn after(day: Date, days: Int) -> Date { day.plus_days(days) else panic("it's in the calendar") }
 
 // These are in the order that they sort, which ignores capitals.
 const names: [Str; 5] = ["abara", "de Souza", "Levy", "Núñez", "Okafor-Wojciechowski"]
@@ -536,9 +534,6 @@ test "leaving out any one note stops the pay" (deal: Deal, visits: List<Visit>, 
     }
   })
 }
-
-// No five months have more days than July to November.
-const five_months = 153
 
 // The visits run on for about five years, with gaps of any length up to five months.
 fn years_of_care(edit rng: Rng) -> List<(Int, Int)> {

@@ -1,12 +1,9 @@
 import random
-import ./helpers { week_of }
+import ./helpers { listed, week_of }
 
 // Returns the name and each stretch's minutes, or else the queries.
 fn outcome(file: [Str], week: Str = "2027-01-04") -> Text {
-  family = read(file.join("\n"), week_of(week)) catch e {
-    return e.queries.map(query => "{query.line} {query.doubt}").join(", ")
-  }
-
+  family = read(file.join("\n"), week_of(week)) catch e { return listed(e.queries) }
   "{family.name} {family.spans().map(span => span.end - span.start)}"
 }
 
@@ -112,10 +109,7 @@ test "a name may have a number, or a word that dates and times have" {
 // Returns the date of each drop-off, or else the queries. The first of `dates` is on line 2.
 fn days_of_care(dates: [Str], week: Str = "2027-01-04") -> Text {
   visits = dates.map(date => "{date} 8am-5pm").join("\n")
-  family = read("Family: A\n{visits}", week_of(week)) catch e {
-    return e.queries.map(query => "{query.line} {query.doubt}").join(", ")
-  }
-
+  family = read("Family: A\n{visits}", week_of(week)) catch e { return listed(e.queries) }
   family.stretches.map(stretch => "{stretch.drop_off.date}").join(" ")
 }
 
@@ -249,7 +243,7 @@ test "a drop-off after the week may be repeated" {
 // Returns the queries, if the agreement has bookings.
 fn booked_queries(file: [Str]) -> Text {
   _ = read(file.join("\n"), week_of("2027-01-04"), has_bookings: true) catch e {
-    return e.queries.map(query => "{query.line} {query.doubt}").join(", ")
+    return listed(e.queries)
   }
 
   ""

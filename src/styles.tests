@@ -1,6 +1,6 @@
 // Combines the ways of writing a note, and reads each one back from a whole file.
 import random
-import ./helpers { date, week_of }
+import ./helpers { date, listed, week_of }
 import ./calendar { Week }
 import ./new_york { Shown }
 import ./notes
@@ -125,10 +125,7 @@ test "a note that runs on from a labeled line is queried, in any style" {
 
 // Returns the queries about these lines, of which the first is line 3.
 fn queries_on_24_hours(lines: Str, week: Week) -> Text {
-  _ = notes.read("Family: A\nClock: 24-hour\n{lines}", week) catch e {
-    return e.queries.map(query => "{query.line} {query.doubt}").join(", ")
-  }
-
+  _ = notes.read("Family: A\nClock: 24-hour\n{lines}", week) catch e { return listed(e.queries) }
   ""
 }
 

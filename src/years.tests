@@ -1,7 +1,7 @@
 // Generates files that mix care with days off, and checks the year that each of their dates gets.
 import random { Rng }
 import time { Date }
-import ./helpers { date, week_of }
+import ./helpers { after, date, five_months, week_of }
 import ./notes
 import ./writing { weekdays }
 
@@ -82,8 +82,6 @@ fn all_dates(file: [Jotting]) -> List<Written> { file.flat_map(jotting => jottin
 fn as_meant(file: [Jotting]) -> Reading {
   reading_with(file, all_dates(file).map(written => written.meant))
 }
-
-fn after(day: Date, days: Int) -> Date { day.plus_days(days) else panic("it's in the calendar") }
 
 // No leap day is within a year of these files, which `nearest` relies on. Leap days have examples.
 fn any_monday(edit rng: Rng) -> Date { after(date("2100-01-04"), 7 * rng.below(52)) }
@@ -181,9 +179,6 @@ test "a file with the year in every date is read as it was meant" (seed: u64) {
     expect read(file, monday) == as_meant(file)
   }
 }
-
-// No five months have more days than July to November.
-const five_months = 153
 
 // These are in order, with a year in the first date and few after it, and no gap over five months.
 fn long_file(edit rng: Rng) -> List<Jotting> {
