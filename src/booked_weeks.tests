@@ -1,8 +1,6 @@
 // Whole weeks with bookings, run through the real main.
-import server/scenarios { CommandResult, run_command, write_file }
-import ./main
-
-const rates: Str = embed "../sample/agreement.txt"
+import server/scenarios
+import ./cases { Case, full_time, refusal }
 
 const same_hours = """
   Booked: Mon-Thu 8am-5pm for Okafor
@@ -18,28 +16,6 @@ const own_hours = """
   Sick days: 2
   Vacation days: 10
   """
-
-// The bookings begin on line 7 of the agreement, and each family's notes on line 2 of its file.
-data Case { booked: Text, okafor: Text = "", levy: Text = "", week: Text = "2027-01-04" }
-
-fn Case.gives(self, expected: CommandResult, orders: [Str] = ["okafor levy", "levy okafor"]) {
-  scenarios.run(main.main, autostart: false, () => {
-    write_file("terms", "{rates}{@booked}")
-    write_file("okafor", "Family: Okafor\n{@okafor}")
-    write_file("levy", "Family: Levy\n{@levy}")
-    for files in orders {
-      expect run_command("terms {files} --week {@week}") == expected
-    }
-  })
-}
-
-fn Case.prints(self, statement: Str) { @gives(CommandResult { stdout: "{statement}\n" }) }
-
-// Questions come in the order of the files, so this tries just one order.
-fn Case.asks(self, questions: [Str]) {
-  asked = "{questions.join("\n")}\nThere's no statement until these are answered in the notes.\n"
-  @gives(CommandResult { exit_code: 1, stderr: asked }, ["okafor levy"])
-}
 
 test "a family that's away pays for the hours that it booked" with scenarios {
   week = Case {
@@ -139,8 +115,7 @@ test "a booking for an unknown family is refused" with scenarios {
     levy: "1/4/2027 9am-5pm",
   }
 
-  message = "nanny-pay: terms: line 9: neither file of notes is for Levi\n"
-  week.gives(CommandResult { exit_code: 2, stderr: message })
+  expect week.run_both_ways() == refusal("terms: line 9: neither file of notes is for Levi")
 }
 
 test "an unclear day off is queried" with scenarios {
@@ -178,7 +153,7 @@ test "an unclear day off is queried" with scenarios {
 
 test "with no booking, a day off is queried" with scenarios {
   (note, word) = each(("1/5 holiday", "holiday"), ("1/5 nanny sick", "nanny"))
-  week = Case { booked: "", levy: note }
+  week = Case { levy: note }
   week.asks(["levy:2: What does \"{word}\" mean? If it's a remark, put # before it.", "    {note}"])
 }
 
@@ -368,13 +343,6 @@ test "vacation runs out, and each year has its own allowance" with scenarios {
     """
   week.prints(statement)
 }
-
-const full_time = """
-  Booked: Mon-Fri 9am-5pm for Okafor
-  Booked: Mon-Fri 9am-5pm for Levy
-  Sick days: 2
-  Vacation days: 10
-  """
 
 const holidays = """
   1/1/2027 holiday
@@ -629,6 +597,6 @@ test "dates that are listed above a day off are queried, whatever the week" with
 }
 
 test "a date with only a remark is queried, even with no booking" with scenarios {
-  week = Case { booked: "", okafor: "1/4/2027 9am-5pm\n7/12/2027 # we're away\n1/5 9am-9pm" }
+  week = Case { okafor: "1/4/2027 9am-5pm\n7/12/2027 # we're away\n1/5 9am-9pm" }
   week.asks(["okafor:3: {unused_date}", "    7/12/2027"])
 }

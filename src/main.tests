@@ -1,72 +1,51 @@
-// These tests run the real main, and the real strptime, on a simulated machine.
-import server/scenarios { CommandResult, run_command, write_file }
+// The sample week, and what the command says of bad files and unclear notes.
+import server/scenarios { CommandResult }
+import ./cases { Case, refusal, sample_terms }
 
-const agreed: Str = embed "../sample/agreement.txt"
-const okafor: Str = embed "../sample/okafor.txt"
-const levy: Str = embed "../sample/levy.txt"
+const okafor_file: Str = embed "../sample/okafor.txt"
+const levy_file: Str = embed "../sample/levy.txt"
 const expected: Str = embed "../sample/statement.txt"
 
-fn with_sample(scene: fn()) {
-  files = [("terms", agreed.bytes), ("okafor", okafor.bytes), ("levy", levy.bytes)]
-  scenarios.run(main, autostart: false, files: files, scene)
-}
-
-fn refusal(message: Str) -> CommandResult {
-  CommandResult { exit_code: 2, stderr: "nanny-pay: {message}\n" }
-}
+const okafor: Str = okafor_file.trim_prefix("Family: Okafor\n")
+const levy: Str = levy_file.trim_prefix("Family: Levy\n")
+const sample = Case { okafor, levy }
 
 test "the sample week, with the notes in either order" with scenarios {
-  with_sample(() => {
-    expect run_command("terms okafor levy --week 2027-01-04") == CommandResult { stdout: expected }
-    expect run_command("terms levy okafor --week 2027-01-10") == CommandResult { stdout: expected }
-  })
+  expect Case { ..sample, week: each("2027-01-04", "2027-01-10") }.statement() == expected
 }
 
 test "both families' queries are asked, and nothing is paid" with scenarios {
-  with_sample(() => {
-    write_file("okafor", okafor.replace("pickup 7:15 PM", "pickup 7:15"))
-    write_file("levy", levy.replace("2027-01-04 17:00 out", ""))
-    questions = """
-      okafor:2: Is that AM or PM? Say which, or add the line "Clock: 24-hour".
-          Mon 1/4 drop-off 8:30am, pickup 7:15
-      levy:3: When was the pickup? If it was the next day, add the word "overnight".
-          2027-01-04 09:00 in
-      There's no statement until these are answered in the notes.
-      """
-    expect run_command("terms okafor levy --week 2027-01-04")
-      == CommandResult { exit_code: 1, stderr: "{questions}\n" }
-  })
+  week = Case {
+    okafor: okafor.replace("pickup 7:15 PM", "pickup 7:15"),
+    levy: levy.replace("2027-01-04 17:00 out", ""),
+  }
+
+  week.asks([
+    "okafor:2: Is that AM or PM? Say which, or add the line \"Clock: 24-hour\".",
+    "    Mon 1/4 drop-off 8:30am, pickup 7:15",
+    "levy:3: When was the pickup? If it was the next day, add the word \"overnight\".",
+    "    2027-01-04 09:00 in",
+  ])
 }
 
 test "one family's notes can't be given twice" with scenarios {
-  with_sample(() => {
-    write_file("again", "Family: LEVY")
-    expect run_command("terms levy again --week 2027-01-04")
-      == refusal("both files of notes are for Levy")
-  })
+  expect Case { names: ("Levy", "LEVY"), okafor: levy }.run()
+    == refusal("both files of notes are for Levy")
 }
 
 test "a bad agreement, file or week is refused" with scenarios {
-  with_sample(() => {
-    write_file("empty", "")
-    expect run_command("empty okafor levy --week 2027-01-04")
-      == refusal("empty: there's no line for \"solo rate\"")
-    expect run_command("terms okafor x --week 2027-01-04")
-      == refusal("\"x\": no such file or folder")
-    expect run_command("terms okafor levy --week 9999-12-31") == refusal("--week is out of range")
-    expect run_command("terms okafor levy").exit_code == 2
-  })
+  expect Case { ..sample, terms: "" }.run() == refusal("terms: there's no line for \"solo rate\"")
+  expect sample.run_with("terms okafor x --week 2027-01-04")
+    == refusal("\"x\": no such file or folder")
+  expect Case { ..sample, week: "9999-12-31" }.run() == refusal("--week is out of range")
+  expect sample.run_with("terms okafor levy").exit_code == 2
 }
 
 test "notes can't send control characters to the terminal" with scenarios {
-  with_sample(() => {
-    write_file("name", "Family: A\u{1b}[2J")
-    write_file("line", "Family: A\n\u{1b}[31m")
-    paid = run_command("terms name levy --week 2027-01-04")
-    expect paid.exit_code == 0 and not paid.stdout.has(0x1b)
-    asked = run_command("terms line levy --week 2027-01-04")
-    expect asked.exit_code == 1 and not asked.stderr.has(0x1b)
-  })
+  paid = Case { names: ("A\u{1b}[2J", "Levy"), levy }.run()
+  expect paid.exit_code == 0 and not paid.stdout.has(0x1b)
+  asked = Case { okafor: "\u{1b}[31m", levy }.run()
+  expect asked.exit_code == 1 and not asked.stderr.has(0x1b)
 }
 
 test "each kind of unclear note gets its own question, at its own line" with scenarios {
@@ -93,53 +72,32 @@ test "each kind of unclear note gets its own question, at its own line" with sce
     ("Family: Cohen", "Whose notes are these? The family has already been named."),
     ("Clock: army", "Which clock is meant?"),
   )
-  with_sample(() => {
-    write_file("levy", "{levy}{note}")
-    run = run_command("terms {each("okafor levy", "levy okafor")} --week 2027-01-04")
-    expect run.exit_code == 1 and run.stdout == ""
-    expect run.stderr.starts_with("levy:9: {question}")
-    expect run.stderr.lines()[1..]
-      == ["    {note}", "There's no statement until these are answered in the notes."]
-  })
+  run = Case { okafor, levy: "{levy}{note}" }.run_both_ways()
+  expect run.exit_code == 1 and run.stdout == ""
+  expect run.stderr.starts_with("levy:9: {question}")
+  expect run.stderr.lines()[1..]
+    == ["    {note}", "There's no statement until these are answered in the notes."]
 }
 
 test "a note in a family's name is asked about" with scenarios {
-  with_sample(() => {
-    write_file("levy", "Family: Levy 1/4 9am-5pm")
-    questions = """
-      levy:1: Is that date or time part of the name? Put it on a line of its own.
-          Family: Levy 1/4 9am-5pm
-      There's no statement until these are answered in the notes.
-      """
-    expect run_command("terms okafor levy --week 2027-01-04")
-      == CommandResult { exit_code: 1, stderr: "{questions}\n" }
-  })
-}
-
-// Expects just this question of these notes, the first of which is on line 2.
-fn expect_question(notes: [Str], line: Int, question: Str) {
-  with_sample(() => {
-    write_file("okafor", "Family: Okafor\n{notes.join("\n")}")
-    asked = """
-      okafor:{line}: {question}
-          {notes[line - 2]}
-      There's no statement until these are answered in the notes.
-      """
-    expect run_command("terms okafor levy --week 2027-01-04")
-      == CommandResult { exit_code: 1, stderr: "{asked}\n" }
-  })
+  week = Case { names: ("Okafor", "Levy 1/4 9am-5pm"), okafor }
+  week.asks([
+    "levy:1: Is that date or time part of the name? Put it on a line of its own.",
+    "    Family: Levy 1/4 9am-5pm",
+  ])
 }
 
 test "a long file with no year is asked for one" with scenarios {
-  expect_question(
-    ["1/6 8am-5pm", "4/6 8am-5pm", "8/6 8am-5pm", "11/6 8am-5pm", "1/4 8am-5pm"],
-    4,
-    "Which year is this in? Write the year in the file's first date.",
-  )
+  week = Case { okafor: "1/6 8am-5pm\n4/6 8am-5pm\n8/6 8am-5pm\n11/6 8am-5pm\n1/4 8am-5pm", levy }
+  week.asks([
+    "okafor:4: Which year is this in? Write the year in the file's first date.",
+    "    8/6 8am-5pm",
+  ])
 }
 
 test "a repeated line is told which line it repeats" with scenarios {
-  expect_question(["1/8 8am-5pm", "1/8 8am-5pm"], 3, "Was this noted twice? It repeats line 2.")
+  week = Case { okafor: "1/8 8am-5pm\n1/8 8am-5pm", levy }
+  week.asks(["okafor:3: Was this noted twice? It repeats line 2.", "    1/8 8am-5pm"])
 }
 
 test "each mistake in the agreement is explained" with scenarios {
@@ -155,27 +113,22 @@ test "each mistake in the agreement is explained" with scenarios {
     ("Solo", "Minimum visit: 12.5 hours\nSolo", "line 1: expected hours, such as 2.5, above 0 and"),
     ("Solo", "Sick days: 2\nSolo", "line 1: \"sick days\" needs a \"Booked:\" line"),
   )
-  with_sample(() => {
-    write_file("terms", agreed.replace(right, wrong))
-    run = run_command("terms okafor levy --week 2027-01-04")
-    expect run.exit_code == 2 and run.stdout == ""
-    expect run.stderr.starts_with("nanny-pay: terms: {message}")
-  })
+  run = Case { ..sample, terms: sample_terms.replace(right, wrong) }.run()
+  expect run.exit_code == 2 and run.stdout == ""
+  expect run.stderr.starts_with("nanny-pay: terms: {message}")
 }
 
 test "one family's half isn't taken for the shared rate" with scenarios {
-  with_sample(() => {
-    write_file("terms", agreed.replace("Shared rate: $32.50", "Shared rate: $16.25"))
-    expect run_command("terms okafor levy --week 2027-01-04") == refusal(
-      "terms: the shared rate is for both families together, and can't be below the solo rate"
-    )
-  })
+  terms = sample_terms.replace("Shared rate: $32.50", "Shared rate: $16.25")
+  expect Case { ..sample, terms }.run() == refusal(
+    "terms: the shared rate is for both families together, and can't be below the solo rate"
+  )
 }
 
 test "a word with care after it is to be taken out, and not put behind a #" with scenarios {
-  expect_question(
-    ["1/5/2027 9am-noon and 1pm-5pm"],
-    2,
-    "What does \"and\" mean? Take it out, and write just the dates and times that count.",
-  )
+  week = Case { okafor: "1/5/2027 9am-noon and 1pm-5pm", levy }
+  week.asks([
+    "okafor:2: What does \"and\" mean? Take it out, and write just the dates and times that count.",
+    "    1/5/2027 9am-noon and 1pm-5pm",
+  ])
 }

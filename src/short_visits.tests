@@ -1,53 +1,16 @@
 // Whole weeks with a minimum visit, run through the real main.
-import server/scenarios { CommandResult, run_command, write_file }
-import ./main
+import server/scenarios
+import ./cases { Case, full_time, sample_terms }
 
-const rates = """
-  Solo rate: $24.00
-  Shared rate: $32.50
-  Overtime rate: $48.75
-  Overtime after: 40 hours
-  Guaranteed rate: $32.50
-  """
+const no_guarantee: Text = sample_terms.replace("Guaranteed hours: 36", "Guaranteed hours: 0")
 
-data Case {
-  terms: Text = "Minimum visit: 3 hours",
-  guaranteed: Int = 0,
-  okafor: Text,
-  levy: Text = "",
-  week: Text = "2027-01-04",
-}
-
-// Returns the statement, which is the same for either order of the files.
-fn Case.statement(self) -> Text {
-  var printed = ""
-  scenarios.run(main.main, autostart: false, () => {
-    write_file("terms", "{rates}\nGuaranteed hours: {@guaranteed}\n{@terms}")
-    write_file("okafor", "Family: Okafor\n{@okafor}")
-    write_file("levy", "Family: Levy\n{@levy}")
-    run = run_command("terms okafor levy --week {@week}")
-    expect run == CommandResult { stdout: run.stdout }
-    expect run_command("terms levy okafor --week {@week}") == run
-    printed = run.stdout
-  })
-
-  printed
-}
-
-fn Case.prints(self, statement: Str) { expect @statement() == "{statement}\n" }
-
-const full_time = """
-  Booked: Mon-Fri 9am-5pm for Okafor
-  Booked: Mon-Fri 9am-5pm for Levy
-  Sick days: 2
-  Vacation days: 10
-  Minimum visit: 3 hours
-  """
+// Most of these weeks have no guarantee, so that the pay is just for the billed time.
+const three_hours = Case { terms: no_guarantee, minimum: "3 hours" }
 
 test "a short Saturday visit is billed for the minimum, as overtime" with scenarios {
   week = Case {
-    terms: full_time,
-    guaranteed: 36,
+    booked: full_time,
+    minimum: "3 hours",
     okafor: """
       Mon 1/4/2027 9am-5pm
       Tue 1/5 9am-5pm
@@ -105,7 +68,7 @@ test "a short Saturday visit is billed for the minimum, as overtime" with scenar
 }
 
 test "added time is shared where the other family is billed" with scenarios {
-  week = Case { okafor: "Sat 1/9/2027 8pm-9pm", levy: "Sat 1/9/2027 6pm-10pm" }
+  week = Case { ..three_hours, okafor: "Sat 1/9/2027 8pm-9pm", levy: "Sat 1/9/2027 6pm-10pm" }
 
   statement = """
     Nanny's statement, Mon Jan 4 to Sun Jan 10, 2027
@@ -136,6 +99,7 @@ test "added time is shared where the other family is billed" with scenarios {
 
 test "stretches that meet are one visit" with scenarios {
   week = Case {
+    ..three_hours,
     okafor: "Tue 1/5/2027 1pm-2:30pm\nTue 1/5 2:30pm-4pm",
     levy: "Wed 1/6/2027 9am-12pm",
   }
@@ -170,7 +134,8 @@ test "stretches that meet are one visit" with scenarios {
 
 test "each family's added time has a line, and stops at the week's end" with scenarios {
   week = Case {
-    terms: "Minimum visit: 2.5",
+    terms: no_guarantee,
+    minimum: "2.5",
     okafor: "Sun 1/10/2027 10:30pm-11:15pm",
     levy: "Tue 1/5/2027 9am-10am\nThu 1/7 9am-11am",
   }
@@ -208,7 +173,8 @@ test "each family's added time has a line, and stops at the week's end" with sce
 
 test "added time runs on into the next week" with scenarios {
   week = Case {
-    terms: "Minimum visit: 2.5",
+    terms: no_guarantee,
+    minimum: "2.5",
     okafor: "Sun 1/10/2027 10:30pm-11:15pm\nTue 1/12 9am-5pm",
     levy: "Tue 1/12/2027 9am-5pm",
     week: "2027-01-11",
@@ -245,8 +211,7 @@ test "added time runs on into the next week" with scenarios {
 
 test "added time counts toward the guarantee" with scenarios {
   week = Case {
-    terms: "Minimum visit: 1 hour",
-    guaranteed: 36,
+    minimum: "1 hour",
     okafor: """
       Mon 1/4/2027 9am-5pm
       Tue 1/5 9am-5pm
@@ -298,7 +263,7 @@ test "added time counts toward the guarantee" with scenarios {
 }
 
 test "with no minimum, a short visit is billed as it was" with scenarios {
-  week = Case { terms: "", okafor: "Sat 1/9/2027 7pm-8pm", levy: "Tue 1/5/2027 9am-5pm" }
+  week = Case { terms: no_guarantee, okafor: "Sat 1/9/2027 7pm-8pm", levy: "Tue 1/5/2027 9am-5pm" }
 
   statement = """
     Nanny's statement, Mon Jan 4 to Sun Jan 10, 2027
@@ -332,12 +297,12 @@ fn Case.billed(self) -> List<Text> {
 }
 
 test "a week with no care has the table too" with scenarios {
-  expect Case { okafor: "" }.billed() == ["Total 0h 00m 0h 00m 0h 00m"]
+  expect three_hours.billed() == ["Total 0h 00m 0h 00m 0h 00m"]
 }
 
 test "the minimum is in real minutes when the clocks change" with scenarios {
   (sunday, name) = each(("2027-03-14", "Sun Mar 14"), ("2027-11-07", "Sun Nov 7"))
-  week = Case { okafor: "{sunday} 12:15am-12:45am", week: sunday }
+  week = Case { ..three_hours, okafor: "{sunday} 12:15am-12:45am", week: sunday }
   expect week.billed() == [
     "{name} 0h 00m 0h 00m 3h 00m",
     "Total 0h 00m 0h 00m 3h 00m",
@@ -346,7 +311,7 @@ test "the minimum is in real minutes when the clocks change" with scenarios {
 }
 
 test "one family's visit doesn't lengthen the other's that it meets" with scenarios {
-  week = Case { okafor: "1/9/2027 1pm-3pm", levy: "1/9/2027 3pm-5pm" }
+  week = Case { ..three_hours, okafor: "1/9/2027 1pm-3pm", levy: "1/9/2027 3pm-5pm" }
   expect week.billed() == [
     "Sat Jan 9 1h 00m 2h 00m 2h 00m",
     "Total 1h 00m 2h 00m 2h 00m",
@@ -356,36 +321,37 @@ test "one family's visit doesn't lengthen the other's that it meets" with scenar
 }
 
 test "added solo time can lower the pay of a week that's under the guarantee" with scenarios {
-  week = Case { guaranteed: 36, okafor: "1/9/2027 7pm-8pm" }
+  week = Case { minimum: "3 hours", okafor: "1/9/2027 7pm-8pm" }
   expect week.statement().contains("$1,144.50")
-  expect Case { ..week, terms: "" }.statement().contains("$1,161.50")
+  expect Case { ..week, minimum: none }.statement().contains("$1,161.50")
 }
 
 test "coming for the last of the booked hours costs no more than staying home" with scenarios {
-  home = Case { terms: full_time, okafor: "" }
+  home = Case { ..three_hours, booked: full_time }
   expect Case { ..home, okafor: "1/4/2027 4pm-5pm" }.billed() == home.billed()
 }
 
 test "an hour after the booked hours costs the same, however early the child came" with scenarios {
-  all_day = Case { terms: full_time, okafor: "1/4/2027 9am-6pm" }
+  all_day = Case { ..three_hours, booked: full_time, okafor: "1/4/2027 9am-6pm" }
   expect all_day.billed()[0] == "Mon Jan 4 8h 00m 0h 00m 1h 00m"
   expect Case { ..all_day, okafor: "1/4/2027 {each("4pm", "5pm")}-6pm" }.billed()
     == all_day.billed()
 }
 
 fn booked_for_okafor(when: Str) -> Text {
-  "Booked: {when} for Okafor\nSick days: 0\nVacation days: 0\nMinimum visit: 3 hours"
+  "Booked: {when} for Okafor\nSick days: 0\nVacation days: 0"
 }
 
 test "a visit in last Sunday's booked hours adds nothing to this week" with scenarios {
-  home = Case { terms: booked_for_okafor("Sun 8pm-11pm"), okafor: "" }
+  home = Case { ..three_hours, booked: booked_for_okafor("Sun 8pm-11pm") }
   late = Case { ..home, okafor: "1/3/2027 10pm-{each("11pm", "11:30pm")}" }
   expect late.billed() == home.billed()
 }
 
 test "added time is billed on an unpaid day, whose bookings have lapsed" with scenarios {
   week = Case {
-    terms: booked_for_okafor("Tue 12am-5pm"),
+    ..three_hours,
+    booked: booked_for_okafor("Tue 12am-5pm"),
     okafor: "1/4/2027 11pm - 1/5 12am overnight\nTue 1/5 nanny sick",
   }
 
