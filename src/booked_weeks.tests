@@ -159,7 +159,7 @@ test "with no booking, a day off is queried" with scenarios {
 
 test "a sick day with a drop-off is queried" with scenarios {
   week = Case {
-    booked: own_hours,
+    booked: own_hours.replace("days: 10", each("days: 10", "days: 7")),
     okafor: "1/4/2027 8:30am-5:30pm\nTue 1/5 nanny sick",
     levy: "1/4/2027 9am-5pm\n1/5 9am-5pm",
   }
@@ -178,6 +178,22 @@ test "families that disagree about a day off are both asked" with scenarios {
     "    Fri 3/5 nanny sick",
     "levy:3: {question}",
     "    nanny vacation",
+  ])
+}
+
+test "a sick day in the other family's range of vacation is queried in both" with scenarios {
+  week = Case {
+    booked: own_hours.replace("days: 10", "days: 7"),
+    okafor: "1/4/2027 8:30am-5:30pm\nFri 3/5 nanny sick",
+    levy: "1/4/2027 9am-5pm\nMon 3/1 - 3/5 nanny vacation",
+  }
+
+  question = "Which day off was 2027-03-05? It's noted as both sick and vacation."
+  week.asks([
+    "okafor:3: {question}",
+    "    Fri 3/5 nanny sick",
+    "levy:3: {question}",
+    "    Mon 3/1 - 3/5 nanny vacation",
   ])
 }
 
@@ -337,6 +353,53 @@ test "vacation runs out, and each year has its own allowance" with scenarios {
     Half of $617.50  $308.75  $308.75
     Own hours        $120.00   $48.00
     Owes             $428.75  $356.75
+
+    Levy's notes have no care in this week.
+    Okafor's notes have no care in this week.
+    """
+  week.prints(statement)
+}
+
+test "a vacation is paid up to the last day of its allowance" with scenarios {
+  week = Case {
+    booked: own_hours.replace("days: 10", "days: 7"),
+    okafor: "Mon 12/21/2026 - Tue 1/5 nanny vacation",
+    levy: """
+      Fri 12/25/2026 holiday
+      Mon 12/28 to 12/29 nanny vacation
+      Fri 1/1 holiday
+      """,
+    week: "2026-12-28",
+  }
+
+  statement = """
+    Nanny's statement, Mon Dec 28 to Sun Jan 3, 2027
+
+    Day    Levy  Okafor  Shared  Levy solo  Okafor solo
+    Total                0h 00m     0h 00m       0h 00m
+    Worked 0h 00m, with 27h 00m guaranteed and overtime after 40h 00m.
+
+    Billed      Day off            Shared  Levy solo  Okafor solo
+    Mon Dec 28  vacation           8h 00m     0h 00m       1h 00m
+    Tue Dec 29  vacation           8h 00m     0h 00m       1h 00m
+    Wed Dec 30  vacation           8h 00m     0h 00m       1h 00m
+    Thu Dec 31  vacation, unpaid   0h 00m     0h 00m       0h 00m
+    Fri Jan 1   holiday            3h 00m     5h 00m       0h 00m
+    Sat Jan 2   vacation           0h 00m     0h 00m       0h 00m
+    Sun Jan 3   vacation           0h 00m     0h 00m       0h 00m
+    Total                         27h 00m     5h 00m       3h 00m
+    Paid days left in 2027: 2 sick, 7 vacation.
+
+    Pay          Paid by     Time    Rate     Amount
+    Shared       both     27h 00m  $32.50    $877.50
+    Solo         Levy      5h 00m  $24.00    $120.00
+    Solo         Okafor    3h 00m  $24.00     $72.00
+    Nanny's pay                            $1,069.50
+
+    Shares              Levy   Okafor
+    Half of $877.50  $438.75  $438.75
+    Own hours        $120.00   $72.00
+    Owes             $558.75  $510.75
 
     Levy's notes have no care in this week.
     Okafor's notes have no care in this week.

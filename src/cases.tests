@@ -4,6 +4,8 @@ import ./main
 
 pub const sample_terms: Str = embed "../sample/agreement.txt"
 
+pub const no_guarantee: Text = sample_terms.replace("Guaranteed hours: 36", "Guaranteed hours: 0")
+
 pub const full_time = """
   Booked: Mon-Fri 9am-5pm for Okafor
   Booked: Mon-Fri 9am-5pm for Levy

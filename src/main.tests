@@ -1,6 +1,6 @@
-// The sample week, and what the command says of bad files and unclear notes.
+// Weeks with no booking or minimum, and what the command says of bad files and unclear notes.
 import server/scenarios { CommandResult }
-import ./cases { Case, refusal, sample_terms }
+import ./cases { Case, no_guarantee, refusal, sample_terms }
 
 const okafor_file: Str = embed "../sample/okafor.txt"
 const levy_file: Str = embed "../sample/levy.txt"
@@ -12,6 +12,115 @@ const sample = Case { okafor, levy }
 
 test "the sample week, with the notes in either order" with scenarios {
   expect Case { ..sample, week: each("2027-01-04", "2027-01-10") }.statement() == expected
+}
+
+test "the rates may be equal, and the overtime that both caused is halved" with scenarios {
+  week = Case {
+    terms: sample_terms
+      .replace("$24.00", "$27.25")
+      .replace("Shared rate: $32.50", "Shared rate: $27.25"),
+    okafor: """
+      Mon 1/4/2027 drop-off 8:15am, pickup 5 PM
+      1/5 9am-5pm
+      1/6 9am-5pm
+      1/7 9am-5pm
+      1/8 9am-3:01pm
+      1/9 7pm-8:02pm
+      """,
+    levy: """
+      Clock: 24-hour
+      2027-01-04 09:00-17:00
+      2027-01-05 09:00-17:00
+      2027-01-06 09:00-17:00
+      2027-01-07 09:00-17:00
+      2027-01-08 09:00-16:10
+      """,
+    week: "2027-01-10",
+  }
+
+  statement = """
+    Nanny's statement, Mon Jan 4 to Sun Jan 10, 2027
+
+    Day        Levy           Okafor          Shared  Levy solo  Okafor solo
+    Mon Jan 4  9:00am-5:00pm  8:15am-5:00pm   8h 00m     0h 00m       0h 45m
+    Tue Jan 5  9:00am-5:00pm  9:00am-5:00pm   8h 00m     0h 00m       0h 00m
+    Wed Jan 6  9:00am-5:00pm  9:00am-5:00pm   8h 00m     0h 00m       0h 00m
+    Thu Jan 7  9:00am-5:00pm  9:00am-5:00pm   8h 00m     0h 00m       0h 00m
+    Fri Jan 8  9:00am-4:10pm  9:00am-3:01pm   6h 01m     1h 09m       0h 00m
+    Sat Jan 9                 7:00pm-8:02pm   0h 00m     0h 00m       1h 02m
+    Total                                    38h 01m     1h 09m       1h 47m
+    Worked 40h 57m, with 36h 00m guaranteed and overtime after 40h 00m.
+
+    Pay          Paid by      Time    Rate     Amount
+    Shared       both      38h 01m  $27.25  $1,035.95
+    Solo         Levy     0h 40.5m  $27.25     $18.39
+    Solo         Okafor   1h 18.5m  $27.25     $35.65
+    Overtime     Levy     0h 28.5m  $48.75     $23.16
+    Overtime     Okafor   0h 28.5m  $48.75     $23.16
+    Nanny's pay                             $1,136.31
+
+    0h 57m of overtime came from both families' solo hours together, so each takes half.
+
+    Shares                Levy   Okafor
+    Half of $1,035.95  $517.98  $517.97
+    Own hours           $41.55   $58.81
+    Owes               $559.53  $576.78
+    """
+  week.prints(statement)
+}
+
+test "a pickup at 1:30am EST is an hour later than one at 1:30am EDT" with scenarios {
+  week = Case {
+    terms: no_guarantee,
+    okafor: """
+      Sat 11/6/2027 in 8pm overnight
+      Sun 11/7
+        out 1:30am EST
+      """,
+    levy: "Sat 11/6/2027 9pm - Sun 11/7 1:30am EDT overnight",
+    week: "2027-11-01",
+  }
+
+  statement = """
+    Nanny's statement, Mon Nov 1 to Sun Nov 7, 2027
+
+    Day        Levy             Okafor           Shared  Levy solo  Okafor solo
+    Sat Nov 6  9:00pm-midnight  8:00pm-midnight  3h 00m     0h 00m       1h 00m
+    Sun Nov 7  midnight-1:30am  midnight-1:30am  1h 30m     0h 00m       1h 00m
+    Total                                        4h 30m     0h 00m       2h 00m
+    Worked 6h 30m, with 0h 00m guaranteed and overtime after 40h 00m.
+
+    Pay          Paid by    Time    Rate   Amount
+    Shared       both     4h 30m  $32.50  $146.25
+    Solo         Okafor   2h 00m  $24.00   $48.00
+    Nanny's pay                           $194.25
+
+    Shares             Levy   Okafor
+    Half of $146.25  $73.13   $73.12
+    Own hours         $0.00   $48.00
+    Owes             $73.13  $121.12
+    """
+  week.prints(statement)
+}
+
+test "the next day's visit doesn't supply a missing pickup" with scenarios {
+  week = Case {
+    okafor: "Mon 1/4/2027 drop-off 8:30am\nTue 1/5 8:30am-5:30pm",
+    levy: "1/4/2027 9am-5pm",
+  }
+
+  week.asks([
+    "okafor:2: When was the pickup? If it was the next day, add the word \"overnight\".",
+    "    Mon 1/4/2027 drop-off 8:30am",
+  ])
+}
+
+test "a PM after a time on the 24-hour clock isn't left unread" with scenarios {
+  week = Case { okafor: "1/4/2027 9am-5pm", levy: "Clock: 24-hour\n2027-01-04 09:00-17:30 PM" }
+  week.asks([
+    "levy:3: Which time is meant? That AM or PM doesn't fit the hour before it.",
+    "    2027-01-04 09:00-17:30 PM",
+  ])
 }
 
 test "both families' queries are asked, and nothing is paid" with scenarios {

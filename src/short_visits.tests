@@ -1,8 +1,6 @@
 // Whole weeks with a minimum visit, run through the real main.
 import server/scenarios
-import ./cases { Case, full_time, sample_terms }
-
-const no_guarantee: Text = sample_terms.replace("Guaranteed hours: 36", "Guaranteed hours: 0")
+import ./cases { Case, full_time, no_guarantee }
 
 // Most of these weeks have no guarantee, so that the pay is just for the billed time.
 const three_hours = Case { terms: no_guarantee, minimum: "3 hours" }
@@ -340,6 +338,50 @@ test "an hour after the booked hours costs the same, however early the child cam
 
 fn booked_for_okafor(when: Str) -> Text {
   "Booked: {when} for Okafor\nSick days: 0\nVacation days: 0"
+}
+
+test "a short visit takes in a booking that it meets, and not one that's a minute off"
+    with scenarios {
+  week = Case {
+    ..three_hours,
+    booked: booked_for_okafor("Mon-Wed 9am-10am"),
+    okafor: """
+      Mon 1/4/2027 9:15am-9:45am
+      Tue 1/5 10am-10:30am
+      Wed 1/6 10:01am-10:30am
+      """,
+  }
+
+  statement = """
+    Nanny's statement, Mon Jan 4 to Sun Jan 10, 2027
+
+    Day        Levy  Okafor           Shared  Levy solo  Okafor solo
+    Mon Jan 4        9:15am-9:45am    0h 00m     0h 00m       0h 30m
+    Tue Jan 5        10:00am-10:30am  0h 00m     0h 00m       0h 30m
+    Wed Jan 6        10:01am-10:30am  0h 00m     0h 00m       0h 29m
+    Total                             0h 00m     0h 00m       1h 29m
+    Worked 1h 29m, with 0h 00m guaranteed and overtime after 40h 00m.
+
+    Billed     Day off  Shared  Levy solo  Okafor solo
+    Mon Jan 4           0h 00m     0h 00m       1h 00m
+    Tue Jan 5           0h 00m     0h 00m       3h 00m
+    Wed Jan 6           0h 00m     0h 00m       4h 00m
+    Total               0h 00m     0h 00m       8h 00m
+    Paid days left in 2027: 0 sick, 0 vacation.
+    Okafor's short visits add 4h 01m.
+
+    Pay          Paid by    Time    Rate   Amount
+    Solo         Okafor   8h 00m  $24.00  $192.00
+    Nanny's pay                           $192.00
+
+    Shares          Levy   Okafor
+    Half of $0.00  $0.00    $0.00
+    Own hours      $0.00  $192.00
+    Owes           $0.00  $192.00
+
+    Levy's notes have no care in this week.
+    """
+  week.prints(statement)
 }
 
 test "a visit in last Sunday's booked hours adds nothing to this week" with scenarios {
