@@ -23,6 +23,7 @@ pub data Family {
 
 pub fn Family.spans(self) -> List<Span> { @stretches.map(stretch => stretch.span()) }
 
+// What the lines of a file have said so far.
 type Reader {
   has_bookings: Bool,
   name: Text? = none,
@@ -30,6 +31,7 @@ type Reader {
   notes: List<Note> = [],
   days_off: List<DayOff> = [],
   entries: List<Entry> = [],
+  unclear_lines: List<Query> = [],
 }
 
 // Nothing is paired until every line can be read, since a pickup that looks missing may be on a
@@ -74,80 +76,36 @@ pub fn read(file: Str, week: Week, has_bookings: Bool = false) -> Family fails Q
     }
   }
 
-  var reader = Reader { has_bookings }, queries = List<Query>()
+  reader = read_lines(file, week, has_bookings)
+  queries = reader.queries(week.monday)
+  name = reader.name else fail Queried { queries: [Query { line: 1, doubt: :no_family }] + queries }
+  if not queries.is_empty() { fail Queried { queries } }
+
+  Family {
+    name,
+    stretches: pair(reader.notes, week.period().end),
+    drop_off_dates: reader.notes.filter(note => note.action is :drop_off).map(note => note.date),
+    days_off: reader.days_off,
+  }
+}
+
+fn read_lines(file: Str, week: Week, has_bookings: Bool) -> Reader {
+  var reader = Reader { has_bookings }
   for line in lines.of(file) {
-    invariant if queries.is_empty() { note_line.read never failed and off_line.read never failed }
-    invariant if queries.is_empty() {
+    invariant if reader.unclear_lines.is_empty() {
+      note_line.read never failed and off_line.read never failed
+    }
+
+    invariant if reader.unclear_lines.is_empty() {
       every entry in reader.entries { entry.is_read }
     }
 
-    reader.add(line, week) catch doubt { queries.push(Query { line: line.number, doubt }) }
-  }
-
-  queries = (queries + loose_dates.find(reader.entries)).sorted_by(query => query.line)
-
-  // This takes the place of the line's other question, which may come from the wrong year.
-  if moved_dates.find_first(reader.entries, week.monday) is some(at) {
-    moved = Query { line: reader.entries[at].line, doubt: :moved_year }
-    queries = queries.filter(query => query.line < moved.line)
-      + [moved]
-      + queries.filter(query => query.line > moved.line)
-  }
-
-  if reader.name is none { queries.insert(0, Query { line: 1, doubt: :no_family }) }
-  if reader.name is some(name) and queries.is_empty() {
-    week_end = week.period().end
-    stretches = care.stretches(reader.notes, week_end) catch e {
-      fail Queried { queries: ask_clocks_first(e.queries, reader.notes, week_end) }
-    }
-
-    queries = stretches.filter_map(stretch => stretch.unclear_time())
-    if queries.is_empty() {
-      drop_off_dates = reader.notes.filter(note => note.action is :drop_off).map(note => note.date)
-      return Family { name, stretches, drop_off_dates, days_off: reader.days_off }
+    reader.add(line, week) catch doubt {
+      reader.unclear_lines.push(Query { line: line.number, doubt })
     }
   }
 
-  fail Queried { queries }
-}
-
-// Read in the wrong half of the day, an overnight may overlap another visit, so that neither pairs.
-// So this asks about its time, and then only about what's still wrong without it.
-fn ask_clocks_first(take unpaired: List<Query>, notes: [Note], week_end: Minute) -> List<Query> {
-  var unclear = List<Query>(), set_aside = Set<Note>()
-  for night in care.likely_overnights(notes) {
-    query = night.unclear_time() else continue
-    unclear.push(query)
-    set_aside.extend([night.drop_off, night.pickup])
-  }
-
-  if unclear.is_empty() { return unpaired }
-
-  others = notes.filter(note => not set_aside.has(note))
-  stretches = care.stretches(others, week_end) catch e { return unclear + e.queries }
-  unclear + stretches.filter_map(stretch => stretch.unclear_time())
-}
-
-// Nobody writes "0:30" for an afternoon.
-spec fn has_only_a_last_pm(stretch: Stretch) -> Bool {
-  stretch.drop_off.half is none
-    and stretch.drop_off.time.hour != 0
-    and stretch.pickup.half is some(:pm)
-    and stretch.drop_off.date == stretch.pickup.date
-}
-
-spec fn minutes_on_clock(stretch: Stretch) -> Int {
-  (start, end) = (stretch.drop_off.time, stretch.pickup.time)
-  60 * (Int(end.hour) - Int(start.hour)) + Int(end.minute) - Int(start.minute)
-}
-
-spec fn is_overnight_with_a_half(stretch: Stretch) -> Bool {
-  stretch.drop_off.date != stretch.pickup.date
-    and (stretch.drop_off.half is not none or stretch.pickup.half is not none)
-}
-
-spec fn has_one_reading(note: Note) -> Bool {
-  note.half is not none or note.time.hour == 0 or note.time.hour >= 13
+  reader
 }
 
 fn Reader.add(edit self, line: Line, week: Week) fails Doubt {
@@ -190,4 +148,69 @@ fn Reader.add_note(edit self, line: Line, week: Week) fails Doubt {
   }
 
   entry.is_read = true
+}
+
+// Returns the questions in order of line. A line gets only the first of those that it raises, and a
+// moved year comes first, since the line's other question may come from the wrong year.
+fn Reader.queries(self, monday: Date) -> List<Query> {
+  moved_year: List<Query> = match moved_dates.find_first(@entries, monday) {
+    some(at) => [Query { line: @entries[at].line, doubt: :moved_year }]
+    none => []
+  }
+
+  var queries = moved_year + @unclear_lines + loose_dates.find(@entries)
+  queries.sort_by(query => query.line)
+  queries.dedup_by(query => query.line)
+  queries
+}
+
+// Pairs the notes, and asks about any end that may be in the wrong half of the day.
+fn pair(notes: [Note], week_end: Minute) -> List<Stretch> fails Queried {
+  stretches = care.stretches(notes, week_end) catch e {
+    fail Queried { queries: ask_clocks_first(e.queries, notes, week_end) }
+  }
+
+  unclear_times = stretches.filter_map(stretch => stretch.unclear_time())
+  if not unclear_times.is_empty() { fail Queried { queries: unclear_times } }
+
+  stretches
+}
+
+// Read in the wrong half of the day, an overnight may overlap another visit, so that neither pairs.
+// So this asks about its time, and then only about what's still wrong without it.
+fn ask_clocks_first(take unpaired: List<Query>, notes: [Note], week_end: Minute) -> List<Query> {
+  var unclear = List<Query>(), set_aside = Set<Note>()
+  for night in care.likely_overnights(notes) {
+    query = night.unclear_time() else continue
+    unclear.push(query)
+    set_aside.extend([night.drop_off, night.pickup])
+  }
+
+  if unclear.is_empty() { return unpaired }
+
+  others = notes.filter(note => not set_aside.has(note))
+  stretches = care.stretches(others, week_end) catch e { return unclear + e.queries }
+  unclear + stretches.filter_map(stretch => stretch.unclear_time())
+}
+
+// Nobody writes "0:30" for an afternoon.
+spec fn has_only_a_last_pm(stretch: Stretch) -> Bool {
+  stretch.drop_off.half is none
+    and stretch.drop_off.time.hour != 0
+    and stretch.pickup.half is some(:pm)
+    and stretch.drop_off.date == stretch.pickup.date
+}
+
+spec fn minutes_on_clock(stretch: Stretch) -> Int {
+  (start, end) = (stretch.drop_off.time, stretch.pickup.time)
+  60 * (Int(end.hour) - Int(start.hour)) + Int(end.minute) - Int(start.minute)
+}
+
+spec fn is_overnight_with_a_half(stretch: Stretch) -> Bool {
+  stretch.drop_off.date != stretch.pickup.date
+    and (stretch.drop_off.half is not none or stretch.pickup.half is not none)
+}
+
+spec fn has_one_reading(note: Note) -> Bool {
+  note.half is not none or note.time.hour == 0 or note.time.hour >= 13
 }
