@@ -1,59 +1,23 @@
 // Reads one line of a family's notes, such as "Mon 1/4 drop-off 8:30am, pickup 5:30 PM".
 import time { Date, TimeOfDay }
-import ./calendar { Season, Week }
+import ./calendar { Week }
 import ./care { Action, Note }
-import ./dates { Dates }
 import ./hours { Minute }
 import ./queries { Doubt }
-import ./written { ClockStyle, Day, Half }
-
-// What earlier lines have said that this one relies on.
-pub data Context { dates: Dates = Dates {}, clock: ClockStyle = :twelve_hour }
+import ./scanner { Scanner }
+import ./written { ClockStyle, Half }
 
 // A dash may be only punctuation, but "to" and "until" always lead to an end.
 type Link = dash | until
-
-type Meaning = action(Action) | link(Link) | overnight | filler
-
-// A phrase comes before any shorter one that it starts with.
-const phrases: [(Str, Meaning); 20] = [
-  ("drop-off", :action(:drop_off)),
-  ("drop off", :action(:drop_off)),
-  ("dropoff", :action(:drop_off)),
-  ("dropped off", :action(:drop_off)),
-  ("dropped", :action(:drop_off)),
-  ("drop", :action(:drop_off)),
-  ("d/o", :action(:drop_off)),
-  ("in", :action(:drop_off)),
-  ("pick-up", :action(:pickup)),
-  ("pick up", :action(:pickup)),
-  ("pickup", :action(:pickup)),
-  ("picked up", :action(:pickup)),
-  ("p/u", :action(:pickup)),
-  ("out", :action(:pickup)),
-  ("to", :link(:until)),
-  ("until", :link(:until)),
-  ("overnight", :overnight),
-  ("at", :filler),
-  ("on", :filler),
-  ("from", :filler),
-]
 
 // `link` joins it to the time or the action just before, as for the 5pm of "8am-5pm".
 data Stamp { at: Minute, date: Date, time: TimeOfDay, half: Half?, link: Link? }
 
 type Item = action(Action) | stamp(Stamp)
 
-// Every word has to be understood, since one that isn't might be "no" or "canceled". The line's
-// dates are added to `days`, as written.
-pub fn read(
-  line: Str,
-  number: Int,
-  week: Week,
-  edit context: Context,
-  edit days: List<Day>,
-) -> List<Note> {
-  (items, is_overnight) = read_items(written.tidy(line), week, edit context, edit days)
+// Every word has to be understood, since one that isn't might be "no" or "canceled".
+pub fn read(edit line: Scanner, number: Int, week: Week, clock: ClockStyle) -> List<Note> {
+  (items, is_overnight) = read_items(edit line, week, clock)
   if splits_a_range(items) { fail Doubt.unmatched_time }
 
   var notes = List<Note>()
@@ -104,100 +68,42 @@ fn events(pair: [Item]) -> List<(Action, Stamp)> {
   }
 }
 
-const punctuation = ascii_set(" .:@*")
-
 // Also returns whether the line says "overnight".
-fn read_items(
-  text: Str,
-  week: Week,
-  edit context: Context,
-  edit days: List<Day>,
-) -> (List<Item>, Bool) {
+fn read_items(edit line: Scanner, week: Week, clock: ClockStyle) -> (List<Item>, Bool) {
   var items = List<Item>(), is_overnight = false, link: Link? = none
   var has_date = false, has_time = false, is_date_unused = false
-  var at = text.skip(0, punctuation)
-  while at < text.size {
-    rest = text[at..]
-    if read_phrase(rest) is some((meaning, size)) {
-      match meaning {
-        :action(action) => {
-          items.push(:action(action))
-          link = none
-        }
-        :link(next) => if link is not some(:until) { link = next }
-        :overnight => is_overnight = true
-        :filler => {}
+  while line.next(clock) is some(token) {
+    match token {
+      :action(action) => {
+        items.push(:action(action))
+        link = none
       }
+      :time(found, season) => {
+        date = line.date()
+        at = week.minute_at(date, found.time, season)
+        items.push(:stamp(Stamp { at, date, time: found.time, half: found.half, link }))
 
-      at += size
-    } else if written.read_time(rest, context.clock) is some(found) {
-      date = context.dates.last else fail Doubt.no_date
-      (season, season_size) = read_season(rest[found.size..])
-      minute = week.minute_at(date, found.time, season)
-      items.push(:stamp(Stamp { at: minute, date, time: found.time, half: found.half, link }))
-
-      link = none
-      has_time = true
-      is_date_unused = false
-      at += found.size + season_size
-    } else if written.read_date(rest) is some(day) {
-      days.push(day)
-      context.dates.advance(day, week.monday)
-
-      // In "8am drop-off 1/5", the time would have taken the date of the line before.
-      if is_date_unused or (has_time and not has_date) { fail Doubt.misplaced_date }
-      has_date = true
-      is_date_unused = true
-      at += day.size
-    } else {
-      fail Doubt.unknown_word(rest.cut(' ').0, written.remedy(rest))
+        link = none
+        has_time = true
+        is_date_unused = false
+      }
+      :date(_) => {
+        // In "8am drop-off 1/5", the time would have taken the date of the line before.
+        if is_date_unused or (has_time and not has_date) { fail Doubt.misplaced_date }
+        has_date = true
+        is_date_unused = true
+      }
+      :dash => if link is none { link = :dash }
+      :to | :until => link = :until
+      :overnight => is_overnight = true
+      :from | :on | :at => {}
+      :off(_) | :unknown =>
+        fail Doubt.unknown_word(line.rest().cut(' ').0, written.remedy(line.rest()))
     }
-
-    at = text.skip(at, punctuation)
   }
 
   if has_time and is_date_unused { fail Doubt.misplaced_date }
   if is_overnight and not has_time { fail Doubt.unmatched_time }
 
   (items, is_overnight)
-}
-
-const punctuation_or_dash = ascii_set(" .:@*-")
-
-// Returns the date of a line that begins like "until Fri 1/8", whatever follows it.
-pub fn range_end(line: Str) -> Day? {
-  text = written.tidy(line)
-  start = text.skip(0, punctuation_or_dash)
-  some((:link(:until), size)) = read_phrase(text[start..]) else return none
-  written.read_date(text[text.skip(start + size, punctuation_or_dash)..]) catch _ { none }
-}
-
-// Returns the size of the phrase, the time or the date that tidy text starts with.
-pub fn understood_size(text: Str) -> Size? {
-  if read_phrase(text) is some((_, size)) { return size }
-
-  time = written.read_time(text, :twenty_four_hour) catch _ { none }
-  if time is some(found) { return found.size + read_season(text[found.size..]).1 }
-
-  (written.read_date(text) catch _ { none })?.size
-}
-
-fn read_phrase(text: Str) -> (Meaning, Size)? {
-  if text.starts_with("-") { return (:link(:dash), 1) }
-  for (phrase, meaning) in phrases {
-    if written.starts_with_word(text, phrase) { return (meaning, phrase.size) }
-  }
-
-  none
-}
-
-// The last dot of "a.m." is still unread.
-fn read_season(text: Str) -> (Season?, Size) {
-  gap = if text.starts_with(".") { ". " } else { " " }
-  for season in Season.all {
-    word = "{gap}{season.name}"
-    if written.starts_with_word(text, word) { return (season, word.size) }
-  }
-
-  (none, 0)
 }

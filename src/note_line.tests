@@ -1,9 +1,11 @@
+import ./dates { Dates }
 import ./helpers { date, week_of }
 
 // Reads the line as if it came under the heading "Jan 3".
 fn notes(line: Str) -> Text {
-  var context = Context { dates: Dates { last: date("2027-01-03") } }, seen = List<Day>()
-  found = read(line, 1, week_of("2027-01-04"), edit context, edit seen)
+  week = week_of("2027-01-04")
+  var scanner = Scanner(line, Dates { last: date("2027-01-03") }, week.monday)
+  found = read(edit scanner, 1, week, :twelve_hour)
   found
     .map(note => {
       night = if note.is_overnight { " overnight" } else { "" }

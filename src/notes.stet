@@ -2,16 +2,18 @@
 import time { Date }
 import ./calendar { Week }
 import ./care { Note, Stretch }
+import ./dates { Dates }
 import ./days_off { DayOff }
 import ./hours { Minute, Span }
 import ./lines { Line }
 import ./loose_dates
 import ./moved_dates
-import ./note_line { Context }
+import ./note_line
 import ./off_line
-import ./outline { Entry }
+import ./outline { Entry, Topic }
 import ./queries { Doubt, Queried, Query }
-import ./written
+import ./scanner { Scanner }
+import ./written { ClockStyle }
 
 // `stretches` is in order of time, and has those of other weeks too.
 pub data Family {
@@ -27,7 +29,8 @@ pub fn Family.spans(self) -> List<Span> { @stretches.map(stretch => stretch.span
 type Reader {
   has_bookings: Bool,
   name: Text? = none,
-  context: Context = Context {},
+  clock: ClockStyle = :twelve_hour,
+  dates: Dates = Dates {},
   notes: List<Note> = [],
   days_off: List<DayOff> = [],
   entries: List<Entry> = [],
@@ -100,54 +103,67 @@ fn read_lines(file: Str, week: Week, has_bookings: Bool) -> Reader {
       every entry in reader.entries { entry.is_read }
     }
 
-    reader.add(line, week) catch doubt {
-      reader.unclear_lines.push(Query { line: line.number, doubt })
-    }
+    reader.add(line, week)
   }
 
   reader
 }
 
-fn Reader.add(edit self, line: Line, week: Week) fails Doubt {
-  claim if succeeds { note_line.read never failed and off_line.read never failed }
-
+fn Reader.add(edit self, line: Line, week: Week) {
   match line.labeled() {
-    some(("family", name)) => {
-      if @name is not none { fail Doubt.second_family }
-      if not name.is_empty() { @name = name }
-      if written.has_date_or_time(name) { fail Doubt.note_in_name }
-    }
-    some(("clock", style)) => @context.clock = match style.lower_ascii() {
-      "12-hour" => :twelve_hour
-      "24-hour" => :twenty_four_hour
-      else => fail Doubt.unknown_clock
-    }
-    else => @add_note(line, week)
+    some(("family", name)) => @set_name(name) catch doubt { @ask(line, doubt) }
+    some(("clock", style)) => @set_clock(style) catch doubt { @ask(line, doubt) }
+    else => @add_entry(line, week)
   }
 }
 
-fn Reader.add_note(edit self, line: Line, week: Week) fails Doubt {
-  claim if succeeds { note_line.read never failed and off_line.read never failed }
+fn Reader.ask(edit self, line: Line, take doubt: Doubt) {
+  @unclear_lines.push(Query { line: line.number, doubt })
+}
 
-  // A line that's queried has an entry too, since its dates still guide the next.
-  @entries.push(Entry { line: line.number, days: [], topic: :care })
-  edit entry = @entries[@entries.size - 1]
-  if @has_bookings and off_line.mentions_one(line.text) { entry.topic = :days_off }
+fn Reader.set_name(edit self, name: Str) fails Doubt {
+  if @name is not none { fail Doubt.second_family }
+  if not name.is_empty() { @name = name }
+  if written.has_date_or_time(name) { fail Doubt.note_in_name }
+}
 
-  if note_line.range_end(line.text) is some(day) {
-    entry.days.push(day)
-    @context.dates.advance(day, week.monday)
-    fail Doubt.split_range
-  } else if entry.topic is some(:days_off) {
-    found = off_line.read(line.text, line.number, week.monday, edit @context.dates, edit entry.days)
-    @days_off.append(found)
-  } else {
-    found = note_line.read(line.text, line.number, week, edit @context, edit entry.days)
-    if found.is_empty() { entry.topic = none }
-    @notes.append(found)
+fn Reader.set_clock(edit self, style: Str) fails Doubt {
+  @clock = match style.lower_ascii() {
+    "12-hour" => :twelve_hour
+    "24-hour" => :twenty_four_hour
+    else => fail Doubt.unknown_clock
+  }
+}
+
+// A line that's queried has an entry too, since its dates still guide the next.
+fn Reader.add_entry(edit self, line: Line, week: Week) {
+  seems: Topic = if @has_bookings and off_line.mentions_one(line.text) { :days_off } else { :care }
+  var scanner = Scanner(line.text, @dates, week.monday), is_read = true
+  topic = @add_noted(edit scanner, seems, line.number, week) catch doubt {
+    @ask(line, doubt)
+    is_read = false
+    seems
   }
 
-  entry.is_read = true
+  @dates = scanner.dates
+  @entries.push(Entry { line: line.number, days: scanner.days, topic, is_read })
+}
+
+// Returns none if the line notes nothing.
+fn Reader.add_noted(edit self, edit line: Scanner, topic: Topic, number: Int, week: Week) -> Topic?
+    fails Doubt {
+  claim if succeeds { note_line.read never failed and off_line.read never failed }
+
+  match topic {
+    :days_off => @days_off.append(off_line.read(edit line, number))
+    :care => {
+      found = note_line.read(edit line, number, week, @clock)
+      if found.is_empty() { return none }
+      @notes.append(found)
+    }
+  }
+
+  topic
 }
 
 // Returns the questions in order of line. A line gets only the first of those that it raises, and a

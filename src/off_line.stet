@@ -1,10 +1,9 @@
 // Reads a line that notes days off, such as "12/21 - 1/5 nanny vacation".
 import time { Date }
-import ./dates { Dates }
 import ./days_off { DayOff, Reason }
-import ./note_line
-import ./queries { Doubt, Remedy }
-import ./written { Day }
+import ./queries { Doubt }
+import ./scanner { Scanner }
+import ./written
 
 const longest_range = 60
 
@@ -14,30 +13,11 @@ pub fn mentions_one(line: Str) -> Bool {
   Reason.all.any(reason => lower.contains(reason.name))
 }
 
-type Item = off(Reason) | date(Date) | starting | link
+type Part = off(Reason) | date(Date) | starting | link
 
-const phrases: [(Str, Item?); 6] = [
-  ("holiday", :off(:holiday)),
-  ("nanny sick", :off(:sick)),
-  ("nanny vacation", :off(:vacation)),
-  ("from", :starting),
-  ("to", :link),
-  ("on", none),
-]
-
-// `monday` begins the week that's being paid. The line's dates are added to `days`, as written.
-pub fn read(
-  line: Str,
-  number: Int,
-  monday: Date,
-  edit dates: Dates,
-  edit days: List<Day>,
-) -> List<DayOff> fails Doubt {
-  (reason, first, last) = match read_items(written.tidy(line), monday, edit dates, edit days) {
-    [:off(reason)] => {
-      heading = dates.last else fail Doubt.no_date
-      (reason, heading, heading)
-    }
+pub fn read(edit line: Scanner, number: Int) -> List<DayOff> fails Doubt {
+  (reason, first, last) = match read_parts(edit line) {
+    [:off(reason)] => (reason, line.date(), line.date())
     [:date(date), :off(reason)] | [:off(reason), :date(date)] => (reason, date, date)
     [:date(first), :link, :date(last), :off(reason)]
       | [:starting, :date(first), :link, :date(last), :off(reason)]
@@ -52,54 +32,37 @@ pub fn read(
   first.through(last).map(date => DayOff { date, reason, line: number })
 }
 
-// A dash is only punctuation, unless it's between two dates.
-const punctuation = ascii_set(" .:@*-")
-
-fn read_items(text: Str, monday: Date, edit dates: Dates, edit days: List<Day>) -> List<Item>
-    fails Doubt {
-  var items = List<Item>(), end = 0, at = text.skip(0, punctuation)
-  while at < text.size {
-    rest = text[at..]
-    if read_phrase(rest) is some((item, size)) {
-      if item is some(meant) { items.push(meant) }
-      end = at + size
-    } else if written.read_date(rest) is some(day) {
-      days.push(day)
-      dates.advance(day, monday)
-      if items.last() is some(:date(_)) and text[end..at].has('-') { items.push(:link) }
-      items.push(:date(dates.last else panic("a date was just read")))
-      end = at + day.size
-    } else {
-      for word in ["sick", "vacation"] {
-        if written.starts_with_word(rest, word) { fail Doubt.whose_day_off(word, remedy(rest)) }
+fn read_parts(edit line: Scanner) -> List<Part> fails Doubt {
+  var parts = List<Part>(), is_after_dash = false
+  while line.next() is some(token) {
+    match token {
+      :off(reason) => parts.push(:off(reason))
+      :date(_) => {
+        // A dash is only punctuation, unless it's between two dates.
+        if is_after_dash and parts.last() is some(:date(_)) { parts.push(:link) }
+        parts.push(:date(line.date()))
       }
-
-      fail Doubt.unclear_day_off(remedy(rest))
+      :from => parts.push(:starting)
+      :to => parts.push(:link)
+      :dash | :on => {}
+      :until => fail Doubt.unclear_day_off(written.remedy(line.rest()))
+      :action(_) | :time(_, _) | :overnight | :at | :unknown => fail ask_about_stray(edit line)
     }
 
-    at = text.skip(end, punctuation)
+    is_after_dash = token is :dash
   }
 
-  items
+  parts
 }
 
-fn read_phrase(text: Str) -> (Item?, Size)? {
-  for (phrase, item) in phrases {
-    if written.starts_with_word(text, phrase) { return (item, phrase.size) }
+fn ask_about_stray(edit line: Scanner) -> Doubt {
+  for word in ["sick", "vacation"] {
+    if written.starts_with_word(line.rest(), word) {
+      return :whose_day_off(word, written.remedy(line.rest()))
+    }
   }
 
-  none
-}
-
-// The line may be a note of care, as in "in 9am, out 1pm, sick", so this passes over those words to
-// find the one that isn't understood. But "until" isn't understood straight after a day off's date.
-fn remedy(rest: Str) -> Remedy {
-  if written.starts_with_word(rest, "until") { return written.remedy(rest) }
-
-  var at = 0
-  while (read_phrase(rest[at..])?.1 else note_line.understood_size(rest[at..])) is some(size) {
-    at = rest.skip(at + size, punctuation)
-  }
-
-  written.remedy(rest[at..])
+  // The line may be a note of care, as in "in 9am, out 1pm, sick", whose stray word is further on.
+  line.skip_to_unknown()
+  :unclear_day_off(written.remedy(line.rest()))
 }

@@ -1,10 +1,13 @@
+import ./dates { Dates }
 import ./helpers { date }
 
-// Reads the line as if it came under the heading "Jan 3, 2027".
-fn days(line: Str) -> List<DayOff> {
-  var dates = Dates { last: date("2027-01-03"), has_year: true }, seen = List<Day>()
+const january_third = Dates { last: date("2027-01-03"), has_year: true }
+
+// By default, this reads the line as if it came under the heading "Jan 3, 2027".
+fn days(line: Str, above: Dates = january_third) -> List<DayOff> {
   expect mentions_one(line)
-  read(line, 1, date("2027-01-04"), edit dates, edit seen)
+  var scanner = Scanner(line, above, date("2027-01-04"))
+  read(edit scanner, 1)
 }
 
 fn shown(line: Str) -> Text { days(line).map(day => "{day.reason} {day.date}").join(", ") }
@@ -67,7 +70,5 @@ test "its dates are checked as any note's are" {
   expect days("Mon 1/5 holiday") fails :wrong_weekday_or_year(_)
   expect days("2/27 - 2/29 holiday") fails :no_such_date
   expect days("Mon-Fri nanny vacation") fails :no_date
-
-  var dates = Dates {}, seen = List<Day>()
-  expect read("holiday", 1, date("2027-01-04"), edit dates, edit seen) fails :no_date
+  expect days("holiday", above: Dates {}) fails :no_date
 }
