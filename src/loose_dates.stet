@@ -1,6 +1,6 @@
 // Finds the dates that can be read, but that the notes don't tie down: one with nothing noted for
 // it, and a day off's whose year would be a guess.
-import ./outline { Entry, has_under }
+import ./outline { Entry, has_topic, has_under }
 import ./queries { Doubt, Query }
 import ./written { Day }
 
@@ -9,7 +9,8 @@ import ./written { Day }
 pub fn find(entries: [Entry]) -> List<Query> {
   // Every such date is asked about at its line, and no other line is.
   claim every at in 0..entries.size {
-    if entries[at].is_read and (is_unused(entries, at) or dates_a_vague_day_off(entries, at)) {
+    if entries[at].content is not :unreadable(_)
+        and (is_unused(entries, at) or dates_a_vague_day_off(entries, at)) {
       any query in result { query.line == entries[at].line }
     }
   }
@@ -27,10 +28,10 @@ pub fn find(entries: [Entry]) -> List<Query> {
 
   var queries = List<Query>()
   for at, entry in entries {
-    if not entry.is_read or entry.days.is_empty() { continue }
+    if entry.content is :unreadable(_) or entry.days.is_empty() { continue }
 
     under = outline.under(entries, at)
-    if entry.topic is none and under.all(line => line.topic is none) {
+    if entry.content is :nothing and under.all(line => line.content is :nothing) {
       queries.push(Query { line: entry.line, doubt: :unused_date })
     } else if is_vague_day_off(entry, under) {
       queries.push(Query { line: entry.line, doubt: :no_year_or_weekday })
@@ -56,7 +57,7 @@ fn settles_its_year(day: Day) -> Bool { day.year is not none or day.weekday is n
 pub spec fn is_unused(entries: [Entry], at: Size) -> Bool {
   at < entries.size
     and not entries[at].days.is_empty()
-    and entries[at].topic is none
+    and entries[at].content is :nothing
     and not has_under(entries, at, :care)
     and not has_under(entries, at, :days_off)
 }
@@ -64,8 +65,7 @@ pub spec fn is_unused(entries: [Entry], at: Size) -> Bool {
 // Whether a day off, on this line or under it, takes a date from here with no year and no weekday.
 pub spec fn dates_a_vague_day_off(entries: [Entry], at: Size) -> Bool {
   any off in at..entries.size {
-    entries[off].is_read
-      and entries[off].topic is some(:days_off)
+    entries[off].content is :noted(:days_off)
       and (every between in at + 1..=off { entries[between].days.is_empty() })
       and is_vague(entries[at])
   }
@@ -75,6 +75,6 @@ pub spec fn dates_a_vague_day_off(entries: [Entry], at: Size) -> Bool {
 spec fn is_vague(entry: Entry) -> Bool {
   if entry.days.is_empty() { return false }
 
-  first = if entry.topic is some(:days_off) { 0 } else { entry.days.size - 1 }
+  first = if has_topic(entry, :days_off) { 0 } else { entry.days.size - 1 }
   every day in entry.days[first..] { day.year is none and day.weekday is none }
 }

@@ -2,7 +2,7 @@
 // as soon as they're known, so the notes can't say whether the next date follows on from one.
 import time { Date }
 import ./dates { Dates }
-import ./outline { Entry, has_under }
+import ./outline { Entry, has_topic, has_under }
 import ./written { Day }
 
 // Returns the first entry with a date that would be read differently, were the other lines of days
@@ -14,14 +14,14 @@ pub fn find_first(entries: [Entry], monday: Date) -> Size? {
 
   // Nobody is asked for a year that they wrote, or about a day off that they didn't note.
   claim if result is some(at) { entries[at].days.any(day => day.year is none) }
-  claim if result is not none { entries.any(entry => entry.topic is some(:days_off)) }
+  claim if result is not none { entries.any(entry => has_topic(entry, :days_off)) }
 
   var whole_file = Dates {}, without_days_off = Dates {}
   for at, entry in entries {
     invariant whole_file == after(days_above(entries, at, true), monday)
     invariant without_days_off == after(days_above(entries, at, false), monday)
     invariant every above in 0..at { not is_moved(entries, above, monday) }
-    invariant whole_file == without_days_off or entries.any(other => other.topic is some(:days_off))
+    invariant whole_file == without_days_off or entries.any(other => has_topic(other, :days_off))
 
     var alone = without_days_off
     for index, day in entry.days {
@@ -31,7 +31,7 @@ pub fn find_first(entries: [Entry], monday: Date) -> Size? {
         date_at(entries, at, before, true, monday) == date_at(entries, at, before, false, monday)
       }
 
-      invariant whole_file == alone or entries.any(other => other.topic is some(:days_off))
+      invariant whole_file == alone or entries.any(other => has_topic(other, :days_off))
 
       if next_date(edit whole_file, day, monday) != next_date(edit alone, day, monday) { return at }
     }
@@ -53,17 +53,16 @@ fn next_date(edit dates: Dates, day: Day, monday: Date) -> Date? {
 
 // A heading counts if there are only days off under it.
 fn is_for_days_off(entries: [Entry], at: Size) -> Bool {
-  claim if entries[at].topic is some(topic) { result == (topic is :days_off) }
-  claim if entries[at].topic is none and not entries[at].days.is_empty() {
+  claim if entries[at].content is not :nothing { result == has_topic(entries[at], :days_off) }
+  claim if entries[at].content is :nothing and not entries[at].days.is_empty() {
     result == (has_under(entries, at, :days_off) and not has_under(entries, at, :care))
   }
 
-  if entries[at].topic is some(topic) { return topic is :days_off }
+  if entries[at].content is not :nothing { return entries[at].is_about(:days_off) }
   if entries[at].days.is_empty() { return false }
 
   under = outline.under(entries, at)
-  under.any(entry => entry.topic is some(:days_off))
-    and not under.any(entry => entry.topic is some(:care))
+  under.any(entry => entry.is_about(:days_off)) and not under.any(entry => entry.is_about(:care))
 }
 
 spec fn is_moved(entries: [Entry], at: Int, monday: Date) -> Bool {

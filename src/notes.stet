@@ -10,7 +10,7 @@ import ./loose_dates
 import ./moved_dates
 import ./note_line
 import ./off_line
-import ./outline { Entry, Topic }
+import ./outline { Content, Entry, Topic }
 import ./queries { Doubt, Queried, Query }
 import ./scanner { Scanner }
 import ./written { ClockStyle }
@@ -53,7 +53,7 @@ pub fn read(file: Str, week: Week, has_bookings: Bool = false) -> Family fails Q
   claim if succeeds {
     any loose_dates.find(entries) returned _ {
       every at in 0..entries.size {
-        entries[at].is_read
+        entries[at].content is not :unreadable(_)
           and not loose_dates.is_unused(entries, at)
           and not loose_dates.dates_a_vague_day_off(entries, at)
       }
@@ -100,7 +100,7 @@ fn read_lines(file: Str, week: Week, has_bookings: Bool) -> Reader {
     }
 
     invariant if reader.unclear_lines.is_empty() {
-      every entry in reader.entries { entry.is_read }
+      every entry in reader.entries { entry.content is not :unreadable(_) }
     }
 
     reader.add(line, week)
@@ -137,20 +137,18 @@ fn Reader.set_clock(edit self, style: Str) fails Doubt {
 
 // A line that's queried has an entry too, since its dates still guide the next.
 fn Reader.add_entry(edit self, line: Line, week: Week) {
-  seems: Topic = if @has_bookings and off_line.mentions_one(line.text) { :days_off } else { :care }
-  var scanner = Scanner(line.text, @dates, week.monday), is_read = true
-  topic = @add_noted(edit scanner, seems, line.number, week) catch doubt {
+  topic: Topic = if @has_bookings and off_line.mentions_one(line.text) { :days_off } else { :care }
+  var scanner = Scanner(line.text, @dates, week.monday)
+  content = @add_noted(edit scanner, topic, line.number, week) catch doubt {
     @ask(line, doubt)
-    is_read = false
-    seems
+    :unreadable(topic)
   }
 
   @dates = scanner.dates
-  @entries.push(Entry { line: line.number, days: scanner.days, topic, is_read })
+  @entries.push(Entry { line: line.number, days: scanner.days, content })
 }
 
-// Returns none if the line notes nothing.
-fn Reader.add_noted(edit self, edit line: Scanner, topic: Topic, number: Int, week: Week) -> Topic?
+fn Reader.add_noted(edit self, edit line: Scanner, topic: Topic, number: Int, week: Week) -> Content
     fails Doubt {
   claim if succeeds { note_line.read never failed and off_line.read never failed }
 
@@ -158,12 +156,12 @@ fn Reader.add_noted(edit self, edit line: Scanner, topic: Topic, number: Int, we
     :days_off => @days_off.append(off_line.read(edit line, number))
     :care => {
       found = note_line.read(edit line, number, week, @clock)
-      if found.is_empty() { return none }
+      if found.is_empty() { return :nothing }
       @notes.append(found)
     }
   }
 
-  topic
+  :noted(topic)
 }
 
 // Returns the questions in order of line. A line gets only the first of those that it raises, and a

@@ -3,11 +3,18 @@ import ./written { Day }
 
 pub type Topic = care | days_off
 
-// A line of notes, with its dates as they were written. A heading has no topic. A line that
-// couldn't be read has the topic that it seems to have, and the dates before its fault.
-pub data Entry { line: Int, days: List<Day>, topic: Topic?, is_read: Bool = false }
+// A heading has nothing. A line that couldn't be read has the topic that its words suggest.
+pub type Content = nothing | noted(Topic) | unreadable(seems: Topic)
 
-pub fn Entry.notes_days_off(self) -> Bool { @is_read and @topic is some(:days_off) }
+// A line of notes, with its dates as they were written, up to any fault.
+pub data Entry { line: Int, days: List<Day>, content: Content }
+
+pub fn Entry.notes_days_off(self) -> Bool { @content is :noted(:days_off) }
+
+// Whether the line has this topic, or seems to if it couldn't be read.
+pub fn Entry.is_about(self, topic: Topic) -> Bool {
+  @content is :noted(own) | :unreadable(own) and own == topic
+}
 
 // The entries that take their date from this one, which holds until the next date.
 pub fn under(entries: [Entry], at: Size) -> [Entry] {
@@ -15,9 +22,13 @@ pub fn under(entries: [Entry], at: Size) -> [Entry] {
   below[..below.find_where(entry => not entry.days.is_empty()) else below.size]
 }
 
+pub spec fn has_topic(entry: Entry, topic: Topic) -> Bool {
+  entry.content == :noted(topic) or entry.content == :unreadable(topic)
+}
+
 pub spec fn has_under(entries: [Entry], heading: Size, topic: Topic) -> Bool {
   any at in heading + 1..entries.size {
-    entries[at].topic == topic
+    has_topic(entries[at], topic)
       and every between in heading + 1..=at { entries[between].days.is_empty() }
   }
 }
