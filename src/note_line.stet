@@ -1,5 +1,6 @@
 // Reads one line of a family's notes, such as "Mon 1/4 drop-off 8:30am, pickup 5:30 PM".
 import time { Date, TimeOfDay }
+import ./advice
 import ./calendar { Week }
 import ./care { Action, Note }
 import ./hours { Minute }
@@ -98,7 +99,7 @@ fn read_items(edit line: Scanner, week: Week, clock: ClockStyle) -> (List<Item>,
       :overnight => is_overnight = true
       :from | :on | :at => {}
       :off(_) | :unknown =>
-        fail Doubt.unknown_word(line.rest().cut(' ').0, written.remedy(line.rest()))
+        fail Doubt.unknown_word(line.rest().cut(' ').0, advice.remedy(line.rest()))
     }
   }
 

@@ -1,5 +1,6 @@
 // Reads a line that notes days off, such as "12/21 - 1/5 nanny vacation".
 import time { Date }
+import ./advice
 import ./days_off { DayOff, Reason }
 import ./queries { Doubt }
 import ./scanner { Scanner }
@@ -45,7 +46,7 @@ fn read_parts(edit line: Scanner) -> List<Part> fails Doubt {
       :from => parts.push(:starting)
       :to => parts.push(:link)
       :dash | :on => {}
-      :until => fail Doubt.unclear_day_off(written.remedy(line.rest()))
+      :until => fail Doubt.unclear_day_off(advice.remedy(line.rest()))
       :action(_) | :time(_, _) | :overnight | :at | :unknown => fail ask_about_stray(edit line)
     }
 
@@ -58,11 +59,11 @@ fn read_parts(edit line: Scanner) -> List<Part> fails Doubt {
 fn ask_about_stray(edit line: Scanner) -> Doubt {
   for word in ["sick", "vacation"] {
     if written.starts_with_word(line.rest(), word) {
-      return :whose_day_off(word, written.remedy(line.rest()))
+      return :whose_day_off(word, advice.remedy(line.rest()))
     }
   }
 
   // The line may be a note of care, as in "in 9am, out 1pm, sick", whose stray word is further on.
   line.skip_to_unknown()
-  :unclear_day_off(written.remedy(line.rest()))
+  :unclear_day_off(advice.remedy(line.rest()))
 }

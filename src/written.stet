@@ -2,7 +2,7 @@
 // reads the start of it, and says how much it read.
 import time { TimeOfDay }
 import unicode
-import ./queries { Doubt, Remedy }
+import ./queries { Doubt }
 import ./strptime { Parsed, Strptime }
 
 // Returns the line in lower case, with single spaces, and with spellings that strptime knows.
@@ -198,30 +198,18 @@ fn read_bare_date(text: Str) -> Day? {
 
 const brackets = ascii_set("()[]")
 
-// Whether a date or a time in figures is anywhere in a name, which needn't be tidy. "Noon" and
+// Whether a date or a time in figures is anywhere in the text, which needn't be tidy. "Noon" and
 // "May" don't count.
-pub fn has_date_or_time(name: Str) -> Bool {
-  text = tidy(name.split_in(brackets).list().join(" "))
+pub fn has_date_or_time(text: Str) -> Bool {
+  tidied = tidy(text.split_in(brackets).list().join(" "))
   var is_in_word = false
-  for at, byte in text.bytes {
+  for at, byte in tidied.bytes {
     is_word_byte = byte.is_letter() or byte.is_digit()
-    if is_word_byte and not is_in_word and starts_with_date_or_time(text[at..]) { return true }
+    if is_word_byte and not is_in_word and starts_with_date_or_time(tidied[at..]) { return true }
     is_in_word = is_word_byte
   }
 
   false
-}
-
-// What to do about the word that `rest` starts with. A # would hide all that follows it, and a time
-// there may have any mark beside it, as in "&1pm!".
-pub fn remedy(rest: Str) -> Remedy {
-  var plain = ""
-  for c in rest.chars {
-    plain.push_char(if c is 'a'..='z' | '0'..='9' | ':' | '/' | '.' | '-' { c } else { ' ' })
-  }
-
-  has_noon = plain.split_in(ascii_set(" :/.-")).has("noon")
-  if has_noon or has_date_or_time(plain) { :take_out } else { :hash }
 }
 
 fn starts_with_date_or_time(text: Str) -> Bool {
