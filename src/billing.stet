@@ -5,8 +5,8 @@ import ./days_off { Mark }
 import ./hours { Span }
 import ./notes { Family }
 
-// The time that each family is billed for, whether or not its child came. `lapsed` is how many
-// minutes either of them had booked on the week's unpaid days.
+// The time that each family has booked, whether or not its child came. It leaves out the unpaid
+// days, and `lapsed` is how many minutes either family had booked on those of this week.
 pub data Booked { first: List<Span> = [], second: List<Span> = [], lapsed: Size = 0 }
 
 // `marks` has an item for each day. The paid days are those left at the week's end. The booked time
@@ -43,24 +43,24 @@ fn booked_on(week: Week, day: Int, mark: Mark?, first: [Booking], second: [Booki
   spec whole = week.day_period(day)
   spec lapses = mark is some(marked) and marked.is_unpaid
   claim every m in whole.start..whole.end {
-    hours.is_in_care(result.first, m) == (not lapses and is_booked(first, day, week.clock_at(m)))
+    hours.is_covered(result.first, m) == (not lapses and is_booked(first, day, week.clock_at(m)))
   }
 
   claim every m in whole.start..whole.end {
-    hours.is_in_care(result.second, m) == (not lapses and is_booked(second, day, week.clock_at(m)))
+    hours.is_covered(result.second, m) == (not lapses and is_booked(second, day, week.clock_at(m)))
   }
 
   // Then the time that either had booked lapses, and each minute counts once.
   claim if not lapses { result.lapsed == 0 }
   spec either = bookings.spans(first, week, day) + bookings.spans(second, week, day)
   claim if lapses {
-    result.lapsed == hours.minutes_when(whole, m => hours.is_in_care(either, m))
+    result.lapsed == hours.minutes_when(whole, m => hours.is_covered(either, m))
   }
 
   first_time = bookings.spans(first, week, day)
   second_time = bookings.spans(second, week, day)
   if mark is some(off) and off.is_unpaid {
-    Booked { lapsed: hours.count(first_time, second_time, week.day_period(day)).worked() }
+    Booked { lapsed: hours.count(first_time, second_time, week.day_period(day)).total() }
   } else {
     Booked { first: first_time, second: second_time }
   }

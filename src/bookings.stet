@@ -27,7 +27,7 @@ pub fn spans(bookings: [Booking], week: Week, day: Int) -> List<Span> {
   spec whole = week.day_period(day)
   claim every span in result { whole.start <= span.start and span.end <= whole.end }
   claim every minute in whole.start..whole.end {
-    hours.is_in_care(result, minute) == is_booked(bookings, day, week.clock_at(minute))
+    hours.is_covered(result, minute) == is_booked(bookings, day, week.clock_at(minute))
   }
 
   period = week.day_period(day)
@@ -35,7 +35,7 @@ pub fn spans(bookings: [Booking], week: Week, day: Int) -> List<Span> {
   for minute in period.start..period.end {
     invariant every span in booked { period.start <= span.start < span.end <= minute }
     invariant every done in period.start..minute {
-      hours.is_in_care(booked, done) == is_booked(bookings, day, week.clock_at(done))
+      hours.is_covered(booked, done) == is_booked(bookings, day, week.clock_at(done))
     }
 
     shown = week.clock_at(minute)

@@ -1,4 +1,8 @@
 // Every number on the statement, with the day or the family that it belongs to.
+//
+// A family has three kinds of time. Its care is when its child was with the nanny. Its booked time
+// is what the agreement reserves for it. Its billed time is both of those, and what the minimum
+// visit adds.
 part proofs/figures
 
 import ./billing { Booked }
@@ -10,7 +14,7 @@ import ./overtime { Causes }
 import ./pay { Line, Payslip, Shares, Terms, Usd }
 
 pub type Payer = both | first | second
-pub type Kind = shared | solo | overtime | unworked
+pub type Kind = shared | solo | overtime | unbilled
 
 // One line of the pay, and who pays it.
 pub data Charge { kind: Kind, payer: Payer, line: Line }
@@ -18,12 +22,12 @@ pub data Charge { kind: Kind, payer: Payer, line: Line }
 // The minutes of the week that each family is billed for only because of the minimum visit.
 pub data Added { first: List<Minute> = [], second: List<Minute> = [] }
 
+pub data WeekHours { week: Hours, days: List<Hours> }
+
 pub data Figures {
-  days: List<Hours>,
-  worked: Hours,
+  care: WeekHours,
   added: Added,
-  billed_days: List<Hours>,  // These two have the time that was booked, used or added.
-  billed: Hours,
+  billed: WeekHours,
   guaranteed: Minutes,    // This is less than was agreed if bookings have lapsed.
   charges: List<Charge>,  // Those with no time are left out.
   causes: Causes,
@@ -33,11 +37,11 @@ pub data Figures {
 }
 
 pub fn of(week: Week, terms: Terms, first: Family, second: Family, booked: Booked) -> Figures {
-  // The hours are those of each family's own notes, for the week and for each day.
-  claim is_counted(result.worked, first, second, Booked {}, week.period())
-  claim result.days.size == 7
+  // The care is that of each family's own notes, for the week and for each day.
+  claim tally_of(result.care.week) == care_tally(first, second, week.period())
+  claim result.care.days.size == 7
   claim every day in 0..7 {
-    is_counted(result.days[day], first, second, Booked {}, week.day_period(day))
+    tally_of(result.care.days[day]) == care_tally(first, second, week.day_period(day))
   }
 
   // The added minutes are those of each family's own short visits.
@@ -45,52 +49,49 @@ pub fn of(week: Week, terms: Terms, first: Family, second: Family, booked: Booke
   claim result.added.second == added_minutes(second, booked.second, terms, week.period())
 
   // The billed hours are the minutes that each family booked or used, and those that were added.
-  spec also_billed = with_added(booked, result.added)
-  claim is_counted(result.billed, first, second, also_billed, week.period())
-  claim result.billed_days.size == 7
+  claim tally_of(result.billed.week)
+    == billed_tally(first, second, booked, result.added, week.period())
+  claim result.billed.days.size == 7
   claim every day in 0..7 {
-    is_counted(result.billed_days[day], first, second, also_billed, week.day_period(day))
+    tally_of(result.billed.days[day])
+      == billed_tally(first, second, booked, result.added, week.day_period(day))
   }
 
   // So the minimum never shortens a family's billed time, and lengthens it by just what's shown.
-  spec plain = noted(first, second, booked, week.period().start, week.period().end)
-  claim result.billed.shared + result.billed.first_solo
+  spec plain = booked_or_used_tally(first, second, booked, week.period())
+  claim result.billed.week.shared + result.billed.week.first_solo
     == plain.shared + plain.first_solo + result.added.first.size
-  claim result.billed.shared + result.billed.second_solo
+  claim result.billed.week.shared + result.billed.week.second_solo
     == plain.shared + plain.second_solo + result.added.second.size
 
   // With no minimum, a family is billed for just what it booked or used.
   claim if terms.minimum_visit is none {
-    result.added == Added {} and is_counted(result.billed, first, second, booked, week.period())
+    result.added == Added {} and tally_of(result.billed.week) == plain
   }
 
   // The days add up to the week.
-  claim result.days.sum(day => day.shared) == result.worked.shared
-  claim result.days.sum(day => day.first_solo) == result.worked.first_solo
-  claim result.days.sum(day => day.second_solo) == result.worked.second_solo
-  claim result.billed_days.sum(day => day.shared) == result.billed.shared
-  claim result.billed_days.sum(day => day.first_solo) == result.billed.first_solo
-  claim result.billed_days.sum(day => day.second_solo) == result.billed.second_solo
+  claim sum_of(result.care.days) == tally_of(result.care.week)
+  claim sum_of(result.billed.days) == tally_of(result.billed.week)
 
   // The guarantee falls by the time that lapsed, but not below zero.
   claim result.guaranteed == max(terms.guaranteed - booked.lapsed, 0)
 
   // The lines of pay have the billed hours under the right payer, and the rest of the guarantee.
   spec charges = result.charges
-  spec unworked = max(result.guaranteed - result.billed.worked(), 0)
+  spec unbilled = max(result.guaranteed - result.billed.week.total(), 0)
   claim time_on(charges, :shared, :both) + time_on(charges, :overtime, :both)
-    == 2 * result.billed.shared
+    == 2 * result.billed.week.shared
   claim time_on(charges, :solo, :first) + time_on(charges, :overtime, :first)
-    == 2 * result.billed.first_solo
+    == 2 * result.billed.week.first_solo
   claim time_on(charges, :solo, :second) + time_on(charges, :overtime, :second)
-    == 2 * result.billed.second_solo
-  claim time_on(charges, :unworked, :both) == 2 * unworked
+    == 2 * result.billed.week.second_solo
+  claim time_on(charges, :unbilled, :both) == 2 * unbilled
   claim charges.sum(charge => charge.line.time)
-    == 2 * max(result.billed.worked(), result.guaranteed)
+    == 2 * max(result.billed.week.total(), result.guaranteed)
   claim every charge in charges { charge.line.rate == agreed_rate(charge.kind, terms) }
 
   // The causes of overtime are those of this week, and they account for each line of it.
-  claim result.causes == overtime.causes(result.billed, terms.overtime_after)
+  claim result.causes == overtime.causes(result.billed.week, terms.overtime_after)
   claim time_on(charges, :overtime, :both) == 2 * result.causes.shared
   claim time_on(charges, :overtime, :first) == 2 * result.causes.first + result.causes.together
   claim time_on(charges, :overtime, :second) == 2 * result.causes.second + result.causes.together
@@ -105,12 +106,10 @@ pub fn of(week: Week, terms: Terms, first: Family, second: Family, booked: Booke
   claim result.shares.first.total() + result.shares.second.total() == result.total
 
   // What's proved of a payslip holds for these totals.
-  spec priced = pay.payslip(result.billed, Terms { ..terms, guaranteed: result.guaranteed })
+  spec priced = pay.payslip(result.billed.week, Terms { ..terms, guaranteed: result.guaranteed })
   claim result.total == priced.total() and result.shares == priced.shares()
 
-  worked = count(first, second, Booked {}, week.period())
-  days = count_days(first, second, Booked {}, week)
-
+  care = count_care(first, second, week)
   added = match terms.minimum_visit {
     some(length) => Added {
       first: minimum.added(first.spans(), booked.first, length, week.period()),
@@ -120,23 +119,26 @@ pub fn of(week: Week, terms: Terms, first: Family, second: Family, booked: Booke
   }
 
   // With nothing booked or added, the week needn't be counted again.
-  extra = with_added(booked, added)
-  is_just_care = extra == Booked {}
-  billed = if is_just_care { worked } else { count(first, second, extra, week.period()) }
-  billed_days = if is_just_care { days } else { count_days(first, second, extra, week) }
-  proof added_time_is_extra(first, second, booked, extra, added, terms, week.period())
+  is_just_care = booked.first.is_empty() and booked.second.is_empty() and added == Added {}
+  billed = if is_just_care { care } else { count_billed(first, second, booked, added, week) }
+  proof care_alone_is_billed(first, second, booked, added, week.period())
+  prove every day in 0..7 {
+    tally_of(billed.days[day]) == billed_tally(first, second, booked, added, week.day_period(day))
+  } by {
+    care_alone_is_billed(first, second, booked, added, week.day_period(day))
+  }
+
+  proof added_time_is_extra(first, second, booked, added, terms, week.period())
 
   guaranteed = max(terms.guaranteed - booked.lapsed, 0)
-  slip = pay.payslip(billed, Terms { ..terms, guaranteed })
+  slip = pay.payslip(billed.week, Terms { ..terms, guaranteed })
   Figures {
-    days,
-    worked,
+    care,
     added,
-    billed_days,
     billed,
     guaranteed,
     charges: without_empty(charges_on(slip)),
-    causes: overtime.causes(billed, terms.overtime_after),
+    causes: overtime.causes(billed.week, terms.overtime_after),
     total: slip.total(),
     common: slip.common(),
     shares: slip.shares(),
@@ -152,11 +154,11 @@ pub proof fn coming_when_booked_changes_nothing(
   other: (Family, Family),
 ) {
   require every m: Minute {
-    hours.is_in_care(booked.first, m) or has_child_in(one.0, m) == has_child_in(other.0, m)
+    hours.is_covered(booked.first, m) or has_child_in(one.0, m) == has_child_in(other.0, m)
   }
 
   require every m: Minute {
-    hours.is_in_care(booked.second, m) or has_child_in(one.1, m) == has_child_in(other.1, m)
+    hours.is_covered(booked.second, m) or has_child_in(one.1, m) == has_child_in(other.1, m)
   }
 
   claim if of(week, terms, one.0, one.1, booked) returns these
@@ -168,68 +170,76 @@ pub proof fn coming_when_booked_changes_nothing(
     spec these = of(week, terms, one.0, one.1, booked)
     spec those = of(week, terms, other.0, other.1, booked)
     prove these.added == those.added
-    billed_alike(one, other, with_added(booked, these.added), week.period())
+    billed_alike(one, other, booked, these.added, week.period())
   }
 }
 
-// Added time is billed just as if it had been booked.
-fn with_added(booked: Booked, added: Added) -> Booked {
-  claim every m: Minute {
-    hours.is_in_care(result.first, m) == (hours.is_in_care(booked.first, m) or added.first.has(m))
-  }
-
-  claim every m: Minute {
-    hours.is_in_care(result.second, m)
-      == (hours.is_in_care(booked.second, m) or added.second.has(m))
-  }
-
-  Booked {
-    ..booked,
-    first: booked.first + added.first.map(minute => Span { start: minute, end: minute + 1 }),
-    second: booked.second + added.second.map(minute => Span { start: minute, end: minute + 1 }),
-  }
-}
-
-fn count(first: Family, second: Family, booked: Booked, period: Period) -> Hours {
-  claim is_counted(result, first, second, booked, period)
-
-  first_time = first.spans() + booked.first
-  second_time = second.spans() + booked.second
-  prove every m in period.start..period.end {
-    hours.is_in_care(first_time, m) == is_billed(first, booked.first, m)
-  }
-
-  prove every m in period.start..period.end {
-    hours.is_in_care(second_time, m) == is_billed(second, booked.second, m)
-  }
-
-  hours.count(first_time, second_time, period)
-}
-
-fn count_days(first: Family, second: Family, booked: Booked, week: Week) -> List<Hours> {
-  claim result.size == 7
+fn count_care(first: Family, second: Family, week: Week) -> WeekHours {
+  claim tally_of(result.week) == care_tally(first, second, week.period())
+  claim result.days.size == 7 and sum_of(result.days) == tally_of(result.week)
   claim every day in 0..7 {
-    is_counted(result[day], first, second, booked, week.day_period(day))
+    tally_of(result.days[day]) == care_tally(first, second, week.day_period(day))
   }
 
-  claim sum_of(result) == noted(first, second, booked, week.midnight(0), week.midnight(7))
+  count(care_time(first), care_time(second), week)
+}
+
+fn care_time(family: Family) -> List<Span> {
+  claim every m: Minute { hours.is_covered(result, m) == has_child_in(family, m) }
+
+  family.spans()
+}
+
+fn count_billed(
+  first: Family,
+  second: Family,
+  booked: Booked,
+  added: Added,
+  week: Week,
+) -> WeekHours {
+  claim tally_of(result.week) == billed_tally(first, second, booked, added, week.period())
+  claim result.days.size == 7 and sum_of(result.days) == tally_of(result.week)
+  claim every day in 0..7 {
+    tally_of(result.days[day]) == billed_tally(first, second, booked, added, week.day_period(day))
+  }
+
+  first_time = billed_time(first, booked.first, added.first)
+  second_time = billed_time(second, booked.second, added.second)
+  count(first_time, second_time, week)
+}
+
+fn billed_time(family: Family, booked: [Span], added: [Minute]) -> List<Span> {
+  claim every m: Minute {
+    hours.is_covered(result, m) == is_billed(family, booked, added, m)
+  }
+
+  care_time(family) + booked + added.map(minute => Span { start: minute, end: minute + 1 })
+}
+
+fn count(first: [Span], second: [Span], week: Week) -> WeekHours {
+  claim tally_of(result.week) == covered_tally(first, second, week.period())
+  claim result.days.size == 7 and sum_of(result.days) == tally_of(result.week)
+  claim every day in 0..7 {
+    tally_of(result.days[day]) == covered_tally(first, second, week.day_period(day))
+  }
 
   var days = List<Hours>()
   for day in 0..7 {
     invariant days.size == day
     invariant every done in 0..day {
-      is_counted(days[done], first, second, booked, week.day_period(done))
+      tally_of(days[done]) == covered_tally(first, second, week.day_period(done))
     }
 
-    invariant sum_of(days) == noted(first, second, booked, week.midnight(0), week.midnight(day))
+    invariant sum_of(days)
+      == covered_tally(first, second, Span { start: week.midnight(0), end: week.midnight(day) })
 
     period = week.day_period(day)
-    counted = count(first, second, booked, period)
-    proof periods_join(first, second, booked, week.midnight(0), period.start, period.end)
+    counted = hours.count(first, second, period)
+    proof periods_join(first, second, week.midnight(0), period.start, period.end)
     days.push(counted)
   }
 
-  days
+  WeekHours { week: hours.count(first, second, week.period()), days }
 }
 
 fn charges_on(slip: Payslip) -> List<Charge> {
@@ -239,7 +249,7 @@ fn charges_on(slip: Payslip) -> List<Charge> {
   claim time_on(result, :overtime, :both) == slip.shared_overtime.time
   claim time_on(result, :overtime, :first) == slip.first.overtime.time
   claim time_on(result, :overtime, :second) == slip.second.overtime.time
-  claim time_on(result, :unworked, :both) == slip.unworked.time
+  claim time_on(result, :unbilled, :both) == slip.unbilled.time
   claim result.sum(charge => charge.line.time)
     == slip.shared.time
       + slip.first.solo.time
@@ -247,7 +257,7 @@ fn charges_on(slip: Payslip) -> List<Charge> {
       + slip.shared_overtime.time
       + slip.first.overtime.time
       + slip.second.overtime.time
-      + slip.unworked.time
+      + slip.unbilled.time
   claim result.sum(charge => charge.line.amount().units) == slip.total().units
   claim cents_from(result, :both) == slip.common().units
   claim cents_from(result, :first) == slip.first.amount().units
@@ -260,7 +270,7 @@ fn charges_on(slip: Payslip) -> List<Charge> {
     Charge { kind: :overtime, payer: :both, line: slip.shared_overtime },
     Charge { kind: :overtime, payer: :first, line: slip.first.overtime },
     Charge { kind: :overtime, payer: :second, line: slip.second.overtime },
-    Charge { kind: :unworked, payer: :both, line: slip.unworked },
+    Charge { kind: :unbilled, payer: :both, line: slip.unbilled },
   ]
 }
 
@@ -284,8 +294,12 @@ spec fn has_child_in(family: Family, minute: Minute) -> Bool {
   any stretch in family.stretches { stretch.drop_off.at <= minute < stretch.pickup.at }
 }
 
-spec fn is_billed(family: Family, booked: [Span], minute: Minute) -> Bool {
-  has_child_in(family, minute) or hours.is_in_care(booked, minute)
+spec fn is_booked_or_used(family: Family, booked: [Span], minute: Minute) -> Bool {
+  has_child_in(family, minute) or hours.is_covered(booked, minute)
+}
+
+spec fn is_billed(family: Family, booked: [Span], added: [Minute], minute: Minute) -> Bool {
+  is_booked_or_used(family, booked, minute) or added.has(minute)
 }
 
 spec fn added_minutes(family: Family, booked: [Span], terms: Terms, period: Span) -> [Minute] {
@@ -296,35 +310,47 @@ spec fn added_minutes(family: Family, booked: [Span], terms: Terms, period: Span
 
 spec data Tally { shared: Int, first_solo: Int, second_solo: Int }
 
-// The minutes from `start` to `end` in which both families, or just one, had a child in care or
-// a booking.
-spec fn noted(first: Family, second: Family, booked: Booked, start: Minute, end: Minute) -> Tally {
-  minutes = range_list(start, end)
+// The minutes of the period that pass both families' tests, or just one's.
+spec fn tally(period: Span, first: fn(Minute) -> Bool, second: fn(Minute) -> Bool) -> Tally {
   Tally {
-    shared: minutes.count(
-      m => is_billed(first, booked.first, m) and is_billed(second, booked.second, m)
-    ),
-    first_solo: minutes.count(
-      m => is_billed(first, booked.first, m) and not is_billed(second, booked.second, m)
-    ),
-    second_solo: minutes.count(
-      m => is_billed(second, booked.second, m) and not is_billed(first, booked.first, m)
-    ),
+    shared: minutes_when(period, m => first(m) and second(m)),
+    first_solo: minutes_when(period, m => first(m) and not second(m)),
+    second_solo: minutes_when(period, m => second(m) and not first(m)),
   }
 }
 
-spec fn is_counted(
-  counted: Hours,
+spec fn care_tally(first: Family, second: Family, period: Span) -> Tally {
+  tally(period, m => has_child_in(first, m), m => has_child_in(second, m))
+}
+
+spec fn booked_or_used_tally(first: Family, second: Family, booked: Booked, period: Span) -> Tally {
+  tally(
+    period,
+    m => is_booked_or_used(first, booked.first, m),
+    m => is_booked_or_used(second, booked.second, m),
+  )
+}
+
+spec fn billed_tally(
   first: Family,
   second: Family,
   booked: Booked,
+  added: Added,
   period: Span,
-) -> Bool {
-  noted(first, second, booked, period.start, period.end) == Tally {
-    shared: counted.shared,
-    first_solo: counted.first_solo,
-    second_solo: counted.second_solo,
-  }
+) -> Tally {
+  tally(
+    period,
+    m => is_billed(first, booked.first, added.first, m),
+    m => is_billed(second, booked.second, added.second, m),
+  )
+}
+
+spec fn covered_tally(first: [Span], second: [Span], period: Span) -> Tally {
+  tally(period, m => hours.is_covered(first, m), m => hours.is_covered(second, m))
+}
+
+spec fn tally_of(counted: Hours) -> Tally {
+  Tally { shared: counted.shared, first_solo: counted.first_solo, second_solo: counted.second_solo }
 }
 
 spec fn sum_of(days: [Hours]) -> Tally {
@@ -353,6 +379,6 @@ spec fn agreed_rate(kind: Kind, terms: Terms) -> Usd {
     :shared => terms.shared_rate
     :solo => terms.solo_rate
     :overtime => terms.overtime_rate
-    :unworked => terms.guaranteed_rate
+    :unbilled => terms.guaranteed_rate
   }
 }

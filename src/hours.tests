@@ -19,8 +19,8 @@ test "care that's listed twice or out of order counts once" {
 
 test "care past midnight is divided between the two periods" {
   night = [span(1380, 1530)]
-  expect count(night, [], day).worked() == 60
-  expect count(night, [], span(1440, 2880)).worked() == 90
+  expect count(night, [], day).total() == 60
+  expect count(night, [], span(1440, 2880)).total() == 90
 }
 
-test "no care is no hours" { expect count([], [], day).worked() == 0 }
+test "no care is no hours" { expect count([], [], day).total() == 0 }

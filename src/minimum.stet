@@ -1,5 +1,5 @@
 // Works out the time that's added to one family's short visits.
-import ./hours { Minute, Period, Span, covers, is_in_care }
+import ./hours { Minute, Period, Span, covers, is_covered }
 
 // How many minutes a visit is billed for, at the least.
 pub type Length = Int where 0 < it <= 12 * 60
@@ -19,14 +19,14 @@ pub fn added(care: [Span], booked: [Span], length: Length, period: Period) -> Li
 
   claim every m in result {
     any earlier in m - length + 1..m {
-      is_in_care(care, earlier) and not is_in_care(booked, earlier)
+      is_covered(care, earlier) and not is_covered(booked, earlier)
     }
   }
 
   // With nothing booked, the added time is within the minimum of a visit's drop-off.
   claim if booked.is_empty() {
     every m in result {
-      any start in m - length + 1..m { is_in_care(care, start) and not is_in_care(care, start - 1) }
+      any start in m - length + 1..m { is_covered(care, start) and not is_covered(care, start - 1) }
     }
   }
 
@@ -64,13 +64,13 @@ pub fn added(care: [Span], booked: [Span], length: Length, period: Period) -> Li
 
 // Whether the family would be billed for the minute if there were no minimum.
 pub spec fn is_taken(care: [Span], booked: [Span], minute: Minute) -> Bool {
-  is_in_care(care, minute) or is_in_care(booked, minute)
+  is_covered(care, minute) or is_covered(booked, minute)
 }
 
 // Whether a visit begins at `start`, and has a minute before `end` that wasn't booked.
 spec fn is_call_out(care: [Span], booked: [Span], start: Minute, end: Minute) -> Bool {
   not is_taken(care, booked, start - 1) and any unbooked in start..end {
-    not is_in_care(booked, unbooked) and every m in start..=unbooked { is_taken(care, booked, m) }
+    not is_covered(booked, unbooked) and every m in start..=unbooked { is_taken(care, booked, m) }
   }
 }
 
@@ -87,7 +87,7 @@ pub proof fn a_call_out_has_its_minimum(
   drop_off: Minute,
   minute: Minute,
 ) {
-  require is_in_care(care, drop_off), not is_in_care(booked, drop_off)
+  require is_covered(care, drop_off), not is_covered(booked, drop_off)
   require not is_taken(care, booked, drop_off - 1), drop_off <= minute < drop_off + length
   claim is_taken(care, booked, minute) or is_added(care, booked, length, minute)
 }

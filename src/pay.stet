@@ -1,4 +1,4 @@
-// Prices a week's hours, and divides the pay between the two families.
+// Prices a week's billed hours, and divides the pay between the two families.
 import ./hours { Hours, Minutes }
 import ./minimum
 import ./overtime
@@ -39,44 +39,45 @@ pub data Own { solo: Line, overtime: Line }
 
 pub fn Own.amount(self) -> Usd { @solo.amount() + @overtime.amount() }
 
-pub data Payslip { shared: Line, shared_overtime: Line, unworked: Line, first: Own, second: Own }
+// `unbilled` is the rest of the guarantee.
+pub data Payslip { shared: Line, shared_overtime: Line, unbilled: Line, first: Own, second: Own }
 
-pub fn payslip(hours: Hours, terms: Terms) -> Payslip {
-  // Each minute that was worked is on exactly one line.
-  claim result.shared.time + result.shared_overtime.time == 2 * hours.shared
-  claim result.first.solo.time + result.first.overtime.time == 2 * hours.first_solo
-  claim result.second.solo.time + result.second.overtime.time == 2 * hours.second_solo
+pub fn payslip(billed: Hours, terms: Terms) -> Payslip {
+  // Each billed minute is on exactly one line.
+  claim result.shared.time + result.shared_overtime.time == 2 * billed.shared
+  claim result.first.solo.time + result.first.overtime.time == 2 * billed.first_solo
+  claim result.second.solo.time + result.second.overtime.time == 2 * billed.second_solo
 
   // The time past the threshold is overtime, and the guarantee makes up only what's missing.
-  spec worked = hours.shared + hours.first_solo + hours.second_solo
+  spec all_billed = billed.shared + billed.first_solo + billed.second_solo
   claim result.shared_overtime.time + result.first.overtime.time + result.second.overtime.time
-    == 2 * max(worked - terms.overtime_after, 0)
-  claim 2 * worked + result.unworked.time == 2 * max(worked, terms.guaranteed)
+    == 2 * max(all_billed - terms.overtime_after, 0)
+  claim 2 * all_billed + result.unbilled.time == 2 * max(all_billed, terms.guaranteed)
 
   // A family's overtime is at least what its hours would have made alone, and at most what would
-  // have been saved without its solo hours.
-  spec all_over = 2 * max(worked - terms.overtime_after, 0)
-  spec first_over = 2 * max(hours.shared + hours.first_solo - terms.overtime_after, 0)
-  spec second_over = 2 * max(hours.shared + hours.second_solo - terms.overtime_after, 0)
+  // have been saved without its solo billed.
+  spec all_over = 2 * max(all_billed - terms.overtime_after, 0)
+  spec first_over = 2 * max(billed.shared + billed.first_solo - terms.overtime_after, 0)
+  spec second_over = 2 * max(billed.shared + billed.second_solo - terms.overtime_after, 0)
   claim first_over <= result.shared_overtime.time + result.first.overtime.time
   claim second_over <= result.shared_overtime.time + result.second.overtime.time
   claim result.first.overtime.time <= all_over - second_over
   claim result.second.overtime.time <= all_over - first_over
 
   // Each line has its agreed rate.
-  claim result.shared.rate == terms.shared_rate and result.unworked.rate == terms.guaranteed_rate
+  claim result.shared.rate == terms.shared_rate and result.unbilled.rate == terms.guaranteed_rate
   claim result.first.solo.rate == result.second.solo.rate == terms.solo_rate
   claim result.first.overtime.rate == result.second.overtime.rate == terms.overtime_rate
   claim result.shared_overtime.rate == terms.overtime_rate
 
-  caused = overtime.causes(hours, terms.overtime_after)
-  unworked = max(terms.guaranteed - hours.worked(), 0)
+  caused = overtime.causes(billed, terms.overtime_after)
+  unbilled = max(terms.guaranteed - billed.total(), 0)
   Payslip {
-    shared: Line { time: 2 * (hours.shared - caused.shared), rate: terms.shared_rate },
+    shared: Line { time: 2 * (billed.shared - caused.shared), rate: terms.shared_rate },
     shared_overtime: Line { time: 2 * caused.shared, rate: terms.overtime_rate },
-    unworked: Line { time: 2 * unworked, rate: terms.guaranteed_rate },
-    first: own_lines(2 * hours.first_solo, 2 * caused.first + caused.together, terms),
-    second: own_lines(2 * hours.second_solo, 2 * caused.second + caused.together, terms),
+    unbilled: Line { time: 2 * unbilled, rate: terms.guaranteed_rate },
+    first: own_lines(2 * billed.first_solo, 2 * caused.first + caused.together, terms),
+    second: own_lines(2 * billed.second_solo, 2 * caused.second + caused.together, terms),
   }
 }
 
@@ -91,7 +92,7 @@ fn own_lines(solo: HalfMinutes, over: HalfMinutes, terms: Terms) -> Own {
 
 // What the families pay half each. It's halved once, so there's at most one odd cent.
 pub fn Payslip.common(self) -> Usd {
-  @shared.amount() + @shared_overtime.amount() + @unworked.amount()
+  @shared.amount() + @shared_overtime.amount() + @unbilled.amount()
 }
 
 // The nanny's pay.
@@ -99,7 +100,7 @@ pub fn Payslip.total(self) -> Usd {
   claim result
     == @shared.amount()
       + @shared_overtime.amount()
-      + @unworked.amount()
+      + @unbilled.amount()
       + @first.solo.amount()
       + @first.overtime.amount()
       + @second.solo.amount()
@@ -145,7 +146,7 @@ pub proof fn swapping_swaps_the_bills(
   claim 0 <= swapped.shares().first.total().units - slip.shares().second.total().units <= 1
 }
 
-// A family with no solo hours is never billed more because the other kept the nanny longer.
+// A family with no solo hours is never billed more because the other was billed for longer.
 pub proof fn one_family_pays_for_its_own_overtime(week: Hours, longer: Hours, terms: Terms) {
   require longer.shared == week.shared
 
@@ -164,7 +165,7 @@ pub proof fn one_family_pays_for_its_own_overtime(week: Hours, longer: Hours, te
 // seven lines may be rounded the other way.
 pub proof fn a_second_child_is_no_pay_cut(week: Hours, fuller: Hours, terms: Terms) {
   require terms.solo_rate <= terms.shared_rate
-  require fuller.worked() == week.worked(), fuller.shared >= week.shared
+  require fuller.total() == week.total(), fuller.shared >= week.shared
 
   spec slip = payslip(week, terms)
   spec with_both = payslip(fuller, terms)
@@ -174,7 +175,7 @@ pub proof fn a_second_child_is_no_pay_cut(week: Hours, fuller: Hours, terms: Ter
   spec moved = with_both.shared.time - slip.shared.time
   prove moved >= 0
   prove moved * terms.shared_rate.units >= moved * terms.solo_rate.units
-  prove with_both.unworked.time == slip.unworked.time
+  prove with_both.unbilled.time == slip.unbilled.time
   prove with_both.first.solo.time + with_both.second.solo.time
     == slip.first.solo.time + slip.second.solo.time - moved
   prove with_both.shared_overtime.time

@@ -51,7 +51,7 @@ fn days(shown: Figures, week: Week, first: Family, second: Family, names: Names)
   var rows: List<List<Text>> = [
     ["Day", names.first, names.second, "Shared", "{names.first} solo", "{names.second} solo"],
   ]
-  for index, counted in shown.days {
+  for index, counted in shown.care.days {
     day = week.day_period(index)
     left = visits(first, day)
     right = visits(second, day)
@@ -67,7 +67,7 @@ fn days(shown: Figures, week: Week, first: Family, second: Family, names: Names)
   }
 
   total: List<Text> = ["Total", "", ""]
-  rows.push(total + hour_cells(shown.worked))
+  rows.push(total + hour_cells(shown.care.week))
   unicode.format_table(rows, [:left, :left, :left, :right, :right, :right])
 }
 
@@ -89,7 +89,7 @@ fn hour_cells(counted: Hours) -> List<Text> {
 }
 
 fn hours_worked(shown: Figures, terms: Terms) -> Text {
-  "Worked {duration(shown.worked.worked())}, with {duration(shown.guaranteed)} guaranteed"
+  "Worked {duration(shown.care.week.total())}, with {duration(shown.guaranteed)} guaranteed"
     + " and overtime after {duration(terms.overtime_after)}.\n"
 }
 
@@ -97,15 +97,15 @@ fn billed(shown: Figures, plan: Plan?, week: Week, names: Names) -> Text {
   var rows: List<List<Text>> = [
     ["Billed", "Day off", "Shared", "{names.first} solo", "{names.second} solo"],
   ]
-  for index, counted in shown.billed_days {
+  for index, counted in shown.billed.days {
     mark = if plan is some(planned) { planned.marks[index] } else { none }
-    if counted.worked() > 0 or mark is not none {
+    if counted.total() > 0 or mark is not none {
       rows.push([day_name(week.day(index)), mark_cell(mark)] + hour_cells(counted))
     }
   }
 
   total: List<Text> = ["Total", ""]
-  rows.push(total + hour_cells(shown.billed))
+  rows.push(total + hour_cells(shown.billed.week))
   unicode.format_table(rows, [:left, :left, :right, :right, :right])
     + (plan.map(planned => days_left(planned, week)) else "")
     + short_visits(names.first, shown.added.first.size)
@@ -129,7 +129,7 @@ table label(kind: Kind) -> Str {
   :shared   => "Shared"
   :solo     => "Solo"
   :overtime => "Overtime"
-  :unworked => "Guaranteed, not worked"
+  :unbilled => "Guaranteed, not worked"
 }
 
 fn earnings(shown: Figures, names: Names) -> Text {

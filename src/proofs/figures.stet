@@ -1,50 +1,59 @@
 // Why the days add up to the week, and why only the billed minutes matter.
 part of figures
 
-proof fn periods_join(
-  first: Family,
-  second: Family,
-  booked: Booked,
-  start: Minute,
-  middle: Minute,
-  end: Minute,
-) {
+proof fn periods_join(first: [Span], second: [Span], start: Minute, middle: Minute, end: Minute) {
   require start <= middle <= end
 
-  spec early = noted(first, second, booked, start, middle)
-  spec late = noted(first, second, booked, middle, end)
-  spec whole = noted(first, second, booked, start, end)
+  spec early = covered_tally(first, second, Span { start, end: middle })
+  spec late = covered_tally(first, second, Span { start: middle, end })
+  spec whole = covered_tally(first, second, Span { start, end })
   claim whole.shared == early.shared + late.shared
   claim whole.first_solo == early.first_solo + late.first_solo
   claim whole.second_solo == early.second_solo + late.second_solo
+}
+
+proof fn care_alone_is_billed(
+  first: Family,
+  second: Family,
+  booked: Booked,
+  added: Added,
+  period: Span,
+) {
+  claim if booked.first.is_empty() and booked.second.is_empty() and added == Added {} {
+    billed_tally(first, second, booked, added, period) == care_tally(first, second, period)
+  }
 }
 
 proof fn billed_alike(
   one: (Family, Family),
   other: (Family, Family),
   booked: Booked,
+  added: Added,
   period: Span,
 ) {
   require every m in period.start..period.end {
-    is_billed(one.0, booked.first, m) == is_billed(other.0, booked.first, m)
-      and is_billed(one.1, booked.second, m) == is_billed(other.1, booked.second, m)
+    is_booked_or_used(one.0, booked.first, m) == is_booked_or_used(other.0, booked.first, m)
+      and is_booked_or_used(one.1, booked.second, m) == is_booked_or_used(other.1, booked.second, m)
   }
 
-  claim noted(one.0, one.1, booked, period.start, period.end)
-    == noted(other.0, other.1, booked, period.start, period.end)
+  claim billed_tally(one.0, one.1, booked, added, period)
+    == billed_tally(other.0, other.1, booked, added, period)
 }
 
 proof fn added_alike(one: Family, other: Family, booked: [Span], terms: Terms, period: Span) {
-  require every m: Minute { is_billed(one, booked, m) == is_billed(other, booked, m) }
+  require every m: Minute {
+    is_booked_or_used(one, booked, m) == is_booked_or_used(other, booked, m)
+  }
+
   claim added_minutes(one, booked, terms, period) == added_minutes(other, booked, terms, period)
 
   if terms.minimum_visit is some(length) {
     prove every m: Minute {
-      minimum.is_taken(one.spans(), booked, m) == is_billed(one, booked, m)
+      minimum.is_taken(one.spans(), booked, m) == is_booked_or_used(one, booked, m)
     }
 
     prove every m: Minute {
-      minimum.is_taken(other.spans(), booked, m) == is_billed(other, booked, m)
+      minimum.is_taken(other.spans(), booked, m) == is_booked_or_used(other, booked, m)
     }
 
     prove every m in period.start..period.end {
@@ -60,59 +69,54 @@ proof fn added_time_is_extra(
   first: Family,
   second: Family,
   booked: Booked,
-  extra: Booked,
   added: Added,
   terms: Terms,
   period: Span,
 ) {
   require added.first == added_minutes(first, booked.first, terms, period)
   require added.second == added_minutes(second, booked.second, terms, period)
-  require every m: Minute {
-    hours.is_in_care(extra.first, m) == (hours.is_in_care(booked.first, m) or added.first.has(m))
-  }
 
-  require every m: Minute {
-    hours.is_in_care(extra.second, m) == (hours.is_in_care(booked.second, m) or added.second.has(m))
-  }
-
-  spec plain = noted(first, second, booked, period.start, period.end)
-  spec billed = noted(first, second, extra, period.start, period.end)
+  spec plain = booked_or_used_tally(first, second, booked, period)
+  spec billed = billed_tally(first, second, booked, added, period)
   claim billed.shared + billed.first_solo == plain.shared + plain.first_solo + added.first.size
   claim billed.shared + billed.second_solo == plain.shared + plain.second_solo + added.second.size
   claim if terms.minimum_visit is none { billed == plain }
 
-  shared_and_solo_add_up(first, second, booked, period)
-  shared_and_solo_add_up(first, second, extra, period)
-  one_family_has_more(first, booked.first, extra.first, terms, period)
-  one_family_has_more(second, booked.second, extra.second, terms, period)
+  shared_and_solo_add_up(
+    period,
+    m => is_booked_or_used(first, booked.first, m),
+    m => is_booked_or_used(second, booked.second, m),
+  )
+  shared_and_solo_add_up(
+    period,
+    m => is_billed(first, booked.first, added.first, m),
+    m => is_billed(second, booked.second, added.second, m),
+  )
+  one_family_has_more(first, booked.first, added.first, terms, period)
+  one_family_has_more(second, booked.second, added.second, terms, period)
 }
 
 proof fn one_family_has_more(
   family: Family,
   booked: [Span],
-  extra: [Span],
+  added: [Minute],
   terms: Terms,
   period: Span,
 ) {
-  spec added = added_minutes(family, booked, terms, period)
-
-  require every m: Minute {
-    hours.is_in_care(extra, m) == (hours.is_in_care(booked, m) or added.has(m))
-  }
-
-  claim minutes_when(period, m => is_billed(family, extra, m))
-    == minutes_when(period, m => is_billed(family, booked, m)) + added.size
+  require added == added_minutes(family, booked, terms, period)
+  claim minutes_when(period, m => is_billed(family, booked, added, m))
+    == minutes_when(period, m => is_booked_or_used(family, booked, m)) + added.size
 
   if terms.minimum_visit is some(length) {
     prove every m in period.start..period.end {
-      minimum.is_taken(family.spans(), booked, m) == is_billed(family, booked, m)
+      minimum.is_taken(family.spans(), booked, m) == is_booked_or_used(family, booked, m)
     }
 
     new_minutes_add_up(
       period,
-      m => is_billed(family, booked, m),
+      m => is_booked_or_used(family, booked, m),
       m => minimum.is_added(family.spans(), booked, length, m),
-      m => is_billed(family, extra, m),
+      m => is_billed(family, booked, added, m),
     )
   }
 }
@@ -135,10 +139,12 @@ proof fn new_minutes_add_up(
   }
 }
 
-proof fn shared_and_solo_add_up(first: Family, second: Family, booked: Booked, period: Span) {
-  spec billed = noted(first, second, booked, period.start, period.end)
-  claim billed.shared + billed.first_solo
-    == minutes_when(period, m => is_billed(first, booked.first, m))
-  claim billed.shared + billed.second_solo
-    == minutes_when(period, m => is_billed(second, booked.second, m))
+proof fn shared_and_solo_add_up(
+  period: Span,
+  first: fn(Minute) -> Bool,
+  second: fn(Minute) -> Bool,
+) {
+  spec counted = tally(period, first, second)
+  claim counted.shared + counted.first_solo == minutes_when(period, first)
+  claim counted.shared + counted.second_solo == minutes_when(period, second)
 }
