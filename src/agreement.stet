@@ -156,7 +156,7 @@ fn Entry.days(self) -> DayCount {
 
 fn Entry.booking(self) -> Booking {
   booking = bookings.read(@value, @line) else fail Problem.bad_booking(@line)
-  if booking.last_day < booking.first_day or booking.end <= booking.start {
+  if booking.last_day.is_before(booking.first_day) or booking.end <= booking.start {
     fail Problem.backward_booking(@line)
   }
 

@@ -1,6 +1,6 @@
 // Works out what the bookings and the days off mean for one week.
 import ./bookings { Booking, Schedule, is_booked }
-import ./calendar { Week }
+import ./calendar { Week, Weekday }
 import ./days_off { Mark }
 import ./hours { Span }
 import ./notes { Family }
@@ -15,17 +15,23 @@ pub data Plan { booked: Booked, marks: List<Mark?>, sick_left: Int, vacation_lef
 
 pub fn plan(week: Week, schedule: Schedule, first: Family, second: Family) -> Plan {
   noted = days_off.noted(first.days_off, second.days_off)
-  marks = List.filled_by(7, day => noted.mark(week.day(day), schedule))
+  marks = Weekday.all.map(day => noted.mark(week.date(day), schedule))
   first_bookings = schedule.bookings.filter(booking => booking.is_for(first.name))
   second_bookings = schedule.bookings.filter(booking => booking.is_for(second.name))
-  days = List.filled_by(7, day => booked_on(week, day, marks[day], first_bookings, second_bookings))
+  days =
+    Weekday.all.map(day => booked_on(week, day, marks[Int(day)], first_bookings, second_bookings))
   eve = match week.previous() {
-    some(before) =>
-      booked_on(before, 6, noted.mark(before.day(6), schedule), first_bookings, second_bookings)
+    some(before) => booked_on(
+      before,
+      :sunday,
+      noted.mark(before.date(:sunday), schedule),
+      first_bookings,
+      second_bookings,
+    )
     none => Booked {}
   }
 
-  sunday = week.day(6)
+  sunday = week.date(:sunday)
   Plan {
     booked: Booked {
       first: eve.first + days.flat_map(day => day.first),
@@ -38,7 +44,7 @@ pub fn plan(week: Week, schedule: Schedule, first: Family, second: Family) -> Pl
   }
 }
 
-fn booked_on(week: Week, day: Int, mark: Mark?, first: [Booking], second: [Booking]) -> Booked {
+fn booked_on(week: Week, day: Weekday, mark: Mark?, first: [Booking], second: [Booking]) -> Booked {
   // Each family has just the minutes of its own bookings, unless the day is unpaid.
   spec whole = week.day_period(day)
   spec lapses = mark is some(marked) and marked.is_unpaid

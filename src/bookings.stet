@@ -1,14 +1,14 @@
 // The hours that a family books every week, such as "Mon-Thu 8:30am-5:30pm for Okafor".
 import time { Date, TimeOfDay }
 import unicode
-import ./calendar { Week }
+import ./calendar { Week, Weekday, weekday_of }
 import ./hours { Span }
 import ./written
 
-// Monday is day 1. The last day is included, and the time `end` isn't.
+// The last day is included, and the time `end` isn't.
 pub data Booking {
-  first_day: Int,
-  last_day: Int,
+  first_day: Weekday,
+  last_day: Weekday,
   start: TimeOfDay,
   end: TimeOfDay,
   family: Text,  // as it was written
@@ -19,11 +19,13 @@ pub fn Booking.is_for(self, name: Str) -> Bool {
   unicode.name_key(@family) == unicode.name_key(name)
 }
 
-pub fn Booking.is_on(self, weekday: Int) -> Bool { @first_day <= weekday <= @last_day }
+pub fn Booking.is_on(self, day: Weekday) -> Bool {
+  not day.is_before(@first_day) and not @last_day.is_before(day)
+}
 
-// Returns the time that's booked in one day of the week, where day 0 is the Monday. It goes minute
-// by minute, since on the night that the clocks go back, one booking may cover two spans.
-pub fn spans(bookings: [Booking], week: Week, day: Int) -> List<Span> {
+// Returns the time that's booked in one day of the week. It goes minute by minute, since on the
+// night that the clocks go back, one booking may cover two spans.
+pub fn spans(bookings: [Booking], week: Week, day: Weekday) -> List<Span> {
   spec whole = week.day_period(day)
   claim every span in result { whole.start <= span.start and span.end <= whole.end }
   claim every minute in whole.start..whole.end {
@@ -39,9 +41,7 @@ pub fn spans(bookings: [Booking], week: Week, day: Int) -> List<Span> {
     }
 
     shown = week.clock_at(minute)
-    if not bookings.any(
-      booking => booking.is_on(day + 1) and booking.start <= shown < booking.end
-    ) {
+    if not bookings.any(booking => booking.is_on(day) and booking.start <= shown < booking.end) {
       continue
     }
 
@@ -55,9 +55,10 @@ pub fn spans(bookings: [Booking], week: Week, day: Int) -> List<Span> {
   booked
 }
 
-pub spec fn is_booked(bookings: [Booking], day: Int, shown: TimeOfDay) -> Bool {
+pub spec fn is_booked(bookings: [Booking], day: Weekday, shown: TimeOfDay) -> Bool {
   any booking in bookings {
-    booking.first_day <= day + 1 <= booking.last_day and booking.start <= shown < booking.end
+    Int(booking.first_day) <= Int(day) <= Int(booking.last_day)
+      and booking.start <= shown < booking.end
   }
 }
 
@@ -67,7 +68,7 @@ pub type DayCount = Int where 0 <= it <= 366
 pub data Schedule { bookings: List<Booking>, sick_days: DayCount, vacation_days: DayCount }
 
 pub fn Schedule.has_booking(self, date: Date) -> Bool {
-  @bookings.any(booking => booking.is_on(date.weekday()))
+  @bookings.any(booking => booking.is_on(weekday_of(date)))
 }
 
 // Returns none if the text isn't a booking. Its ranges may still be backward.
@@ -91,7 +92,7 @@ pub fn read(text: Str, line: Int) -> Booking? {
 const punctuation = ascii_set(" .:")
 
 // These three read the start of the text, and return the rest.
-fn weekday(text: Str) -> (Int, Str)? {
+fn weekday(text: Str) -> (Weekday, Str)? {
   (day, size) = try written.read_weekday(text)
   (day, text[text.skip(size, punctuation)..])
 }

@@ -8,12 +8,13 @@ fn shown(text: Str) -> Text? {
 test "a booking is read in each style" {
   days = each("Tue-Thu", "TUESDAY – THURSDAY,", "Tues.-Thurs.", "tue to thu:")
   times = each("8:30am-5pm", "8:30 a.m. - 5 p.m.", "8:30\u{202f}AM to 17:00")
-  expect shown("{days} {times}{each(" for ", "\tFOR  ")}Levy") == "2-4 08:30:00-17:00:00 Levy"
+  expect shown("{days} {times}{each(" for ", "\tFOR  ")}Levy")
+    == "tuesday-thursday 08:30:00-17:00:00 Levy"
 }
 
 test "a booking may be for one day" {
-  expect shown("Fri 9am-noon for Levy") == "5-5 09:00:00-12:00:00 Levy"
-  expect shown("Sun 12am-11:59pm for Levy") == "7-7 00:00:00-23:59:00 Levy"
+  expect shown("Fri 9am-noon for Levy") == "friday-friday 09:00:00-12:00:00 Levy"
+  expect shown("Sun 12am-11:59pm for Levy") == "sunday-sunday 00:00:00-23:59:00 Levy"
 }
 
 test "the name is kept as it was written" {
@@ -48,7 +49,8 @@ test "anything else isn't a booking" {
 fn on_sunday(sunday: Str, times: [Str]) -> List<(Int, Int)> {
   week = week_of(sunday)
   booked = times.map(time => read("{time} for A", 1) else panic("that's a booking"))
-  spans(booked, week, 6).map(span => (span.start - week.midnight(6), span.end - week.midnight(6)))
+  midnight = week.day_period(:sunday).start
+  spans(booked, week, :sunday).map(span => (span.start - midnight, span.end - midnight))
 }
 
 test "bookings that overlap or meet cover each minute once" {

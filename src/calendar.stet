@@ -5,6 +5,25 @@ import zone
 import ./hours { Minute, Period, Span }
 import ./queries { Doubt }
 
+// A list with an item for each day of a week is in this order.
+pub type Weekday = monday | tuesday | wednesday | thursday | friday | saturday | sunday
+
+pub fn Weekday.is_before(self, other: Weekday) -> Bool { Int(self) < Int(other) }
+
+// `Date.weekday` and strptime both number the days from 1 for Monday.
+pub fn Weekday.numbered(number: Int) -> Weekday {
+  require 1 <= number <= 7
+  claim Int(result) == number - 1
+
+  Weekday.all[number - 1]
+}
+
+pub fn weekday_of(date: Date) -> Weekday {
+  claim Int(result) == date.weekday() - 1
+
+  Weekday.numbered(date.weekday())
+}
+
 // A pay week runs from Monday to Sunday, so no two weeks overlap.
 pub type Week { pub readonly monday: Date, zone: zone.Zone }
 
@@ -24,21 +43,29 @@ pub fn Week.containing(date: Date) -> Week? {
 // Returns none for the calendar's first week.
 pub fn Week.previous(self) -> Week? { Week { ..self, monday: try @monday.plus_days(-7) } }
 
-// Day 0 is the Monday, and day 7 is the Monday after.
-pub fn Week.day(self, index: Int) -> Date {
-  require 0 <= index <= 7
-  claim time.days_between(@monday, result) == index
+pub fn Week.date(self, day: Weekday) -> Date {
+  claim time.days_between(@monday, result) == Int(day)
 
-  @monday.plus_days(index) else panic("the whole week is in the calendar")
+  @date_after(Int(day))
 }
 
-pub fn Week.period(self) -> Period { Span { start: @midnight(0), end: @midnight(7) } }
+fn Week.date_after(self, days: Int) -> Date {
+  require 0 <= days <= 7
+  claim time.days_between(@monday, result) == days
 
-pub fn Week.day_period(self, index: Int) -> Period {
-  Span { start: @midnight(index), end: @midnight(index + 1) }
+  @monday.plus_days(days) else panic("the whole week is in the calendar")
 }
 
-pub fn Week.midnight(self, index: Int) -> Minute { minute_of(@zone.start_of_day(@day(index))) }
+pub fn Week.period(self) -> Period { Span { start: @midnight_after(0), end: @midnight_after(7) } }
+
+pub fn Week.day_period(self, day: Weekday) -> Period {
+  Span { start: @midnight_after(Int(day)), end: @midnight_after(Int(day) + 1) }
+}
+
+// The minute at which this many of the week's days have gone by.
+pub fn Week.midnight_after(self, days: Int) -> Minute {
+  minute_of(@zone.start_of_day(@date_after(days)))
+}
 
 // What the clocks showed at that minute.
 pub fn Week.clock_at(self, minute: Minute) -> TimeOfDay {

@@ -1,4 +1,4 @@
-import ./helpers { date, week_of }
+import ./helpers { after, date, week_of }
 import ./new_york
 
 fn hours_in(period: Period) -> Int { (period.end - period.start) / 60 }
@@ -10,15 +10,21 @@ test "any day names its week" {
   expect Week.containing(date(each("0000-01-01", "9999-12-31"))) is none
 }
 
+test "a week's dates fall on their weekdays" {
+  week = week_of("2027-01-04")
+  day = each(Weekday.all)
+  expect weekday_of(week.date(day)) == day
+  expect zone.format("%A", week.date(day).start_of_day()).lower_ascii() == day.name
+}
+
 test "each week ends where the next begins, and each day too" {
   var week = week_of("2027-01-04")
   for _ in 0..53 {
-    next = Week.containing(week.day(7)) else panic("there's another week")
+    next = Week.containing(after(week.monday, 7)) else panic("there's another week")
     expect week.period().end == next.period().start
     expect next.previous()?.monday == week.monday
-    for index in 0..6 {
-      expect week.day_period(index).end == week.day_period(index + 1).start
-    }
+    periods = Weekday.all.map(day => week.day_period(day))
+    for at in 1..periods.size { expect periods[at - 1].end == periods[at].start }
 
     week = next
   }
@@ -35,7 +41,7 @@ test "a time that the clocks skipped or repeated is queried" {
   expect week.minute_at(date("2027-03-14"), at(2, 30), none) fails :skipped_time
   expect week.minute_at(date("2027-11-07"), at(1, 30), none) fails :repeated_time
 
-  midnight = week.day_period(6).start
+  midnight = week.day_period(:sunday).start
   expect week.minute_at(date("2027-11-07"), at(1, 30), :edt) == midnight + 90
   expect week.minute_at(date("2027-11-07"), at(1, 30), :est) == midnight + 150
 }
@@ -43,13 +49,16 @@ test "a time that the clocks skipped or repeated is queried" {
 test "every day for sixty years begins at New York's midnight" {
   var week = week_of("2008-01-07")
   while week.monday.year < 2068 {
-    for index in 0..7 {
-      expect week.day_period(index).start == new_york.midnight(week.day(index))
+    for day in Weekday.all {
+      expect week.day_period(day).start == new_york.midnight(week.date(day))
     }
 
-    expect week.period()
-      == Span { start: new_york.midnight(week.monday), end: new_york.midnight(week.day(7)) }
-    week = Week { ..week, monday: week.day(7) }
+    expect week.period() == Span {
+      start: new_york.midnight(week.monday),
+      end: new_york.midnight(after(week.monday, 7)),
+    }
+
+    week = Week { ..week, monday: after(week.monday, 7) }
   }
 }
 

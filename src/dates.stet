@@ -1,5 +1,6 @@
 // Works out which dates a file means, since most are written with no year.
 import time { Date }
+import ./calendar { weekday_of }
 import ./queries { Doubt }
 import ./written { Day }
 
@@ -41,7 +42,7 @@ pub fn Dates.advance(edit self, day: Day, monday: Date) fails Doubt {
   if day.year is not none { @has_year = true }
 
   if by_file is some(other) and other != date { fail Doubt.unclear_year }
-  if day.weekday is some(weekday) and weekday != date.weekday() {
+  if day.weekday is some(weekday) and weekday != weekday_of(date) {
     fail if day.year is none {
       Doubt.wrong_weekday_or_year(date)
     } else {
@@ -86,7 +87,7 @@ spec fn could_mean(day: Day, date: Date) -> Bool {
   day.month == date.month
     and day.day == date.day
     and (day.year is none or day.year == date.year)
-    and (day.weekday is none or day.weekday == date.weekday())
+    and (day.weekday is none or day.weekday == weekday_of(date))
 }
 
 spec fn is_within(days: Int, one: Date, other: Date) -> Bool {

@@ -1,6 +1,7 @@
 // The nanny's holidays, sick days and vacation.
 import time { Date }
 import ./bookings { Schedule }
+import ./calendar { weekday_of }
 
 pub type Reason = holiday | sick | vacation
 
@@ -70,7 +71,9 @@ pub spec fn is_noted(one: [DayOff], other: [DayOff], date: Date, reason: Reason)
 }
 
 spec fn is_booked_day(schedule: Schedule, date: Date) -> Bool {
-  any booking in schedule.bookings { booking.first_day <= date.weekday() <= booking.last_day }
+  any booking in schedule.bookings {
+    Int(booking.first_day) <= Int(weekday_of(date)) <= Int(booking.last_day)
+  }
 }
 
 // Of a year's booked days off, just as many are paid as were agreed, or all if there are fewer.

@@ -6,7 +6,7 @@
 part proofs/figures
 
 import ./billing { Booked }
-import ./calendar { Week }
+import ./calendar { Week, Weekday }
 import ./hours { Hours, Minute, Minutes, Period, Span, minutes_when }
 import ./minimum
 import ./notes { Family }
@@ -40,8 +40,8 @@ pub fn of(week: Week, terms: Terms, first: Family, second: Family, booked: Booke
   // The care is that of each family's own notes, for the week and for each day.
   claim tally_of(result.care.week) == care_tally(first, second, week.period())
   claim result.care.days.size == 7
-  claim every day in 0..7 {
-    tally_of(result.care.days[day]) == care_tally(first, second, week.day_period(day))
+  claim every day: Weekday {
+    tally_of(result.care.days[Int(day)]) == care_tally(first, second, week.day_period(day))
   }
 
   // The added minutes are those of each family's own short visits.
@@ -52,8 +52,8 @@ pub fn of(week: Week, terms: Terms, first: Family, second: Family, booked: Booke
   claim tally_of(result.billed.week)
     == billed_tally(first, second, booked, result.added, week.period())
   claim result.billed.days.size == 7
-  claim every day in 0..7 {
-    tally_of(result.billed.days[day])
+  claim every day: Weekday {
+    tally_of(result.billed.days[Int(day)])
       == billed_tally(first, second, booked, result.added, week.day_period(day))
   }
 
@@ -122,8 +122,9 @@ pub fn of(week: Week, terms: Terms, first: Family, second: Family, booked: Booke
   is_just_care = booked.first.is_empty() and booked.second.is_empty() and added == Added {}
   billed = if is_just_care { care } else { count_billed(first, second, booked, added, week) }
   proof care_alone_is_billed(first, second, booked, added, week.period())
-  prove every day in 0..7 {
-    tally_of(billed.days[day]) == billed_tally(first, second, booked, added, week.day_period(day))
+  prove every day: Weekday {
+    tally_of(billed.days[Int(day)])
+      == billed_tally(first, second, booked, added, week.day_period(day))
   } by {
     care_alone_is_billed(first, second, booked, added, week.day_period(day))
   }
@@ -177,8 +178,8 @@ pub proof fn coming_when_booked_changes_nothing(
 fn count_care(first: Family, second: Family, week: Week) -> WeekHours {
   claim tally_of(result.week) == care_tally(first, second, week.period())
   claim result.days.size == 7 and sum_of(result.days) == tally_of(result.week)
-  claim every day in 0..7 {
-    tally_of(result.days[day]) == care_tally(first, second, week.day_period(day))
+  claim every day: Weekday {
+    tally_of(result.days[Int(day)]) == care_tally(first, second, week.day_period(day))
   }
 
   count(care_time(first), care_time(second), week)
@@ -199,8 +200,9 @@ fn count_billed(
 ) -> WeekHours {
   claim tally_of(result.week) == billed_tally(first, second, booked, added, week.period())
   claim result.days.size == 7 and sum_of(result.days) == tally_of(result.week)
-  claim every day in 0..7 {
-    tally_of(result.days[day]) == billed_tally(first, second, booked, added, week.day_period(day))
+  claim every day: Weekday {
+    tally_of(result.days[Int(day)])
+      == billed_tally(first, second, booked, added, week.day_period(day))
   }
 
   first_time = billed_time(first, booked.first, added.first)
@@ -219,23 +221,26 @@ fn billed_time(family: Family, booked: [Span], added: [Minute]) -> List<Span> {
 fn count(first: [Span], second: [Span], week: Week) -> WeekHours {
   claim tally_of(result.week) == covered_tally(first, second, week.period())
   claim result.days.size == 7 and sum_of(result.days) == tally_of(result.week)
-  claim every day in 0..7 {
-    tally_of(result.days[day]) == covered_tally(first, second, week.day_period(day))
+  claim every day: Weekday {
+    tally_of(result.days[Int(day)]) == covered_tally(first, second, week.day_period(day))
   }
 
   var days = List<Hours>()
-  for day in 0..7 {
-    invariant days.size == day
-    invariant every done in 0..day {
-      tally_of(days[done]) == covered_tally(first, second, week.day_period(done))
+  for done, day in Weekday.all {
+    invariant days.size == done
+    invariant every earlier in 0..done {
+      tally_of(days[earlier]) == covered_tally(first, second, week.day_period(Weekday.all[earlier]))
     }
 
-    invariant sum_of(days)
-      == covered_tally(first, second, Span { start: week.midnight(0), end: week.midnight(day) })
+    invariant sum_of(days) == covered_tally(first, second, Span {
+      start: week.midnight_after(0),
+      end: week.midnight_after(done),
+    })
 
+    prove Int(day) == done
     period = week.day_period(day)
     counted = hours.count(first, second, period)
-    proof periods_join(first, second, week.midnight(0), period.start, period.end)
+    proof periods_join(first, second, week.midnight_after(0), period.start, period.end)
     days.push(counted)
   }
 

@@ -5,7 +5,7 @@ import unicode
 import zone
 import ./agreement { Agreement }
 import ./billing { Booked, Plan }
-import ./calendar { Week }
+import ./calendar { Week, Weekday }
 import ./care { Stretch }
 import ./days_off { Mark }
 import ./figures { Figures, Kind, Payer }
@@ -23,9 +23,10 @@ pub fn text(week: Week, agreed: Agreement, first: Family, second: Family) -> Tex
     second: printf.replace_control_chars(second.name),
   }
 
+  sunday = week.date(:sunday)
   has_billed_table = plan is not none or agreed.terms.minimum_visit is not none
   sections = [
-    "Nanny's statement, {day_name(week.monday)} to {day_name(week.day(6))}, {week.day(6).year}\n",
+    "Nanny's statement, {day_name(week.monday)} to {day_name(sunday)}, {sunday.year}\n",
     days(shown, week, first, second, names) + hours_worked(shown, agreed.terms),
     if has_billed_table { billed(shown, plan, week, names) } else { "" },
     earnings(shown, names),
@@ -51,15 +52,15 @@ fn days(shown: Figures, week: Week, first: Family, second: Family, names: Names)
   var rows: List<List<Text>> = [
     ["Day", names.first, names.second, "Shared", "{names.first} solo", "{names.second} solo"],
   ]
-  for index, counted in shown.care.days {
-    day = week.day_period(index)
-    left = visits(first, day)
-    right = visits(second, day)
+  for day in Weekday.all {
+    period = week.day_period(day)
+    left = visits(first, period)
+    right = visits(second, period)
     for at in 0..max(left.size, right.size) {
       var row: List<Text> = ["", left.get(at) else "", right.get(at) else ""]
       if at == 0 {
-        row[0] = day_name(week.day(index))
-        row += hour_cells(counted)
+        row[0] = day_name(week.date(day))
+        row += hour_cells(shown.care.days[Int(day)])
       }
 
       rows.push(row)
@@ -97,10 +98,11 @@ fn billed(shown: Figures, plan: Plan?, week: Week, names: Names) -> Text {
   var rows: List<List<Text>> = [
     ["Billed", "Day off", "Shared", "{names.first} solo", "{names.second} solo"],
   ]
-  for index, counted in shown.billed.days {
-    mark = if plan is some(planned) { planned.marks[index] } else { none }
+  for day in Weekday.all {
+    counted = shown.billed.days[Int(day)]
+    mark = if plan is some(planned) { planned.marks[Int(day)] } else { none }
     if counted.total() > 0 or mark is not none {
-      rows.push([day_name(week.day(index)), mark_cell(mark)] + hour_cells(counted))
+      rows.push([day_name(week.date(day)), mark_cell(mark)] + hour_cells(counted))
     }
   }
 
@@ -113,7 +115,8 @@ fn billed(shown: Figures, plan: Plan?, week: Week, names: Names) -> Text {
 }
 
 fn days_left(plan: Plan, week: Week) -> Text {
-  "Paid days left in {week.day(6).year}: {plan.sick_left} sick, {plan.vacation_left} vacation.\n"
+  year = week.date(:sunday).year
+  "Paid days left in {year}: {plan.sick_left} sick, {plan.vacation_left} vacation.\n"
 }
 
 fn short_visits(name: Str, minutes: Int) -> Text {

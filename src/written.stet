@@ -2,6 +2,7 @@
 // reads the start of it, and says how much it read.
 import time { TimeOfDay }
 import unicode
+import ./calendar { Weekday }
 import ./queries { Doubt }
 import ./strptime { Parsed, Strptime }
 
@@ -156,7 +157,7 @@ fn starts_with_am_or_pm(rest: Str) -> Bool {
 }
 
 // The parts of a date as they were written, which needn't be a real day.
-pub data Day { weekday: Int? = none, year: Int?, month: Int, day: Int, size: Size }
+pub data Day { weekday: Weekday? = none, year: Int?, month: Int, day: Int, size: Size }
 
 // The month comes first, as it does in Brooklyn. Those with a year are tried before those without.
 const date_patterns: [Str; 11] = [
@@ -166,10 +167,11 @@ const date_patterns: [Str; 11] = [
 
 const after_weekday = ascii_set(" .:-")
 
-// Returns the weekday, where Monday is 1, and its size.
-pub fn read_weekday(text: Str) -> (Int, Size)? {
+// Returns the weekday and its size.
+pub fn read_weekday(text: Str) -> (Weekday, Size)? {
   named = try parse_whole(text, "%a")
-  (named.weekday else panic("the pattern has a weekday"), named.bytes_read)
+  number = named.weekday else panic("the pattern has a weekday")
+  (Weekday.numbered(number), named.bytes_read)
 }
 
 // Reads a date, which may follow its weekday.
