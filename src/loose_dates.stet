@@ -2,7 +2,7 @@
 // it, and a day off's whose year would be a guess.
 import ./outline { Entry, has_topic, has_under }
 import ./queries { Doubt, Query }
-import ./written { Day }
+import ./written { WrittenDate }
 
 // Asks once about each line that has such a date, unless the line is queried already. A line that
 // couldn't be read may be the care or the day off of the date above it.
@@ -28,7 +28,7 @@ pub fn find(entries: [Entry]) -> List<Query> {
 
   var queries = List<Query>()
   for at, entry in entries {
-    if entry.content is :unreadable(_) or entry.days.is_empty() { continue }
+    if entry.content is :unreadable(_) or entry.dates.is_empty() { continue }
 
     under = outline.under(entries, at)
     if entry.content is :nothing and under.all(line => line.content is :nothing) {
@@ -44,19 +44,23 @@ pub fn find(entries: [Entry]) -> List<Query> {
 // Days off are noted far ahead, so the date before says nothing of their year. A range is too short
 // for one end to be right and the other wrong.
 fn is_vague_day_off(entry: Entry, under: [Entry]) -> Bool {
-  if entry.notes_days_off() { return not entry.days.any(day => settles_its_year(day)) }
+  if entry.notes_days_off() {
+    return not entry.dates.any(written => settles_its_year(written))
+  }
 
   under.any(line => line.notes_days_off())
-    and entry.days.last() is some(day)
-    and not settles_its_year(day)
+    and entry.dates.last() is some(written)
+    and not settles_its_year(written)
 }
 
 // A weekday doesn't give the year, but it's queried if the guess is a year out.
-fn settles_its_year(day: Day) -> Bool { day.year is not none or day.weekday is not none }
+fn settles_its_year(written: WrittenDate) -> Bool {
+  written.year is not none or written.weekday is not none
+}
 
 pub spec fn is_unused(entries: [Entry], at: Size) -> Bool {
   at < entries.size
-    and not entries[at].days.is_empty()
+    and not entries[at].dates.is_empty()
     and entries[at].content is :nothing
     and not has_under(entries, at, :care)
     and not has_under(entries, at, :days_off)
@@ -66,15 +70,15 @@ pub spec fn is_unused(entries: [Entry], at: Size) -> Bool {
 pub spec fn dates_a_vague_day_off(entries: [Entry], at: Size) -> Bool {
   any off in at..entries.size {
     entries[off].content is :noted(:days_off)
-      and (every between in at + 1..=off { entries[between].days.is_empty() })
+      and (every between in at + 1..=off { entries[between].dates.is_empty() })
       and is_vague(entries[at])
   }
 }
 
 // Either end of a range of days off will do, but only the last date of care holds for a day off.
 spec fn is_vague(entry: Entry) -> Bool {
-  if entry.days.is_empty() { return false }
+  if entry.dates.is_empty() { return false }
 
-  first = if has_topic(entry, :days_off) { 0 } else { entry.days.size - 1 }
-  every day in entry.days[first..] { day.year is none and day.weekday is none }
+  first = if has_topic(entry, :days_off) { 0 } else { entry.dates.size - 1 }
+  every written in entry.dates[first..] { written.year is none and written.weekday is none }
 }

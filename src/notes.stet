@@ -145,7 +145,7 @@ fn Reader.add_entry(edit self, line: Line, week: Week) {
   }
 
   @dates = scanner.dates
-  @entries.push(Entry { line: line.number, days: scanner.days, content })
+  @entries.push(Entry { line: line.number, dates: scanner.written_dates, content })
 }
 
 fn Reader.add_noted(edit self, edit line: Scanner, topic: Topic, number: Int, week: Week) -> Content

@@ -1,5 +1,5 @@
 // The outline of a file of notes: each line's dates, and what's noted on it and under it.
-import ./written { Day }
+import ./written { WrittenDate }
 
 pub type Topic = care | days_off
 
@@ -7,7 +7,7 @@ pub type Topic = care | days_off
 pub type Content = nothing | noted(Topic) | unreadable(seems: Topic)
 
 // A line of notes, with its dates as they were written, up to any fault.
-pub data Entry { line: Int, days: List<Day>, content: Content }
+pub data Entry { line: Int, dates: List<WrittenDate>, content: Content }
 
 pub fn Entry.notes_days_off(self) -> Bool { @content is :noted(:days_off) }
 
@@ -19,7 +19,7 @@ pub fn Entry.is_about(self, topic: Topic) -> Bool {
 // The entries that take their date from this one, which holds until the next date.
 pub fn under(entries: [Entry], at: Size) -> [Entry] {
   below = entries[at + 1..]
-  below[..below.find_where(entry => not entry.days.is_empty()) else below.size]
+  below[..below.find_where(entry => not entry.dates.is_empty()) else below.size]
 }
 
 pub spec fn has_topic(entry: Entry, topic: Topic) -> Bool {
@@ -29,6 +29,6 @@ pub spec fn has_topic(entry: Entry, topic: Topic) -> Bool {
 pub spec fn has_under(entries: [Entry], heading: Size, topic: Topic) -> Bool {
   any at in heading + 1..entries.size {
     has_topic(entries[at], topic)
-      and every between in heading + 1..=at { entries[between].days.is_empty() }
+      and every between in heading + 1..=at { entries[between].dates.is_empty() }
   }
 }

@@ -6,7 +6,7 @@ import ./care { Action }
 import ./dates { Dates }
 import ./days_off { Reason }
 import ./queries { Doubt }
-import ./written { ClockStyle, Day, Time }
+import ./written { ClockStyle, WrittenDate, Time }
 
 pub type Token =
   | action(Action)
@@ -19,7 +19,7 @@ pub type Token =
   | on
   | at
   | time(Time, Season?)
-  | date(Day)
+  | date(WrittenDate)
   | unknown
 
 // A phrase comes before any shorter one that it starts with.
@@ -57,8 +57,9 @@ pub type Scanner {
   end: Size,
   is_range_end: Bool,
   monday: Date,
-  pub readonly dates: Dates,     // This takes in each of the line's dates as it's scanned.
-  pub readonly days: List<Day>,  // The same dates, as they were written.
+  // These two take in each of the line's dates as it's scanned.
+  pub readonly dates: Dates,
+  pub readonly written_dates: List<WrittenDate>,
 }
 
 // `dates` is what the lines above have said, and `monday` begins the week that's being paid.
@@ -66,7 +67,15 @@ pub fn Scanner.new(line: Str, dates: Dates, monday: Date) -> Scanner {
   text = written.tidy(line)
   range_end = find_range_end(text)
   start = range_end else 0
-  Scanner { text, start, end: start, is_range_end: range_end is not none, monday, dates, days: [] }
+  Scanner {
+    text,
+    start,
+    end: start,
+    is_range_end: range_end is not none,
+    monday,
+    dates,
+    written_dates: [],
+  }
 }
 
 // Returns none at the end of the line. With no clock, a time is `:unknown`.
@@ -76,9 +85,9 @@ pub fn Scanner.next(edit self, clock: ClockStyle? = none) -> Token? fails Doubt 
 
   (token, size) = read_token(@rest(), clock) else return :unknown
   @end = @start + size
-  if token is :date(day) {
-    @days.push(day)
-    @dates.advance(day, @monday)
+  if token is :date(date) {
+    @written_dates.push(date)
+    @dates.advance(date, @monday)
     if @is_range_end { fail Doubt.split_range }
   }
 
@@ -123,8 +132,8 @@ fn read_token(text: Str, clock: ClockStyle?) -> (Token, Size)? fails Doubt {
     return (:time(found, season), found.size + season_size)
   }
 
-  day = try written.read_date(text)
-  (:date(day), day.size)
+  date = try written.read_date(text)
+  (:date(date), date.size)
 }
 
 fn read_phrase(text: Str) -> (Token, Size)? {

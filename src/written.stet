@@ -157,7 +157,7 @@ fn starts_with_am_or_pm(rest: Str) -> Bool {
 }
 
 // The parts of a date as they were written, which needn't be a real day.
-pub data Day { weekday: Weekday? = none, year: Int?, month: Int, day: Int, size: Size }
+pub data WrittenDate { weekday: Weekday? = none, year: Int?, month: Int, day: Int, size: Size }
 
 // The month comes first, as it does in Brooklyn. Those with a year are tried before those without.
 const date_patterns: [Str; 11] = [
@@ -175,16 +175,16 @@ pub fn read_weekday(text: Str) -> (Weekday, Size)? {
 }
 
 // Reads a date, which may follow its weekday.
-pub fn read_date(text: Str) -> Day? {
+pub fn read_date(text: Str) -> WrittenDate? {
   (weekday, size) = read_weekday(text) else return read_bare_date(text)
 
   // A weekday alone won't do, or last week's notes would be paid again this week.
   start = text.skip(size, after_weekday)
-  day = read_bare_date(text[start..]) else fail Doubt.no_date
-  Day { ..day, weekday, size: start + day.size }
+  date = read_bare_date(text[start..]) else fail Doubt.no_date
+  WrittenDate { ..date, weekday, size: start + date.size }
 }
 
-fn read_bare_date(text: Str) -> Day? {
+fn read_bare_date(text: Str) -> WrittenDate? {
   for pattern in date_patterns {
     parsed = parse_whole(text, pattern) else continue
 
@@ -192,7 +192,7 @@ fn read_bare_date(text: Str) -> Day? {
     if parsed.year is some(year) and year < 1000 { continue }
 
     (some(month), some(day)) = (parsed.month, parsed.day) else panic("each pattern has both")
-    return Day { year: parsed.year, month, day, size: parsed.bytes_read }
+    return WrittenDate { year: parsed.year, month, day, size: parsed.bytes_read }
   }
 
   none
