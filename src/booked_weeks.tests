@@ -1,6 +1,6 @@
 // Whole weeks with bookings, run through the real main.
 import server/scenarios
-import ./cases { Case, full_time, refusal }
+import ./cases { Case, refusal }
 
 const same_hours = """
   Booked: Mon-Thu 8am-5pm for Okafor
@@ -405,261 +405,4 @@ test "a vacation is paid up to the last day of its allowance" with scenarios {
     Okafor's notes have no care in this week.
     """
   week.prints(statement)
-}
-
-const holidays = """
-  1/1/2027 holiday
-  1/18/2027 holiday
-  5/31/2027 holiday
-  7/5/2027 holiday
-  9/6/2027 holiday
-  11/25/2027 holiday
-  12/24/2027 holiday
-  """
-
-fn full_time_week(okafor: Str, week: Str = "2027-01-04") -> Case {
-  Case { booked: full_time, okafor, levy: "1/4/2027 9am-5pm", week }
-}
-
-const which_year = "Which year is this in? Write the year, since a day off above leaves it unclear."
-
-test "a date that a day off would move to another year is asked for its year" with scenarios {
-  (notes, line) = each(
-    ("1/4/2027 9am-5pm\n7/1/2027 - 7/9 nanny vacation\n1/5 9am-9pm", 4),
-    ("{holidays}\n1/4 9am-5pm\n1/5 9am-9pm", 9),
-    ("1/4/2027 9am-5pm\n8/2/2027 - 8/13 nanny vacation\nWed 1/6 nanny sick", 4),
-    ("1/4/2027 9am-5pm\n8/2/2027\n  nanny vacation\n1/5 9am-9pm", 5),
-    ("1/4/2027 9am-5pm\nMon 5/31 holiday\n9/7 9am-9pm", 4),
-  )
-  week = full_time_week(notes, each("2027-01-04", "2026-11-02"))
-  week.asks(["okafor:{line}: {which_year}", "    {notes.lines()[line - 2]}"])
-}
-
-test "each family is asked for a year, even in a week that's far from the line" with scenarios {
-  notes = "1/4/2027 9am-5pm\nMon 5/31 holiday\n9/7 9am-9pm\n9/8 9am-9pm"
-  week = Case { ..full_time_week(notes, each("2027-09-06", "2031-07-07")), levy: notes }
-  week.asks([
-    "okafor:4: {which_year}",
-    "    9/7 9am-9pm",
-    "levy:4: {which_year}",
-    "    9/7 9am-9pm",
-  ])
-}
-
-test "a vacation that's under six months ahead leaves this week's overtime alone" with scenarios {
-  week = full_time_week("1/4/2027 9am-5pm\nMon 3/15 - 3/19 nanny vacation\n1/5 9am-9pm")
-  statement = """
-    Nanny's statement, Mon Jan 4 to Sun Jan 10, 2027
-
-    Day        Levy           Okafor         Shared  Levy solo  Okafor solo
-    Mon Jan 4  9:00am-5:00pm  9:00am-5:00pm  8h 00m     0h 00m       0h 00m
-    Tue Jan 5                 9:00am-9:00pm  0h 00m     0h 00m      12h 00m
-    Total                                    8h 00m     0h 00m      12h 00m
-    Worked 20h 00m, with 36h 00m guaranteed and overtime after 40h 00m.
-
-    Billed     Day off   Shared  Levy solo  Okafor solo
-    Mon Jan 4            8h 00m     0h 00m       0h 00m
-    Tue Jan 5            8h 00m     0h 00m       4h 00m
-    Wed Jan 6            8h 00m     0h 00m       0h 00m
-    Thu Jan 7            8h 00m     0h 00m       0h 00m
-    Fri Jan 8            8h 00m     0h 00m       0h 00m
-    Total               40h 00m     0h 00m       4h 00m
-    Paid days left in 2027: 2 sick, 10 vacation.
-
-    Pay          Paid by     Time    Rate     Amount
-    Shared       both     40h 00m  $32.50  $1,300.00
-    Overtime     Okafor    4h 00m  $48.75    $195.00
-    Nanny's pay                            $1,495.00
-
-    4h 00m of overtime came from Okafor's solo hours.
-
-    Shares                Levy   Okafor
-    Half of $1,300.00  $650.00  $650.00
-    Own hours            $0.00  $195.00
-    Owes               $650.00  $845.00
-    """
-  week.prints(statement)
-}
-
-test "a summer vacation leaves the overtime alone once the next date has its year" with scenarios {
-  week = full_time_week(
-    "1/4/2027 9am-5pm\n7/1/2027 - 7/9 nanny vacation\n1/5/2027 9am-9pm\nWed 1/6 nanny sick"
-  )
-  statement = """
-    Nanny's statement, Mon Jan 4 to Sun Jan 10, 2027
-
-    Day        Levy           Okafor         Shared  Levy solo  Okafor solo
-    Mon Jan 4  9:00am-5:00pm  9:00am-5:00pm  8h 00m     0h 00m       0h 00m
-    Tue Jan 5                 9:00am-9:00pm  0h 00m     0h 00m      12h 00m
-    Total                                    8h 00m     0h 00m      12h 00m
-    Worked 20h 00m, with 36h 00m guaranteed and overtime after 40h 00m.
-
-    Billed     Day off   Shared  Levy solo  Okafor solo
-    Mon Jan 4            8h 00m     0h 00m       0h 00m
-    Tue Jan 5            8h 00m     0h 00m       4h 00m
-    Wed Jan 6  sick      8h 00m     0h 00m       0h 00m
-    Thu Jan 7            8h 00m     0h 00m       0h 00m
-    Fri Jan 8            8h 00m     0h 00m       0h 00m
-    Total               40h 00m     0h 00m       4h 00m
-    Paid days left in 2027: 1 sick, 10 vacation.
-
-    Pay          Paid by     Time    Rate     Amount
-    Shared       both     40h 00m  $32.50  $1,300.00
-    Overtime     Okafor    4h 00m  $48.75    $195.00
-    Nanny's pay                            $1,495.00
-
-    4h 00m of overtime came from Okafor's solo hours.
-
-    Shares                Levy   Okafor
-    Half of $1,300.00  $650.00  $650.00
-    Own hours            $0.00  $195.00
-    Owes               $650.00  $845.00
-    """
-  week.prints(statement)
-}
-
-test "holidays may be listed first, if the first date of care has its year" with scenarios {
-  week = full_time_week("{holidays}\n1/4/2027 9am-5pm\n1/19 9am-9pm", "2027-01-18")
-  statement = """
-    Nanny's statement, Mon Jan 18 to Sun Jan 24, 2027
-
-    Day         Levy  Okafor         Shared  Levy solo  Okafor solo
-    Tue Jan 19        9:00am-9:00pm  0h 00m     0h 00m      12h 00m
-    Total                            0h 00m     0h 00m      12h 00m
-    Worked 12h 00m, with 36h 00m guaranteed and overtime after 40h 00m.
-
-    Billed      Day off   Shared  Levy solo  Okafor solo
-    Mon Jan 18  holiday   8h 00m     0h 00m       0h 00m
-    Tue Jan 19            8h 00m     0h 00m       4h 00m
-    Wed Jan 20            8h 00m     0h 00m       0h 00m
-    Thu Jan 21            8h 00m     0h 00m       0h 00m
-    Fri Jan 22            8h 00m     0h 00m       0h 00m
-    Total                40h 00m     0h 00m       4h 00m
-    Paid days left in 2027: 2 sick, 10 vacation.
-
-    Pay          Paid by     Time    Rate     Amount
-    Shared       both     40h 00m  $32.50  $1,300.00
-    Overtime     Okafor    4h 00m  $48.75    $195.00
-    Nanny's pay                            $1,495.00
-
-    4h 00m of overtime came from Okafor's solo hours.
-
-    Shares                Levy   Okafor
-    Half of $1,300.00  $650.00  $650.00
-    Own hours            $0.00  $195.00
-    Owes               $650.00  $845.00
-
-    Levy's notes have no care in this week.
-    Not paid here: Levy's 1 stretch outside this week.
-    Not paid here: Okafor's 1 stretch outside this week.
-    """
-  week.prints(statement)
-}
-
-const year_or_weekday = "Which year is this day off in? Write the year or the weekday in this date."
-
-const christmas = """
-  9/8/2026 9am-5pm
-  12/14 9am-5pm
-  Mon 12/21 - 12/25 nanny vacation
-  1/4 9am-5pm
-  7/12 - 7/23 nanny vacation
-  1/5 9am-5pm
-  """
-
-test "next summer's vacation is asked for its year, whatever the week" with scenarios {
-  week = Case { booked: full_time, okafor: christmas, week: each("2026-12-21", "2027-07-12") }
-  week.asks(["okafor:6: {year_or_weekday}", "    7/12 - 7/23 nanny vacation"])
-}
-
-test "a second vacation isn't paid because the first was put in another year" with scenarios {
-  notes = """
-    1/4/2027 9am-5pm
-    7/12 - 7/23 nanny vacation
-    1/5 9am-5pm
-    6/1 9am-5pm
-    10/4 - 10/15 nanny vacation
-    """
-  full_time_week(notes, "2027-10-04").asks([
-    "okafor:3: {year_or_weekday}",
-    "    7/12 - 7/23 nanny vacation",
-    "okafor:6: {year_or_weekday}",
-    "    10/4 - 10/15 nanny vacation",
-  ])
-}
-
-test "with its year, next summer's vacation leaves the Christmas pay alone" with scenarios {
-  week = Case {
-    booked: full_time,
-    okafor: christmas.replace("7/12", "7/12/2027").replace("1/5 ", "1/5/2027 "),
-    week: "2026-12-21",
-  }
-
-  statement = """
-    Nanny's statement, Mon Dec 21 to Sun Dec 27, 2026
-
-    Day    Levy  Okafor  Shared  Levy solo  Okafor solo
-    Total                0h 00m     0h 00m       0h 00m
-    Worked 0h 00m, with 36h 00m guaranteed and overtime after 40h 00m.
-
-    Billed      Day off    Shared  Levy solo  Okafor solo
-    Mon Dec 21  vacation   8h 00m     0h 00m       0h 00m
-    Tue Dec 22  vacation   8h 00m     0h 00m       0h 00m
-    Wed Dec 23  vacation   8h 00m     0h 00m       0h 00m
-    Thu Dec 24  vacation   8h 00m     0h 00m       0h 00m
-    Fri Dec 25  vacation   8h 00m     0h 00m       0h 00m
-    Total                 40h 00m     0h 00m       0h 00m
-    Paid days left in 2026: 2 sick, 5 vacation.
-
-    Pay          Paid by     Time    Rate     Amount
-    Shared       both     40h 00m  $32.50  $1,300.00
-    Nanny's pay                            $1,300.00
-
-    Shares                Levy   Okafor
-    Half of $1,300.00  $650.00  $650.00
-    Own hours            $0.00    $0.00
-    Owes               $650.00  $650.00
-
-    Levy's notes have no care in this week.
-    Okafor's notes have no care in this week.
-    Not paid here: Okafor's 4 stretches outside this week.
-    """
-  week.prints(statement)
-}
-
-const split_range =
-  "Does this go on from the line above? Write a range of days off on one line, and each day of care"
-    + " with its own times."
-
-const unused_date = "What happened on this date? Note its care or its day off. If nothing happened, put # at the start"
-  + " of the line."
-
-test "a range that runs onto a second line is queried there" with scenarios {
-  (first, second) = each(
-    ("Mon 1/4/2027 nanny sick", "  until Fri 1/8"),
-    ("Mon 1/4/2027 9am-7pm", "until Fri 1/8"),
-    ("Mon 1/4/2027 9am-7pm", "to Fri 1/8 9am-7pm"),
-  )
-  week = Case { booked: full_time, okafor: "{first}\n{second}" }
-  week.asks(["okafor:3: {split_range}", "    {second.trim()}"])
-}
-
-test "dates that are listed above a day off are queried, whatever the week" with scenarios {
-  week = Case {
-    booked: full_time,
-    okafor: "Mon 2/15/2027\nTue 2/16\nWed 2/17\nnanny vacation",
-    week: each("2027-02-15", "2027-01-04"),
-  }
-
-  week.asks([
-    "okafor:2: {unused_date}",
-    "    Mon 2/15/2027",
-    "okafor:3: {unused_date}",
-    "    Tue 2/16",
-  ])
-}
-
-test "a date with only a remark is queried, even with no booking" with scenarios {
-  week = Case { okafor: "1/4/2027 9am-5pm\n7/12/2027 # we're away\n1/5 9am-9pm" }
-  week.asks(["okafor:3: {unused_date}", "    7/12/2027"])
 }

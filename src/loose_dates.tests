@@ -1,6 +1,11 @@
+// Dates with nothing noted for them, and ranges that run onto a second line. years.tests has the
+// days off with neither a year nor a weekday.
 import time { Date }
+import server/scenarios
+import ./cases { Case, full_time }
 import ./helpers { date, week_of }
 import ./notes
+import ./reading { outcome, queries_below_care }
 
 // Returns the dates that have care or a day off.
 fn noted_dates(lines: Str) -> Set<Date> {
@@ -91,4 +96,62 @@ test "a range that's broken across two lines keeps all of its days, or is querie
     noted = noted_dates(file) catch _ { continue }
     expect (file, noted.size) == (file, 5)
   }
+}
+
+test "a line that begins with \"to\" or \"until\" and a date is queried, whatever follows" {
+  start = each("to ", "Until ", "- until: ", "• TO–")
+  rest = each("", " 9am-7pm", " out 1am overnight", " nanny sick", " - 1/12 holiday", " or so")
+  expect queries_below_care(["{start}{each("Fri 1/8", "Jan 8th")}{rest}"]) == "3 split_range"
+}
+
+test "the date of such a line ends the heading above it, and guides the next" {
+  expect queries_below_care(["Tue 1/5", "until Fri 1/8 nanny sick"])
+    == "3 unused_date, 4 split_range"
+  expect queries_below_care(["to 1/7/2028", "Mon 1/10 9am-5pm"]) == "3 split_range"
+}
+
+test "a line may still begin with \"to\" or \"until\" and a time" {
+  expect outcome(["Family: A", "1/4 in 8am", "{each("to", "until")} 5pm out"]) == "A [540]"
+}
+
+test "a heading isn't asked what happened while a line under it can't be read" {
+  expect outcome(["Family: A", "1/4", "8am-5:30", "1/5", "1/6 8am-5:30"])
+    == "3 no_am_or_pm, 4 unused_date, 5 no_am_or_pm"
+}
+
+const split_range =
+  "Does this go on from the line above? Write a range of days off on one line, and each day of care"
+    + " with its own times."
+
+const unused_date = "What happened on this date? Note its care or its day off. If nothing happened, put # at the start"
+  + " of the line."
+
+test "a range that runs onto a second line is queried there" with scenarios {
+  (first, second) = each(
+    ("Mon 1/4/2027 nanny sick", "  until Fri 1/8"),
+    ("Mon 1/4/2027 9am-7pm", "until Fri 1/8"),
+    ("Mon 1/4/2027 9am-7pm", "to Fri 1/8 9am-7pm"),
+  )
+  week = Case { booked: full_time, okafor: "{first}\n{second}" }
+  week.asks(["okafor:3: {split_range}", "    {second.trim()}"])
+}
+
+test "dates that are listed above a day off are queried, whatever the week" with scenarios {
+  week = Case {
+    booked: full_time,
+    okafor: "Mon 2/15/2027\nTue 2/16\nWed 2/17\nnanny vacation",
+    week: each("2027-02-15", "2027-01-04"),
+  }
+
+  week.asks([
+    "okafor:2: {unused_date}",
+    "    Mon 2/15/2027",
+    "okafor:3: {unused_date}",
+    "    Tue 2/16",
+  ])
+}
+
+test "a date with only a remark is queried, even with no booking" with scenarios {
+  week = Case { okafor: "1/4/2027 9am-5pm\n7/12/2027 # we're away\n1/5 9am-9pm" }
+  week.asks(["okafor:3: {unused_date}", "    7/12/2027"])
 }

@@ -196,14 +196,6 @@ test "a note in a family's name is asked about" with scenarios {
   ])
 }
 
-test "a long file with no year is asked for one" with scenarios {
-  week = Case { okafor: "1/6 8am-5pm\n4/6 8am-5pm\n8/6 8am-5pm\n11/6 8am-5pm\n1/4 8am-5pm", levy }
-  week.asks([
-    "okafor:4: Which year is this in? Write the year in the file's first date.",
-    "    8/6 8am-5pm",
-  ])
-}
-
 test "a repeated line is told which line it repeats" with scenarios {
   week = Case { okafor: "1/8 8am-5pm\n1/8 8am-5pm", levy }
   week.asks(["okafor:3: Was this noted twice? It repeats line 2.", "    1/8 8am-5pm"])

@@ -59,11 +59,11 @@ test "part of a time isn't a time" {
 }
 
 // Returns the date, as the first in a file, and then whatever wasn't read.
-fn day(text: Str, near: Str = "2027-01-04") -> Text {
+fn day(text: Str) -> Text {
   tidied = tidy(text)
   found = read_date(tidied) else return "none"
   var dates = Dates {}
-  dates.advance(found, date(near))
+  dates.advance(found, date("2027-01-04"))
   "{dates.last else panic("a date was read")}{tidied[found.size..]}"
 }
 
@@ -89,12 +89,6 @@ test "an hour isn't taken for a year or a day" {
   expect day("Jan 5 8 am") == "2027-01-05 8 am"
   expect day("Jan 5, 8:15 AM") == "2027-01-05 8:15 am"
   expect day(each("Jan 8:10am", "8-5", "1/45", "13/1", "sunny")) == "none"
-}
-
-test "a missing year is the closest one" {
-  expect day("12/31") == "2026-12-31"
-  expect day("1/1", near: "2026-12-28") == "2027-01-01"
-  expect day("2/29", near: "2028-02-28") == "2028-02-29"
 }
 
 test "a date that can't be right is queried" {
