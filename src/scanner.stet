@@ -6,7 +6,7 @@ import ./care { Action }
 import ./dates { Dates }
 import ./days_off { Reason }
 import ./queries { Doubt }
-import ./written { ClockStyle, WrittenDate, Time }
+import ./written { ClockStyle, Time, WrittenDate }
 
 pub type Token =
   | action(Action)
@@ -53,45 +53,44 @@ const punctuation = ascii_set(" .:@*")
 
 pub type Scanner {
   text: Text,
-  start: Size,  // These two are the ends of the last token.
-  end: Size,
-  is_range_end: Bool,
+  range_end: WrittenDate?,
   monday: Date,
+
+  // The two ends of the last token.
+  start: Size = 0,
+  end: Size = 0,
+
   // These two take in each of the line's dates as it's scanned.
   pub readonly dates: Dates,
-  pub readonly written_dates: List<WrittenDate>,
+  pub readonly written_dates: List<WrittenDate> = [],
 }
 
 // `dates` is what the lines above have said, and `monday` begins the week that's being paid.
 pub fn Scanner.new(line: Str, dates: Dates, monday: Date) -> Scanner {
   text = written.tidy(line)
-  range_end = find_range_end(text)
-  start = range_end else 0
-  Scanner {
-    text,
-    start,
-    end: start,
-    is_range_end: range_end is not none,
-    monday,
-    dates,
-    written_dates: [],
-  }
+  range_end = read_range_end(text)
+  Scanner { text, range_end, monday, dates }
 }
 
 // Returns none at the end of the line. With no clock, a time is `:unknown`.
 pub fn Scanner.next(edit self, clock: ClockStyle? = none) -> Token? fails Doubt {
+  if @range_end is some(date) {
+    @take_in(date)
+    fail Doubt.split_range
+  }
+
   @start = @text.skip(@end, punctuation)
   if @start == @text.size { return none }
 
   (token, size) = read_token(@rest(), clock) else return :unknown
   @end = @start + size
-  if token is :date(date) {
-    @written_dates.push(date)
-    @dates.advance(date, @monday)
-    if @is_range_end { fail Doubt.split_range }
-  }
-
+  if token is :date(date) { @take_in(date) }
   token
+}
+
+fn Scanner.take_in(edit self, date: WrittenDate) fails Doubt {
+  @written_dates.push(date)
+  @dates.advance(date, @monday)
 }
 
 // The last date so far, on this line or above it.
@@ -100,7 +99,8 @@ pub fn Scanner.date(self) -> Date fails Doubt { @dates.last else fail Doubt.no_d
 // The tidy line, from the start of the last token.
 pub fn Scanner.rest(self) -> Str { @text[@start..] }
 
-// Moves on to what no note could have, if the line has any. The dates on the way aren't taken in.
+// Passes over every token that's understood, to an unknown word or the line's end. The dates on the
+// way aren't taken in.
 pub fn Scanner.skip_to_unknown(edit self) {
   while (read_token(@rest(), :twenty_four_hour) catch _ { none }) is some((_, size)) {
     @start = @text.skip(@start + size, punctuation)
@@ -109,13 +109,11 @@ pub fn Scanner.skip_to_unknown(edit self) {
   @end = @start
 }
 
-// Returns where the date is, in a line that begins like "until Fri 1/8".
-fn find_range_end(text: Str) -> Size? {
+// Returns the date of a line that begins like "until Fri 1/8", whatever follows it.
+fn read_range_end(text: Str) -> WrittenDate? {
   start = skip_dashes(text, 0)
   some((:to | :until, size)) = read_phrase(text[start..]) else return none
-  at = skip_dashes(text, start + size)
-  _ = try (written.read_date(text[at..]) catch _ { none })
-  at
+  written.read_date(text[skip_dashes(text, start + size)..]) catch _ { none }
 }
 
 fn skip_dashes(text: Str, from: Size) -> Size {
