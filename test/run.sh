@@ -24,6 +24,13 @@ cp "$sample"/*.txt .
 expect_exit 0 "$PROGRAM" agreement.txt okafor.txt levy.txt --week 2027-01-04
 diff statement.txt out
 
+# README.md shows each of those files as it is.
+sed -n 's/^    //p' "$sample/../README.md" > shown
+if grep -hvxF -f shown agreement.txt okafor.txt levy.txt statement.txt | grep .; then
+  echo "README.md doesn't show those lines of the sample"
+  exit 1
+fi
+
 # The machine's own language and time zone make no difference.
 expect_exit 0 env LANG=de_DE.UTF-8 TZ=Asia/Tokyo \
   "$PROGRAM" agreement.txt okafor.txt levy.txt --week 2027-01-04
