@@ -122,13 +122,6 @@ pub fn of(week: Week, terms: Terms, first: Family, second: Family, booked: Booke
   is_just_care = booked.first.is_empty() and booked.second.is_empty() and added == Added {}
   billed = if is_just_care { care } else { count_billed(first, second, booked, added, week) }
   proof care_alone_is_billed(first, second, booked, added, week.period())
-  prove every day: Weekday {
-    tally_of(billed.days[Int(day)])
-      == billed_tally(first, second, booked, added, week.day_period(day))
-  } by {
-    care_alone_is_billed(first, second, booked, added, week.day_period(day))
-  }
-
   proof added_time_is_extra(first, second, booked, added, terms, week.period())
 
   guaranteed = max(terms.guaranteed - booked.lapsed, 0)

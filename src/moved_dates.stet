@@ -20,7 +20,6 @@ pub fn find_first(entries: [Entry], monday: Date) -> Size? {
   for at, entry in entries {
     invariant whole_file == after(dates_above(entries, at, true), monday)
     invariant without_days_off == after(dates_above(entries, at, false), monday)
-    invariant every above in 0..at { not is_moved(entries, above, monday) }
     invariant whole_file == without_days_off or entries.any(other => has_topic(other, :days_off))
 
     var alone = without_days_off

@@ -173,7 +173,6 @@ pub proof fn a_second_child_is_no_pay_cut(week: Hours, fuller: Hours, terms: Ter
 
   // The overtime is the same, so some time has only moved from the solo rate to the shared one.
   spec moved = with_both.shared.time - slip.shared.time
-  prove moved >= 0
   prove moved * terms.shared_rate.units >= moved * terms.solo_rate.units
   prove with_both.unbilled.time == slip.unbilled.time
   prove with_both.first.solo.time + with_both.second.solo.time

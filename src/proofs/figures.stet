@@ -108,10 +108,6 @@ proof fn one_family_has_more(
     == minutes_when(period, m => is_booked_or_used(family, booked, m)) + added.size
 
   if terms.minimum_visit is some(length) {
-    prove every m in period.start..period.end {
-      minimum.is_taken(family.spans(), booked, m) == is_booked_or_used(family, booked, m)
-    }
-
     new_minutes_add_up(
       period,
       m => is_booked_or_used(family, booked, m),
